@@ -30,6 +30,17 @@ pub fn sign_in(tokens: Tokens, request: http.SignInRequest) -> auth.SignIn<Text>
   auth.by_proof(auth.verify_token(request.bearer(), tokens.joiners), joiner_role)
 }
 
+pub check Manager { pub readonly caller: SignedIn<Text> }
+
+pub Manager is verbs.Caller<Text> {
+  checks = ["manager"]
+
+  fn admit(take by: SignedIn<Text>, _given: (), edit _tx: verbs.NoDatabase) -> Manager {
+    if by.role != manager_role { fail error.forbidden("only the manager may do this") }
+    Manager { caller: by }
+  }
+}
+
 pub check Joiner { pub readonly caller: SignedIn<Text> }
 
 pub Joiner is verbs.Caller<Text> {

@@ -14,3 +14,29 @@ pub data Extent { min: Millimeters, max: Millimeters } where min <= max, "min ca
 
 // A panel can be packed out or overlap a little, so it covers a range of openings.
 pub data Panel is Json { width_mm: Extent, height_mm: Extent }
+
+// The places that an event can need. A name has to be listed here before a window or an event can
+// use it, since a misspelled one would let a window go out over an event unnoticed.
+pub data House is Json { rooms: Rooms, views: Views }
+
+pub type Rooms = List<Name> where it.size <= 300, "can have at most 300 rooms"
+pub type Views = List<Name> where it.size <= 20, "can have at most 20 views"
+
+// Returns the first of these rooms and views that the house doesn't have.
+pub fn House.first_unknown(self, rooms: [Name], views: [Name]) -> Name? {
+  rooms.first_where(room => not @rooms.has(room))
+    else views.first_where(view => not @views.has(view))
+}
+
+// The size is that of the opening, and `views` are the outside views in which it can be seen.
+pub data Window is Json {
+  room: Name,
+  views: Views = [],
+  width_mm: Millimeters,
+  height_mm: Millimeters,
+}
+
+pub fn Panel.fits(self, window: Window) -> Bool {
+  @width_mm.min <= window.width_mm <= @width_mm.max
+    and @height_mm.min <= window.height_mm <= @height_mm.max
+}

@@ -9,10 +9,13 @@ import server/http
 import server/saved_state
 import ./access
 import ./panels
+import ./refusals
 import ./state { database }
+import ./windows
 
 fn add_routes(edit router: http.Router<Text>) {
   panels.add_routes(edit router)
+  windows.add_routes(edit router)
   router.health("/healthz", () => true)
 }
 
@@ -33,7 +36,7 @@ pub fn main() {
         port,
         http_config,
         request => access.sign_in(tokens, request),
-        http.coded_errors,
+        refusals.respond,
         add_routes,
         store: database.upkeep(),
       )

@@ -1,6 +1,6 @@
 // What the scenes share. They run the real server on a simulated network, disk and clock, and each
 // begins on Monday 2027-03-01.
-import server/scenarios { TestClient, as_user }
+import server/scenarios { Reply, TestClient, as_user }
 import ./main
 
 const manager_token = "token-for-the-manager"
@@ -23,3 +23,27 @@ pub fn joiner() -> TestClient {
 }
 
 pub const small_panel = `{"width_mm":{"min":800,"max":1000},"height_mm":{"min":1400,"max":1700}}`
+pub const large_panel = `{"width_mm":{"min":950,"max":1300},"height_mm":{"min":1600,"max":2400}}`
+
+// Only the small panel fits the library's windows, and only the large one the ballroom's. Both fit
+// the study's. The ballroom and the study can be seen from the lawn.
+pub fn set_up_house() {
+  house = `{"rooms":["ballroom","library","study"],"views":["lawn"]}`
+  expect manager().put("/house", house).status() == 200
+  expect joiner().put("/panels/small", small_panel).status() == 200
+  expect joiner().put("/panels/large", large_panel).status() == 200
+  for (id, window) in [
+    ("ballroom-1", `{"room":"ballroom","views":["lawn"],"width_mm":1200,"height_mm":2300}`),
+    ("library-1", `{"room":"library","width_mm":900,"height_mm":1500}`),
+    ("library-2", `{"room":"library","width_mm":900,"height_mm":1500}`),
+    ("study-1", `{"room":"study","views":["lawn"],"width_mm":980,"height_mm":1650}`),
+  ] {
+    expect manager().put("/windows/{id}", window).status() == 200
+  }
+}
+
+// Returns the code of a 409.
+pub fn refusal(reply: Reply) -> Text {
+  expect reply.status() == 409
+  reply.text_at("error")
+}

@@ -1,0 +1,33 @@
+import server/scenarios
+import ./scenes { joiner, manager, refusal, set_up_house, with_server }
+
+with scenarios
+
+test "a window shows the panels that fit it" {
+  with_server(() => {
+    set_up_house()
+    expect joiner().get("/windows/library-1").json_at("fitting_panels") == `["small"]`
+    expect joiner().get("/windows/study-1").json_at("fitting_panels") == `["large","small"]`
+
+    expect manager().delete("/windows/study-1").status() == 204
+    expect joiner().get("/windows/study-1").status() == 404
+    expect joiner().get("/windows").int_at("windows.size") == 3
+  })
+}
+
+test "a window's room and views have to be the house's" {
+  with_server(() => {
+    set_up_house()
+    misspelled = manager().put("/windows/w", `{"room":"libary","width_mm":900,"height_mm":1500}`)
+    expect refusal(misspelled) == "unknown_place"
+    expect misspelled.text_at("message") == "The house has no room or view called libary."
+
+    room_as_view = `{"room":"study","views":["library"],"width_mm":900,"height_mm":1500}`
+    expect refusal(manager().put("/windows/w", room_as_view)) == "unknown_place"
+
+    no_lawn = manager().put("/house", `{"rooms":["ballroom","library","study"],"views":[]}`)
+    expect refusal(no_lawn) == "place_in_use"
+    expect no_lawn.text_at("message") == "lawn is still used by the window ballroom-1."
+    expect joiner().get("/house").json_at("views") == `["lawn"]`
+  })
+}
