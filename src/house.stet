@@ -1,5 +1,6 @@
-// The house, its windows, and the temporary panels that stand in for their sashes.
+// The house, its windows and events, and the temporary panels that stand in for sashes.
 import json { Json }
+import ./days { Span }
 
 const name_letters = ascii_set("abcdefghijklmnopqrstuvwxyz0123456789-")
 
@@ -39,4 +40,13 @@ pub data Window is Json {
 pub fn Panel.fits(self, window: Window) -> Bool {
   @width_mm.min <= window.width_mm <= @width_mm.max
     and @height_mm.min <= window.height_mm <= @height_mm.max
+}
+
+pub type Title = Text where 1 <= it.char_count() <= 200
+
+pub data Event { title: Title, span: Span, rooms: Set<Name>, views: Set<Name> }
+
+// Returns whether the window has to have its sashes in for this event.
+pub fn Event.needs(self, window: Window) -> Bool {
+  @rooms.has(window.room) or window.views.any(view => @views.has(view))
 }

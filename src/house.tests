@@ -11,3 +11,18 @@ test "a panel fits an opening only if both its width and its height are in range
   expect panel.fits(Window { room: "hall", width_mm, height_mm })
     == (is_width_right and is_height_right)
 }
+
+test "an event needs the windows of its rooms and those in its views" {
+  event = Event {
+    title: "Wedding",
+    span: Span { first: 1, last: 1 },
+    rooms: Set.of<Name>(["hall"]),
+    views: Set.of<Name>(["lawn"]),
+  }
+
+  window = Window { room: "study", width_mm: 900, height_mm: 1500 }
+  expect not event.needs(window)
+  expect event.needs(Window { ..window, room: "hall" })
+  expect event.needs(Window { ..window, views: ["drive", "lawn"] })
+  expect not event.needs(Window { ..window, room: "lawn", views: ["hall"] })
+}

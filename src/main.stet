@@ -8,6 +8,7 @@ import server/config
 import server/http
 import server/saved_state
 import ./access
+import ./events
 import ./panels
 import ./refusals
 import ./state { database }
@@ -16,6 +17,7 @@ import ./windows
 fn add_routes(edit router: http.Router<Text>) {
   panels.add_routes(edit router)
   windows.add_routes(edit router)
+  events.add_routes(edit router)
   router.health("/healthz", () => true)
 }
 

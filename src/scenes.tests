@@ -47,3 +47,8 @@ pub fn refusal(reply: Reply) -> Text {
   expect reply.status() == 409
   reply.text_at("error")
 }
+
+// `places` is JSON, such as `"rooms":["study"]`.
+pub fn event(first_day: Str, last_day: Str, places: Str) -> Text {
+  `{"title":"Wedding","first_day":"` + first_day + `","last_day":"` + last_day + `",` + places + "}"
+}

@@ -4,6 +4,7 @@ import json { Json }
 import server/http { Request, Response, SignedIn }
 import server/verbs { Verbs }
 import ./access { Manager }
+import ./days
 import ./house { House, Name, Window }
 import ./refusals
 import ./state { database, State }
@@ -26,10 +27,16 @@ fn show_house(_: SignedIn<Text>, request: Request) -> House {
 }
 
 fn save_house(manager: Manager, request: Request, house: House) -> Response {
-  database.write(request, manager.caller, (state, _) => {
+  database.write(request, manager.caller, (state, tx) => {
     for (id, window) in state.windows.all().to_list() {
       if house.first_unknown([window.room], window.views) is some(place) {
         fail refusals.place_in_use(place, "the window {id}")
+      }
+    }
+
+    for (id, event) in state.coming_events(days.of(tx.now)) {
+      if house.first_unknown(event.rooms.keys(), event.views.keys()) is some(place) {
+        fail refusals.place_in_use(place, "the event {id}")
       }
     }
 

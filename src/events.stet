@@ -1,0 +1,97 @@
+// The routes for events, which the manager books.
+import error
+import json { Json }
+import time
+import server/http { Request, Response, SignedIn }
+import server/verbs { Verbs }
+import ./access { Manager }
+import ./days { Day, Span }
+import ./house { Event, Name, Rooms, Title, Views }
+import ./refusals
+import ./state { database, State }
+
+pub fn add_routes(edit router: http.Router<Text>) {
+  router.read("GET /events", list)
+  router.read("GET /events/:id", show)
+  router.write("POST /events", book)
+  router.write("PUT /events/:id", change)
+  router.write("DELETE /events/:id", cancel)
+}
+
+data EventReply is Json {
+  id: Text,
+  title: Text,
+  first_day: time.Date,
+  last_day: time.Date,
+  rooms: List<Name>,
+  views: List<Name>,
+}
+
+data EventList is Json { events: List<EventReply> }
+
+fn describe(id: Str, event: Event) -> EventReply {
+  EventReply {
+    id,
+    title: event.title,
+    first_day: days.date(event.span.first),
+    last_day: days.date(event.span.last),
+    rooms: event.rooms.keys(),
+    views: event.views.keys(),
+  }
+}
+
+fn list(_: SignedIn<Text>, request: Request) -> EventList {
+  today = days.of(Clock.now())
+  database.read(request, state => {
+    EventList { events: state.coming_events(today).map(((id, event)) => describe(id, event)) }
+  })
+}
+
+fn show(_: SignedIn<Text>, request: Request, id: Str) -> EventReply {
+  database.read(request, state => describe(id, error.found(state.events.get(id))))
+}
+
+data SentEvent is Json {
+  title: Title,
+  first_day: time.Date,
+  last_day: time.Date,
+  rooms: Rooms = [],
+  views: Views = [],
+}
+
+fn SentEvent.to_event(self, state: State, today: Day) -> Event {
+  (first, last) = (@first_day.day_number(), @last_day.day_number())
+  error.check(first <= last, "first_day can't be after last_day")
+  error.check(not (@rooms.is_empty() and @views.is_empty()), "an event needs a room or a view")
+  if last < today {
+    fail error.conflict("The event is already over.", code: "event_over")
+  }
+
+  if state.house.first_unknown(@rooms, @views) is some(place) { fail refusals.unknown_place(place) }
+  Event { title: @title, span: Span { first, last }, rooms: Set.of(@rooms), views: Set.of(@views) }
+}
+
+fn book(manager: Manager, request: Request, sent: SentEvent) -> Response {
+  database.write(request, manager.caller, (state, tx) => {
+    (id, event) = (tx.new_id(), sent.to_event(state, days.of(tx.now)))
+    state.events.insert(id, event)
+    http.json_of(201, describe(id, event))
+  })
+}
+
+fn change(manager: Manager, request: Request, id: Str, sent: SentEvent) -> Response {
+  database.write(request, manager.caller, (state, tx) => {
+    if not state.events.has(id) { fail error.not_found() }
+    event = sent.to_event(state, days.of(tx.now))
+    state.events.put(id, event)
+    http.json_of(200, describe(id, event))
+  })
+}
+
+fn cancel(manager: Manager, request: Request, id: Str) -> Response {
+  database.write(request, manager.caller, (state, _) => {
+    if not state.events.has(id) { fail error.not_found() }
+    state.events.remove(id)
+    http.empty(204)
+  })
+}
