@@ -11,6 +11,7 @@ import ./access
 import ./events
 import ./panels
 import ./refusals
+import ./repairs
 import ./state { database }
 import ./windows
 
@@ -18,6 +19,7 @@ fn add_routes(edit router: http.Router<Text>) {
   panels.add_routes(edit router)
   windows.add_routes(edit router)
   events.add_routes(edit router)
+  repairs.add_routes(edit router)
   router.health("/healthz", () => true)
 }
 

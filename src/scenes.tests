@@ -1,5 +1,6 @@
 // What the scenes share. They run the real server on a simulated network, disk and clock, and each
 // begins on Monday 2027-03-01.
+import json
 import server/scenarios { Reply, TestClient, as_user }
 import ./main
 
@@ -51,4 +52,12 @@ pub fn refusal(reply: Reply) -> Text {
 // `places` is JSON, such as `"rooms":["study"]`.
 pub fn event(first_day: Str, last_day: Str, places: Str) -> Text {
   `{"title":"Wedding","first_day":"` + first_day + `","last_day":"` + last_day + `",` + places + "}"
+}
+
+// Enters an estimate for the lower sash. The upper one needs nothing.
+pub fn enter_estimate(window: Str, work_days: Int, drying_days: Int) -> Reply {
+  upper = json.object().put("work_days", 0).put("drying_days", 0)
+  lower = json.object().put("work_days", work_days).put("drying_days", drying_days)
+  joiner()
+    .put("/repairs/{window}", json.object().object("upper", upper).object("lower", lower).finish())
 }

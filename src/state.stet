@@ -3,6 +3,7 @@ import server/saved_state { Tx }
 import server/store
 import ./days { Day }
 import ./house { Event, House, Name, Panel, Window }
+import ./repair { Waiting }
 
 pub const max_panels = 50
 pub const max_windows = 1_000
@@ -13,6 +14,7 @@ pub type State {
   pub windows: store.Table<Name, Window> = store.Table(),
   pub panels: store.Table<Name, Panel> = store.Table(),
   pub events: store.Table<Text, Event, store.InMemory, EventIndexes> = store.Table(),
+  pub waiting: store.Table<Name, Waiting> = store.Table(),  // by window
 }
 
 pub State is store.Tables
@@ -34,10 +36,15 @@ pub fn State.coming_events(self, today: Day) -> List<(Text, Event)> {
     .sorted_by(((_, event)) => event.span.first)
 }
 
+// Returns the windows that are waiting to be collected, with the longest wait first.
+pub fn State.queue(self) -> List<(Name, Waiting)> {
+  @waiting.all().to_list().sorted_by(((_, waiting)) => waiting.ticket[..])
+}
+
 pub State is saved_state.Stored {
   fn rules(before: State, after: State, edit tx: Tx) {
     // A new table won't compile until it's listed here. Give it a rule, or write `name: _`.
-    State { house: _, windows, panels, events } = after
+    State { house: _, windows, panels, events, waiting: _ } = after
 
     tx.guard_rule("panel quota", panels.size() <= max_panels, message: "There are too many panels.")
     tx.guard_rule(

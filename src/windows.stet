@@ -93,6 +93,7 @@ fn remove(manager: Manager, request: Request, id: Name) -> Response {
   database.write(request, manager.caller, (state, _) => {
     if not state.windows.has(id) { fail error.not_found() }
     state.windows.remove(id)
+    state.waiting.remove(id)
     http.empty(204)
   })
 }
