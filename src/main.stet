@@ -13,6 +13,7 @@ import ./panels
 import ./refusals
 import ./repairs
 import ./state { database }
+import ./visits
 import ./windows
 
 fn add_routes(edit router: http.Router<Text>) {
@@ -20,6 +21,7 @@ fn add_routes(edit router: http.Router<Text>) {
   windows.add_routes(edit router)
   events.add_routes(edit router)
   repairs.add_routes(edit router)
+  visits.add_routes(edit router)
   router.health("/healthz", () => true)
 }
 

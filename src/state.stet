@@ -4,6 +4,7 @@ import server/store
 import ./days { Day }
 import ./house { Event, House, Name, Panel, Window }
 import ./repair { Waiting }
+import ./workshop { Workshop }
 
 pub const max_panels = 50
 pub const max_windows = 1_000
@@ -11,6 +12,7 @@ pub const max_coming_events = 1_000
 
 pub type State {
   pub house: House = House { rooms: [], views: [] },
+  pub workshop: Workshop = workshop.usual,
   pub windows: store.Table<Name, Window> = store.Table(),
   pub panels: store.Table<Name, Panel> = store.Table(),
   pub events: store.Table<Text, Event, store.InMemory, EventIndexes> = store.Table(),
@@ -44,7 +46,7 @@ pub fn State.queue(self) -> List<(Name, Waiting)> {
 pub State is saved_state.Stored {
   fn rules(before: State, after: State, edit tx: Tx) {
     // A new table won't compile until it's listed here. Give it a rule, or write `name: _`.
-    State { house: _, windows, panels, events, waiting: _ } = after
+    State { house: _, workshop: _, windows, panels, events, waiting: _ } = after
 
     tx.guard_rule("panel quota", panels.size() <= max_panels, message: "There are too many panels.")
     tx.guard_rule(
