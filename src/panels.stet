@@ -5,6 +5,7 @@ import server/http { Request, Response, SignedIn }
 import server/verbs { Verbs }
 import ./access { Joiner }
 import ./house { Extent, Name, Panel }
+import ./refusals
 import ./state { database }
 
 pub fn add_routes(edit router: http.Router<Text>) {
@@ -30,6 +31,11 @@ fn list(_: SignedIn<Text>, request: Request) -> PanelList {
 
 fn save(joiner: Joiner, request: Request, id: Name, panel: Panel) -> Response {
   database.write(request, joiner.caller, (state, _) => {
+    if state.window_holding(id) is some(holder) {
+      window = state.windows.get(holder) else panic("a window can't be removed while it's away")
+      if not panel.fits(window) { fail refusals.misfit(id, holder) }
+    }
+
     state.panels.put(id, panel)
     http.json_of(200, describe(id, panel))
   })
@@ -38,6 +44,7 @@ fn save(joiner: Joiner, request: Request, id: Name, panel: Panel) -> Response {
 fn remove(joiner: Joiner, request: Request, id: Name) -> Response {
   database.write(request, joiner.caller, (state, _) => {
     if not state.panels.has(id) { fail error.not_found() }
+    if state.window_holding(id) is some(holder) { fail refusals.panel_in_use(id, holder) }
     state.panels.remove(id)
     http.empty(204)
   })

@@ -3,6 +3,7 @@
 import error { Error }
 import json { Json }
 import server/http { Request, Response }
+import ./days { Day }
 
 pub fn unknown_place(place: Str) -> Error {
   error.with_sentence(
@@ -17,6 +18,60 @@ pub fn place_in_use(place: Str, user: Str) -> Error {
     ("place", place),
     ("user", user),
   ])
+}
+
+pub fn unknown(kind: Str, name: Str) -> Error {
+  error.with_sentence(error.conflict(code: "unknown_name"), `There is no {kind} called {name}.`, [
+    ("kind", kind),
+    ("name", name),
+  ])
+}
+
+pub fn no_estimate(window: Str) -> Error {
+  error.with_sentence(error.conflict(code: "no_estimate"), `{window} has no estimate.`, [
+    ("window", window),
+  ])
+}
+
+pub fn window_away(window: Str) -> Error {
+  error.with_sentence(error.conflict(code: "window_away"), `{window} is away for repair.`, [
+    ("window", window),
+  ])
+}
+
+pub fn not_away(window: Str) -> Error {
+  error.with_sentence(error.conflict(code: "not_away"), `{window} isn't away.`, [
+    ("window", window),
+  ])
+}
+
+pub fn misfit(panel: Str, window: Str) -> Error {
+  error.with_sentence(error.conflict(code: "misfit"), `The panel {panel} wouldn't fit {window}.`, [
+    ("panel", panel),
+    ("window", window),
+  ])
+}
+
+pub fn panel_in_use(panel: Str, window: Str) -> Error {
+  error.with_sentence(error.conflict(code: "panel_in_use"), `The panel {panel} is in {window}.`, [
+    ("panel", panel),
+    ("window", window),
+  ])
+}
+
+pub fn not_dry(window: Str, ready: Day) -> Error {
+  error.with_sentence(error.conflict(code: "not_dry"), `{window} isn't ready until {ready}.`, [
+    ("window", window),
+    ("ready", "{days.date(ready)}"),
+  ])
+}
+
+pub fn needed_for_event(window: Str, title: Str, back: Day) -> Error {
+  error.with_sentence(
+    error.conflict(code: "needed_for_event"),
+    `{window} wouldn't be back until {back}, and is needed for {title}.`,
+    [("window", window), ("back", "{days.date(back)}"), ("title", title)],
+  )
 }
 
 data ErrorReply is Json { error: Text, message: Text }

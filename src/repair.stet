@@ -1,5 +1,7 @@
 // A window's repair. It has one record for both sashes, so they can't be in different places.
 import json { Json }
+import ./days { Day }
+import ./house { Name }
 
 // These are calendar days.
 pub type WorkDays = Int where 0 <= it <= 365
@@ -18,3 +20,30 @@ pub fn Estimate.days_needed(self) -> Int {
 
 // A window that's waiting to be collected. The queue is in the order of `ticket`.
 pub data Waiting { ticket: Text, estimate: Estimate }
+
+// A sash in the workshop. Its drying is counted from the day that the work on it ends.
+pub data Progress { work_ends: Day, drying_days: DryingDays }
+
+pub fn Progress.dry_on(self) -> Day { @work_ends + @drying_days }
+
+// A window whose sashes are in the workshop. It keeps its panel until they're back, however long
+// that takes.
+pub data Absence { panel: Name, left: Day, upper: Progress, lower: Progress }
+
+pub fn Absence.begin(estimate: Estimate, panel: Name, today: Day) -> Absence {
+  Estimate { upper, lower } = estimate
+  Absence {
+    panel,
+    left: today,
+    upper: Progress { work_ends: today + upper.work_days, drying_days: upper.drying_days },
+    lower: Progress { work_ends: today + lower.work_days, drying_days: lower.drying_days },
+  }
+}
+
+// Returns the first day on which the window may go back.
+pub fn Absence.ready(self) -> Day { max(@left + 1, max(@upper.dry_on(), @lower.dry_on())) }
+
+pub data Collection { window: Name, panel: Name }
+
+// A visit that has taken place.
+pub data Visit { returned: List<Name>, collected: List<Collection> }

@@ -5,6 +5,7 @@ import server/http { Request, Response, SignedIn }
 import server/verbs { Verbs }
 import ./access { Joiner }
 import ./house { Name }
+import ./refusals
 import ./repair { Estimate, SashEstimate, Waiting }
 import ./state { database }
 
@@ -45,6 +46,7 @@ fn list(_: SignedIn<Text>, request: Request) -> RepairList {
 fn enter(joiner: Joiner, request: Request, window: Name, estimate: Estimate) -> Response {
   database.write(request, joiner.caller, (state, tx) => {
     if not state.windows.has(window) { fail error.not_found() }
+    if state.away.has(window) { fail refusals.window_away(window) }
 
     // A corrected estimate keeps its place in the queue.
     ticket = state.waiting.get(window)?.ticket else tx.new_id()
@@ -55,6 +57,7 @@ fn enter(joiner: Joiner, request: Request, window: Name, estimate: Estimate) -> 
 
 fn withdraw(joiner: Joiner, request: Request, window: Name) -> Response {
   database.write(request, joiner.caller, (state, _) => {
+    if state.away.has(window) { fail refusals.window_away(window) }
     if not state.waiting.has(window) { fail error.not_found() }
     state.waiting.remove(window)
     http.empty(204)

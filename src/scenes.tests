@@ -61,3 +61,15 @@ pub fn enter_estimate(window: Str, work_days: Int, drying_days: Int) -> Reply {
   joiner()
     .put("/repairs/{window}", json.object().object("upper", upper).object("lower", lower).finish())
 }
+
+pub fn collection(window: Str, panel: Str) -> Text {
+  `{"collected":[` + json.object().put("window", window).put("panel", panel).finish() + "]}"
+}
+
+pub fn collect(window: Str, panel: Str) -> Reply {
+  joiner().post("/visits", collection(window, panel))
+}
+
+pub fn put_back(window: Str) -> Reply {
+  joiner().post("/visits", `{"returned":["` + window + `"]}`)
+}

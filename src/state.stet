@@ -3,7 +3,7 @@ import server/saved_state { Tx }
 import server/store
 import ./days { Day }
 import ./house { Event, House, Name, Panel, Window }
-import ./repair { Waiting }
+import ./repair { Absence, Visit, Waiting }
 import ./workshop { Workshop }
 
 pub const max_panels = 50
@@ -16,7 +16,9 @@ pub type State {
   pub windows: store.Table<Name, Window> = store.Table(),
   pub panels: store.Table<Name, Panel> = store.Table(),
   pub events: store.Table<Text, Event, store.InMemory, EventIndexes> = store.Table(),
-  pub waiting: store.Table<Name, Waiting> = store.Table(),  // by window
+  pub waiting: store.Table<Name, Waiting> = store.Table(),                            // by window
+  pub away: store.Table<Name, Absence, store.InMemory, AwayIndexes> = store.Table(),  // by window
+  pub visits: store.Table<(Day, Text), Visit> = store.Table(),
 }
 
 pub State is store.Tables
@@ -43,10 +45,38 @@ pub fn State.queue(self) -> List<(Name, Waiting)> {
   @waiting.all().to_list().sorted_by(((_, waiting)) => waiting.ticket[..])
 }
 
+pub data AwayIndexes { panel: store.Index<Name> }
+
+AwayIndexes is store.Indexes<Name, Absence> {
+  fn add_keys(edit self, _window: Name, absence: Absence) { @panel.add_unique(absence.panel) }
+}
+
+pub fn State.window_holding(self, panel: Name) -> Name? {
+  (window, _) = try @away.find(it => it.panel, panel)
+  window
+}
+
+fn State.panel_fits(self, panel_id: Name, window_id: Name) -> Bool {
+  @panels.get(panel_id) is some(panel)
+    and @windows.get(window_id) is some(window)
+    and panel.fits(window)
+}
+
 pub State is saved_state.Stored {
   fn rules(before: State, after: State, edit tx: Tx) {
     // A new table won't compile until it's listed here. Give it a rule, or write `name: _`.
-    State { house: _, workshop: _, windows, panels, events, waiting: _ } = after
+    State { house: _, workshop: _, windows, panels, events, waiting: _, away, visits: _ } = after
+    today = days.of(tx.now)
+
+    // The unique index keeps one panel from being in two openings.
+    all_covered = away.all().to_list().all(((id, absence)) => after.panel_fits(absence.panel, id))
+    tx.guard_rule("every open window has a panel that fits", all_covered)
+
+    returned_dry = away.all_changes(before.away, (_, was, now) => {
+      now is not none or not (was is some(absence) and today < absence.ready())
+    })
+
+    tx.guard_rule("a window only comes back once it's dry", returned_dry)
 
     tx.guard_rule("panel quota", panels.size() <= max_panels, message: "There are too many panels.")
     tx.guard_rule(
@@ -56,7 +86,7 @@ pub State is saved_state.Stored {
     )
 
     few_events = events.all_changes(before.events, (_, _, saved) => saved is none)
-      or events.all_by(it => it.last_day).from(days.of(tx.now)).count() <= max_coming_events
+      or events.all_by(it => it.last_day).from(today).count() <= max_coming_events
     tx.guard_rule("event quota", few_events, message: "There are too many coming events.")
   }
 }

@@ -1,7 +1,14 @@
 // The routes for the joiner's visits to the house.
+import error
+import json { Json }
+import time
 import server/http { Request, Response, SignedIn }
 import server/verbs { Verbs }
 import ./access { Joiner }
+import ./days { Day }
+import ./handover
+import ./house { Name }
+import ./repair { Collection, Visit }
 import ./state { database }
 import ./workshop { Workshop }
 
@@ -10,6 +17,8 @@ pub fn add_routes(edit router: http.Router<Text>) {
 
   // allow(mass-assignment): the joiner sets every field of the workshop
   router.write("PUT /workshop", save_workshop)
+  router.read("GET /visits", list)
+  router.write("POST /visits", record)
 }
 
 fn show_workshop(_: SignedIn<Text>, request: Request) -> Workshop {
@@ -20,5 +29,43 @@ fn save_workshop(joiner: Joiner, request: Request, workshop: Workshop) -> Respon
   database.write(request, joiner.caller, (state, _) => {
     state.workshop = workshop
     http.json_of(200, workshop)
+  })
+}
+
+data VisitReply is Json { date: time.Date, returned: List<Name>, collected: List<Collection> }
+
+fn describe(day: Day, visit: Visit) -> VisitReply {
+  VisitReply { date: days.date(day), returned: visit.returned, collected: visit.collected }
+}
+
+data Page is http.Query { from: Text = "" }
+data VisitList is Json { visits: List<VisitReply>, next: Text? }
+
+fn list(_: SignedIn<Text>, request: Request, wanted: Page) -> VisitList {
+  database.read(request, state => {
+    page = state.visits.all()
+      .reversed()
+      .page(wanted.from, 100, ((day, _), visit) => some(describe(day, visit)))
+    VisitList { visits: page.items, next: page.next }
+  })
+}
+
+data SentVisit is Json { returned: List<Name> = [], collected: List<Collection> = [] }
+
+// The returns come first, so that their panels and their room in the workshop can go to the next
+// batch. If any part is refused, none of the visit is saved.
+fn record(joiner: Joiner, request: Request, sent: SentVisit) -> Response {
+  error.check(
+    not (sent.returned.is_empty() and sent.collected.is_empty()),
+    "a visit has to return or collect a window",
+  )
+  database.write(request, joiner.caller, (state, tx) => {
+    today = days.of(tx.now)
+    for window in sent.returned { handover.put_back(edit state, window, today) }
+    for item in sent.collected { handover.collect(edit state, item.window, item.panel, today) }
+
+    visit = Visit { returned: sent.returned, collected: sent.collected }
+    state.visits.insert((today, tx.new_id()), visit)
+    http.json_of(201, describe(today, visit))
   })
 }

@@ -1,5 +1,9 @@
-import server/scenarios
-import ./scenes { joiner, manager, with_server }
+import tasks
+import server/scenarios { day, wait }
+import ./scenes {
+  collect, enter_estimate, event, joiner, large_panel, manager, put_back, refusal, set_up_house,
+  with_server,
+}
 
 with scenarios
 
@@ -10,5 +14,90 @@ test "the joiner sets the workshop's capacity and at least one day for visits" {
     expect joiner().put("/workshop", workshop).status() == 200
     expect joiner().put("/workshop", workshop.replace(`"friday"`, "")).status() == 400
     expect manager().get("/workshop").body == workshop
+  })
+}
+
+// Each window needs a week's work and a week's drying.
+fn with_estimates(scene: fn()) {
+  with_server(() => {
+    set_up_house()
+    for window in ["library-1", "library-2", "study-1"] {
+      expect enter_estimate(window, 7, 7).status() == 200
+    }
+
+    scene()
+  })
+}
+
+test "a window only goes out with an estimate, a free panel that fits, and room in the workshop" {
+  with_estimates(() => {
+    expect refusal(collect("ballroom-1", "large")) == "no_estimate"
+    expect refusal(collect("library-1", "huge")) == "unknown_name"
+    expect refusal(collect("library-1", "large")) == "misfit"
+    expect collect("library-1", "small").status() == 201
+    expect refusal(collect("library-1", "small")) == "window_away"
+
+    wait(day * 30)  // The panel is still taken when the window is overdue.
+    expect refusal(collect("library-2", "small")) == "panel_in_use"
+    workshop = `{"capacity":1,"visit_days":["monday"],"batch_wait_days":0}`
+    expect joiner().put("/workshop", workshop).status() == 200
+    expect refusal(collect("study-1", "large")) == "workshop_full"
+  })
+}
+
+test "a visit hands a panel from a dry window to the next, or saves nothing" {
+  with_estimates(() => {
+    expect collect("library-1", "small").status() == 201
+    wait(day * 13)
+    expect put_back("library-1").text_at("message") == "library-1 isn't ready until 2027-03-15."
+
+    wait(day)
+    swap = `{"returned":["library-1"],"collected":[{"window":"library-2","panel":"small"}]}`
+    expect refusal(joiner().post("/visits", swap.replace("small", "large"))) == "misfit"
+    expect joiner().post("/visits", swap).status() == 201
+    expect refusal(put_back("library-1")) == "not_away"
+
+    history = manager().get("/visits")
+    expect history.int_at("visits.size") == 2 and history.text_at("visits.0.date") == "2027-03-15"
+  })
+}
+
+test "a window can't go out unless it will be back the day before its event" {
+  with_estimates(() => {
+    expect manager().post("/events", event("2027-03-15", "2027-03-15", `"views":["lawn"]`)).status()
+      == 201
+    expect manager()
+        .post("/events", event("2027-03-16", "2027-03-16", `"rooms":["library"]`))
+        .status()
+      == 201
+    expect refusal(collect("study-1", "large")) == "needed_for_event"
+    expect collect("library-1", "small").status() == 201
+  })
+}
+
+test "while a window is away, nothing can take its panel or its drying time from it" {
+  with_estimates(() => {
+    expect collect("library-1", "small").status() == 201
+    expect refusal(joiner().delete("/panels/small")) == "panel_in_use"
+    expect refusal(joiner().put("/panels/small", large_panel)) == "misfit"
+    wider = `{"room":"library","width_mm":1001,"height_mm":1500}`
+    expect refusal(manager().put("/windows/library-1", wider)) == "misfit"
+    expect manager().put("/windows/library-1", wider.replace("1001", "1000")).status() == 200
+    expect refusal(manager().delete("/windows/library-1")) == "window_away"
+    expect refusal(joiner().delete("/repairs/library-1")) == "window_away"
+    expect refusal(enter_estimate("library-1", 0, 0)) == "window_away"
+  })
+}
+
+test "when two collections and a removal race for one panel, just one of them wins" {
+  with_estimates(() => {
+    statuses = simulate(only: [], () => tasks.map_index(3, i => match i {
+      0 => collect("library-1", "small").status()
+      1 => collect("library-2", "small").status()
+      else => joiner().delete("/panels/small").status()
+    }))
+
+    expect statuses.count(status => status == 409) == 2
+    expect statuses.has(201) or statuses.has(204)
   })
 }

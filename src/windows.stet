@@ -84,6 +84,12 @@ fn save(manager: Manager, request: Request, id: Name, window: Window) -> Respons
       fail refusals.unknown_place(place)
     }
 
+    if state.away.get(id) is some(absence) {
+      panel =
+        state.panels.get(absence.panel) else panic("a panel can't be removed while it's in use")
+      if not panel.fits(window) { fail refusals.misfit(absence.panel, id) }
+    }
+
     state.windows.put(id, window)
     http.json_of(200, describe(state, id, window))
   })
@@ -92,6 +98,7 @@ fn save(manager: Manager, request: Request, id: Name, window: Window) -> Respons
 fn remove(manager: Manager, request: Request, id: Name) -> Response {
   database.write(request, manager.caller, (state, _) => {
     if not state.windows.has(id) { fail error.not_found() }
+    if state.away.has(id) { fail refusals.window_away(id) }
     state.windows.remove(id)
     state.waiting.remove(id)
     http.empty(204)

@@ -1,0 +1,37 @@
+// Taking a window's sashes out and putting them back. Each is refused if it would break a rule,
+// whether or not it's what the plan said.
+import error
+import ./days { Day }
+import ./house { Name }
+import ./refusals
+import ./repair { Absence }
+import ./state { State }
+
+pub fn collect(edit state: State, id: Name, panel_id: Name, today: Day) {
+  window = state.windows.get(id) else fail refusals.unknown("window", id)
+  panel = state.panels.get(panel_id) else fail refusals.unknown("panel", panel_id)
+  if state.away.has(id) { fail refusals.window_away(id) }
+  waiting = state.waiting.get(id) else fail refusals.no_estimate(id)
+  if not panel.fits(window) { fail refusals.misfit(panel_id, id) }
+  if state.window_holding(panel_id) is some(holder) { fail refusals.panel_in_use(panel_id, holder) }
+  if state.away.size() >= state.workshop.capacity {
+    fail error.conflict("The workshop is full.", code: "workshop_full")
+  }
+
+  absence = Absence.begin(waiting.estimate, panel_id, today)
+  back = state.workshop.next_visit(absence.ready())
+  for (_, event) in state.coming_events(today) {
+    if event.span.overlaps(today, back) and event.needs(window) {
+      fail refusals.needed_for_event(id, event.title, back)
+    }
+  }
+
+  state.waiting.remove(id)
+  state.away.insert(id, absence)
+}
+
+pub fn put_back(edit state: State, id: Name, today: Day) {
+  absence = state.away.get(id) else fail refusals.not_away(id)
+  if today < absence.ready() { fail refusals.not_dry(id, absence.ready()) }
+  state.away.remove(id)
+}
