@@ -66,6 +66,14 @@ pub fn not_dry(window: Str, ready: Day) -> Error {
   ])
 }
 
+pub fn drying_shortened(sash: Str, drying_days: Int) -> Error {
+  error.with_sentence(
+    error.conflict(code: "drying_shortened"),
+    `The {sash} sash needs at least {days} days to dry.`,
+    [("sash", sash), ("days", "{drying_days}")],
+  )
+}
+
 pub fn needed_for_event(window: Str, title: Str, back: Day) -> Error {
   error.with_sentence(
     error.conflict(code: "needed_for_event"),

@@ -1,7 +1,7 @@
 // A window's repair. It has one record for both sashes, so they can't be in different places.
 import json { Json }
 import ./days { Day }
-import ./house { Name }
+import ./house { Name, Title }
 
 // These are calendar days.
 pub type WorkDays = Int where 0 <= it <= 365
@@ -26,9 +26,27 @@ pub data Progress { work_ends: Day, drying_days: DryingDays }
 
 pub fn Progress.dry_on(self) -> Day { @work_ends + @drying_days }
 
+// What the joiner has learned about a sash since it was collected. What's left out stays as it was.
+pub data Revision { work_days_left: WorkDays? = none, drying_days: DryingDays? = none }
+
+// Returns none if the revision would shorten the drying. More work is counted from today, and the
+// drying starts again after it, so days that the sash has already spent drying don't count.
+pub fn Progress.revised(self, revision: Revision, today: Day) -> Progress? {
+  drying_days = revision.drying_days else @drying_days
+  if drying_days < @drying_days { return none }
+  work_ends = if revision.work_days_left is some(left) { today + left } else { @work_ends }
+  Progress { work_ends, drying_days }
+}
+
 // A window whose sashes are in the workshop. It keeps its panel until they're back, however long
 // that takes.
-pub data Absence { panel: Name, left: Day, upper: Progress, lower: Progress }
+pub data Absence {
+  panel: Name,
+  left: Day,
+  upper: Progress,
+  lower: Progress,
+  reason: Title? = none,  // for the latest revision
+}
 
 pub fn Absence.begin(estimate: Estimate, panel: Name, today: Day) -> Absence {
   Estimate { upper, lower } = estimate

@@ -1,12 +1,14 @@
-// The routes for the joiner's estimates.
+// The routes for the joiner's estimates, and for revising them once the sashes are on the bench.
 import error
 import json { Json }
+import time
 import server/http { Request, Response, SignedIn }
 import server/verbs { Verbs }
 import ./access { Joiner }
-import ./house { Name }
+import ./days
+import ./house { Name, Title }
 import ./refusals
-import ./repair { Estimate, SashEstimate, Waiting }
+import ./repair { Absence, Estimate, Progress, Revision, SashEstimate, Waiting }
 import ./state { database }
 
 pub fn add_routes(edit router: http.Router<Text>) {
@@ -15,6 +17,7 @@ pub fn add_routes(edit router: http.Router<Text>) {
   // allow(mass-assignment): the joiner sets every field of an estimate
   router.write("PUT /repairs/:window", enter)
   router.write("DELETE /repairs/:window", withdraw)
+  router.write("POST /repairs/:window/revisions", revise)
 }
 
 data WaitingReply is Json {
@@ -24,7 +27,19 @@ data WaitingReply is Json {
   days_needed: Int,
 }
 
-data RepairList is Json { waiting: List<WaitingReply> }
+data SashReply { work_ends: time.Date, drying_days: Int, dry_on: time.Date }
+
+data AwayReply is Json {
+  window: Text,
+  panel: Name,
+  left_on: time.Date,
+  ready_on: time.Date,
+  upper: SashReply,
+  lower: SashReply,
+  reason: Title?,
+}
+
+data RepairList is Json { away: List<AwayReply>, waiting: List<WaitingReply> }
 
 fn describe_waiting(window: Str, estimate: Estimate) -> WaitingReply {
   WaitingReply {
@@ -35,9 +50,30 @@ fn describe_waiting(window: Str, estimate: Estimate) -> WaitingReply {
   }
 }
 
+fn describe_sash(sash: Progress) -> SashReply {
+  SashReply {
+    work_ends: days.date(sash.work_ends),
+    drying_days: sash.drying_days,
+    dry_on: days.date(sash.dry_on()),
+  }
+}
+
+fn describe_away(window: Str, absence: Absence) -> AwayReply {
+  AwayReply {
+    window,
+    panel: absence.panel,
+    left_on: days.date(absence.left),
+    ready_on: days.date(absence.ready()),
+    upper: describe_sash(absence.upper),
+    lower: describe_sash(absence.lower),
+    reason: absence.reason,
+  }
+}
+
 fn list(_: SignedIn<Text>, request: Request) -> RepairList {
   database.read(request, state => {
     RepairList {
+      away: state.away.all().to_list().map(((window, absence)) => describe_away(window, absence)),
       waiting: state.queue().map(((window, waiting)) => describe_waiting(window, waiting.estimate)),
     }
   })
@@ -61,5 +97,30 @@ fn withdraw(joiner: Joiner, request: Request, window: Name) -> Response {
     if not state.waiting.has(window) { fail error.not_found() }
     state.waiting.remove(window)
     http.empty(204)
+  })
+}
+
+data SentRevision is Json {
+  upper: Revision = Revision {},
+  lower: Revision = Revision {},
+  reason: Title,
+}
+
+fn revise(joiner: Joiner, request: Request, window: Name, sent: SentRevision) -> Response {
+  error.check(
+    sent.upper != Revision {} or sent.lower != Revision {},
+    "a revision has to give work_days_left or drying_days for a sash",
+  )
+  database.write(request, joiner.caller, (state, tx) => {
+    today = days.of(tx.now)
+    if not state.windows.has(window) { fail error.not_found() }
+    was = state.away.get(window) else fail refusals.not_away(window)
+    upper = was.upper.revised(sent.upper, today)
+      else fail refusals.drying_shortened("upper", was.upper.drying_days)
+    lower = was.lower.revised(sent.lower, today)
+      else fail refusals.drying_shortened("lower", was.lower.drying_days)
+    absence = Absence { ..was, upper, lower, reason: sent.reason }
+    state.away.put(window, absence)
+    http.json_of(200, describe_away(window, absence))
   })
 }

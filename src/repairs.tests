@@ -1,5 +1,8 @@
-import server/scenarios
-import ./scenes { enter_estimate, joiner, manager, set_up_house, with_server }
+import server/scenarios { day, wait }
+import ./scenes {
+  collect, enter_estimate, joiner, manager, put_back, refusal, send_revision, set_up_house,
+  with_server,
+}
 
 with scenarios
 
@@ -33,5 +36,54 @@ test "an estimate can be withdrawn, and goes when its window does" {
     expect joiner().delete("/repairs/study-1").status() == 204
     expect manager().delete("/windows/library-1").status() == 204
     expect manager().get("/repairs").int_at("waiting.size") == 0
+  })
+}
+
+// library-1 leaves on March 1. Its lower sash is to be worked on until the 8th, and dry on the
+// 15th.
+fn with_window_away(scene: fn()) {
+  with_server(() => {
+    set_up_house()
+    expect enter_estimate("library-1", 7, 7).status() == 200
+    expect collect("library-1", "small").status() == 201
+    scene()
+  })
+}
+
+test "rot that turns up during the drying starts it again in full" {
+  with_window_away(() => {
+    wait(day * 12)
+    expect send_revision("library-1", `"lower":{"work_days_left":2}`).text_at("ready_on")
+      == "2027-03-22"
+    expect manager().get("/repairs").text_at("away.0.reason") == "Hidden rot"
+    wait(day * 8)
+    expect refusal(put_back("library-1")) == "not_dry"
+    wait(day)
+    expect put_back("library-1").status() == 201
+  })
+}
+
+test "rot in one sash keeps the other away too" {
+  with_window_away(() => {
+    revised = send_revision("library-1", `"upper":{"work_days_left":20,"drying_days":5}`)
+    expect revised.text_at("lower.dry_on") == "2027-03-15"
+      and revised.text_at("ready_on") == "2027-03-26"
+    wait(day * 14)
+    expect refusal(put_back("library-1")) == "not_dry"
+  })
+}
+
+test "work can end early, but drying can only grow" {
+  with_window_away(() => {
+    wait(day * 3)
+    expect send_revision("library-1", `"lower":{"work_days_left":0}`).text_at("ready_on")
+      == "2027-03-11"
+    expect refusal(send_revision("library-1", `"lower":{"drying_days":6}`)) == "drying_shortened"
+    wait(day * 3)
+    expect send_revision("library-1", `"lower":{"drying_days":9}`).text_at("ready_on")
+      == "2027-03-13"
+    expect send_revision("library-1", `"lower":{"work_days_left":-1}`).status() == 400
+    expect send_revision("library-1", `"lower":{}`).status() == 400
+    expect refusal(send_revision("library-2", `"lower":{"drying_days":9}`)) == "not_away"
   })
 }

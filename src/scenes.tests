@@ -73,3 +73,8 @@ pub fn collect(window: Str, panel: Str) -> Reply {
 pub fn put_back(window: Str) -> Reply {
   joiner().post("/visits", `{"returned":["` + window + `"]}`)
 }
+
+// `sashes` is JSON, such as `"lower":{"work_days_left":9}`.
+pub fn send_revision(window: Str, sashes: Str) -> Reply {
+  joiner().post("/repairs/{window}/revisions", `{"reason":"Hidden rot",` + sashes + "}")
+}

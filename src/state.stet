@@ -3,7 +3,7 @@ import server/saved_state { Tx }
 import server/store
 import ./days { Day }
 import ./house { Event, House, Name, Panel, Window }
-import ./repair { Absence, Visit, Waiting }
+import ./repair { Absence, Progress, Visit, Waiting }
 import ./workshop { Workshop }
 
 pub const max_panels = 50
@@ -62,6 +62,11 @@ fn State.panel_fits(self, panel_id: Name, window_id: Name) -> Bool {
     and panel.fits(window)
 }
 
+// Saying that the work ended on some earlier day would cut the drying as surely as lowering it.
+fn keeps_drying(was: Progress, now: Progress, today: Day) -> Bool {
+  now.drying_days >= was.drying_days and (now.work_ends == was.work_ends or now.work_ends >= today)
+}
+
 pub State is saved_state.Stored {
   fn rules(before: State, after: State, edit tx: Tx) {
     // A new table won't compile until it's listed here. Give it a rule, or write `name: _`.
@@ -77,6 +82,14 @@ pub State is saved_state.Stored {
     })
 
     tx.guard_rule("a window only comes back once it's dry", returned_dry)
+
+    drying_kept = away.all_changes(before.away, (_, was, now) => match (was, now) {
+      (some(earlier), some(later)) => keeps_drying(earlier.upper, later.upper, today)
+        and keeps_drying(earlier.lower, later.lower, today)
+      else => true
+    })
+
+    tx.guard_rule("drying time is never shortened", drying_kept)
 
     tx.guard_rule("panel quota", panels.size() <= max_panels, message: "There are too many panels.")
     tx.guard_rule(
