@@ -9,6 +9,7 @@ import ./days { Day, Span }
 import ./house { Event, Name, Rooms, Title, Views }
 import ./refusals
 import ./state { database, State }
+import ./warnings { LateWindow, Outlook }
 
 pub fn add_routes(edit router: http.Router<Text>) {
   router.read("GET /events", list)
@@ -25,11 +26,12 @@ data EventReply is Json {
   last_day: time.Date,
   rooms: List<Name>,
   views: List<Name>,
+  late_windows: List<LateWindow>,
 }
 
 data EventList is Json { events: List<EventReply> }
 
-fn describe(id: Str, event: Event) -> EventReply {
+fn describe(outlook: Outlook, id: Str, event: Event) -> EventReply {
   EventReply {
     id,
     title: event.title,
@@ -37,18 +39,26 @@ fn describe(id: Str, event: Event) -> EventReply {
     last_day: days.date(event.span.last),
     rooms: event.rooms.keys(),
     views: event.views.keys(),
+    late_windows: outlook.late_windows(event),
   }
 }
 
 fn list(_: SignedIn<Text>, request: Request) -> EventList {
   today = days.of(Clock.now())
   database.read(request, state => {
-    EventList { events: state.coming_events(today).map(((id, event)) => describe(id, event)) }
+    outlook = Outlook(state, today)
+    EventList {
+      events: state.coming_events(today).map(((id, event)) => describe(outlook, id, event)),
+    }
   })
 }
 
 fn show(_: SignedIn<Text>, request: Request, id: Str) -> EventReply {
-  database.read(request, state => describe(id, error.found(state.events.get(id))))
+  today = days.of(Clock.now())
+  database.read(
+    request,
+    state => describe(Outlook(state, today), id, error.found(state.events.get(id))),
+  )
 }
 
 data SentEvent is Json {
@@ -73,18 +83,20 @@ fn SentEvent.to_event(self, state: State, today: Day) -> Event {
 
 fn book(manager: Manager, request: Request, sent: SentEvent) -> Response {
   database.write(request, manager.caller, (state, tx) => {
-    (id, event) = (tx.new_id(), sent.to_event(state, days.of(tx.now)))
+    today = days.of(tx.now)
+    (id, event) = (tx.new_id(), sent.to_event(state, today))
     state.events.insert(id, event)
-    http.json_of(201, describe(id, event))
+    http.json_of(201, describe(Outlook(state, today), id, event))
   })
 }
 
 fn change(manager: Manager, request: Request, id: Str, sent: SentEvent) -> Response {
   database.write(request, manager.caller, (state, tx) => {
     if not state.events.has(id) { fail error.not_found() }
-    event = sent.to_event(state, days.of(tx.now))
+    today = days.of(tx.now)
+    event = sent.to_event(state, today)
     state.events.put(id, event)
-    http.json_of(200, describe(id, event))
+    http.json_of(200, describe(Outlook(state, today), id, event))
   })
 }
 

@@ -1,5 +1,6 @@
 // The routes for the joiner's estimates, and for revising them once the sashes are on the bench.
 import error
+import format
 import json { Json }
 import time
 import server/http { Request, Response, SignedIn }
@@ -10,6 +11,7 @@ import ./house { Name, Title }
 import ./refusals
 import ./repair { Absence, Estimate, Progress, Revision, SashEstimate, Waiting }
 import ./state { database }
+import ./warnings { Threat }
 
 pub fn add_routes(edit router: http.Router<Text>) {
   router.read("GET /repairs", list)
@@ -106,6 +108,8 @@ data SentRevision is Json {
   reason: Title,
 }
 
+data Revised is Json { repair: format.Flat<AwayReply>, threats: List<Threat> }
+
 fn revise(joiner: Joiner, request: Request, window: Name, sent: SentRevision) -> Response {
   error.check(
     sent.upper != Revision {} or sent.lower != Revision {},
@@ -121,6 +125,9 @@ fn revise(joiner: Joiner, request: Request, window: Name, sent: SentRevision) ->
       else fail refusals.drying_shortened("lower", was.lower.drying_days)
     absence = Absence { ..was, upper, lower, reason: sent.reason }
     state.away.put(window, absence)
-    http.json_of(200, describe_away(window, absence))
+    http.json_of(200, Revised {
+      repair: format.Flat(describe_away(window, absence)),
+      threats: warnings.all(state, today),
+    })
   })
 }

@@ -4,6 +4,7 @@ import server/store
 import ./days { Day }
 import ./house { Event, House, Name, Panel, Window }
 import ./repair { Absence, Progress, Visit, Waiting }
+import ./threats { AwayWindow }
 import ./workshop { Workshop }
 
 pub const max_panels = 50
@@ -54,6 +55,18 @@ AwayIndexes is store.Indexes<Name, Absence> {
 pub fn State.window_holding(self, panel: Name) -> Name? {
   (window, _) = try @away.find(it => it.panel, panel)
   window
+}
+
+pub fn State.away_windows(self) -> List<AwayWindow> {
+  @away.all().to_list().map(((id, absence)) => {
+    window = @windows.get(id) else panic("a window can't be removed while it's away")
+    AwayWindow { id, window, panel: absence.panel, left: absence.left, ready: absence.ready() }
+  })
+}
+
+// Once today's visit is recorded, the joiner isn't expected to come again today.
+pub fn State.first_open_day(self, today: Day) -> Day {
+  if @visits.count_under(today) > 0 { today + 1 } else { today }
 }
 
 fn State.panel_fits(self, panel_id: Name, window_id: Name) -> Bool {

@@ -1,5 +1,6 @@
 // The routes for the joiner's visits to the house.
 import error
+import format
 import json { Json }
 import time
 import server/http { Request, Response, SignedIn }
@@ -10,6 +11,7 @@ import ./handover
 import ./house { Name }
 import ./repair { Collection, Visit }
 import ./state { database }
+import ./warnings { Threat }
 import ./workshop { Workshop }
 
 pub fn add_routes(edit router: http.Router<Text>) {
@@ -52,6 +54,8 @@ fn list(_: SignedIn<Text>, request: Request, wanted: Page) -> VisitList {
 
 data SentVisit is Json { returned: List<Name> = [], collected: List<Collection> = [] }
 
+data Recorded is Json { visit: format.Flat<VisitReply>, threats: List<Threat> }
+
 // The returns come first, so that their panels and their room in the workshop can go to the next
 // batch. If any part is refused, none of the visit is saved.
 fn record(joiner: Joiner, request: Request, sent: SentVisit) -> Response {
@@ -66,6 +70,9 @@ fn record(joiner: Joiner, request: Request, sent: SentVisit) -> Response {
 
     visit = Visit { returned: sent.returned, collected: sent.collected }
     state.visits.insert((today, tx.new_id()), visit)
-    http.json_of(201, describe(today, visit))
+    http.json_of(201, Recorded {
+      visit: format.Flat(describe(today, visit)),
+      threats: warnings.all(state, today),
+    })
   })
 }

@@ -1,0 +1,71 @@
+import server/scenarios { day, wait }
+import ./scenes {
+  collect, enter_estimate, event, joiner, manager, put_back, send_revision, set_up_house,
+  with_server,
+}
+
+with scenarios
+
+// Both windows leave on March 1, and are due back on Monday the 15th. Only the study's is seen from
+// the lawn.
+fn with_windows_away(scene: fn()) {
+  with_server(() => {
+    set_up_house()
+    for (window, panel) in [("library-1", "small"), ("study-1", "large")] {
+      expect enter_estimate(window, 7, 7).status() == 200
+      expect collect(window, panel).status() == 201
+    }
+
+    scene()
+  })
+}
+
+fn book(date: Str, places: Str) -> Text {
+  manager().post("/events", event(date, date, places)).text_at("id")
+}
+
+test "rot names the windows that will miss an event, and no others" {
+  with_windows_away(() => {
+    party = book("2027-03-20", `"views":["lawn"]`)
+    expect send_revision("library-1", `"lower":{"work_days_left":30}`).int_at("threats.size") == 0
+
+    revised = send_revision("study-1", `"lower":{"work_days_left":30}`)
+    expect revised.int_at("threats.size") == 1 and revised.text_at("threats.0.event") == party
+    expect revised.json_at("threats.0.late_windows")
+      == `[{"window":"study-1","ready_on":"2027-04-07","earliest_return":"2027-04-12","extra_visit_would_help":false}]`
+    expect manager().get("/events").text_at("events.0.late_windows.0.window") == "study-1"
+  })
+}
+
+test "an event that's booked too soon names every window that can't be back" {
+  with_windows_away(() => {
+    places = `"rooms":["library"],"views":["lawn"]`
+    booked = manager().post("/events", event("2027-03-15", "2027-03-15", places))
+    expect booked.status() == 201 and booked.int_at("late_windows.size") == 2
+
+    moved =
+      manager().put("/events/{booked.text_at("id")}", event("2027-03-16", "2027-03-16", places))
+    expect moved.int_at("late_windows.size") == 0
+  })
+}
+
+test "a missed visit is a delay too, and an extra one makes up for it" {
+  with_windows_away(() => {
+    reading = book("2027-03-18", `"rooms":["library"]`)
+    wait(day * 14)
+    expect manager().get("/events/{reading}").int_at("late_windows.size") == 0
+    wait(day)
+    expect manager().get("/events/{reading}").json_at("late_windows.0.extra_visit_would_help")
+      == "true"
+    expect put_back("library-1").status() == 201
+    expect manager().get("/events/{reading}").int_at("late_windows.size") == 0
+  })
+}
+
+test "a window that a visit leaves behind is named at once" {
+  with_windows_away(() => {
+    _ = book("2027-03-18", `"rooms":["library"]`)
+    wait(day * 14)
+    expect put_back("study-1").text_at("threats.0.late_windows.0.window") == "library-1"
+  })
+}
