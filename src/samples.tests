@@ -1,0 +1,15 @@
+// Small windows and panels, with so few sizes that they often compete.
+import ./house { Extent, Name, Panel, Window }
+
+pub type Width = Int where 1 <= it <= 4
+
+pub fn window(width: Width, room: Name = "hall") -> Window {
+  Window { room, width_mm: width, height_mm: 1 }
+}
+
+pub fn panel(one_end: Width, other_end: Width) -> Panel {
+  Panel {
+    width_mm: Extent { min: min(one_end, other_end), max: max(one_end, other_end) },
+    height_mm: Extent { min: 1, max: 1 },
+  }
+}
