@@ -1,5 +1,6 @@
-// Small windows and panels, with so few sizes that they often compete.
-import ./house { Extent, Name, Panel, Window }
+// Small windows, panels and events. There are so few sizes that they often compete.
+import ./days { Day, Span }
+import ./house { Event, Extent, Name, Panel, Window }
 
 pub type Width = Int where 1 <= it <= 4
 
@@ -12,4 +13,8 @@ pub fn panel(one_end: Width, other_end: Width) -> Panel {
     width_mm: Extent { min: min(one_end, other_end), max: max(one_end, other_end) },
     height_mm: Extent { min: 1, max: 1 },
   }
+}
+
+pub fn event(first: Day, last: Day, room: Name = "hall") -> Event {
+  Event { title: "Wedding", span: Span { first, last }, rooms: Set.of([room]), views: Set() }
 }
