@@ -1,0 +1,157 @@
+import ./house { Name }
+import ./samples { event, panel, window, Width }
+import ./workshop { BatchWait, Weekday }
+
+// Day 4 is a Monday, and so are 11, 18, 25 and 32.
+fn mondays(
+  jobs: [(Window, Stage)],
+  panels: [Panel],
+  events: [Event] = [],
+  wait: BatchWait = 0,
+) -> Problem {
+  Problem {
+    windows: jobs.map(job => job.0),
+    stages: jobs.map(job => job.1),
+    panels,
+    events,
+    workshop: Workshop { capacity: 4, visit_days: [:monday], batch_wait_days: wait },
+    start: 4,
+    last_collection: 400,
+  }
+}
+
+fn trips(problem: Problem) -> List<(Day, Day)> {
+  schedule(problem).filter_map(slot => slot.map(booking => (booking.out, booking.back)))
+}
+
+test "a panel goes to the next window on the visit that frees it" {
+  jobs: List<(Window, Stage)> = [
+    (window(1), :waiting(10)),
+    (window(1), :waiting(7)),
+    (window(2), :waiting(7)),
+  ]
+  expect trips(mondays(jobs, [panel(1, 1)])) == [(4, 18), (18, 25)]
+}
+
+test "a window that an event holds up lets the next one go first" {
+  jobs: List<(Window, Stage)> = [(window(1), :waiting(14)), (window(1, "attic"), :waiting(7))]
+  expect trips(mondays(jobs, [panel(1, 1)], [event(19, 19)])) == [(4, 18), (18, 25)]
+  expect trips(mondays(jobs, [panel(1, 1)], [event(18, 18)])) == [(25, 39), (4, 11)]
+}
+
+test "a dry window waits to share a trip, unless that's too long or it's needed" {
+  jobs: List<(Window, Stage)> = [(window(1), :waiting(7)), (window(1, "attic"), :waiting(21))]
+  panels = [panel(1, 1), panel(1, 1)]
+  expect trips(mondays(jobs, panels, wait: 14)) == [(4, 25), (4, 25)]
+  expect trips(mondays(jobs, panels, wait: 13)) == [(4, 11), (4, 25)]
+  expect trips(mondays(jobs, panels, [event(25, 25)], wait: 14)) == [(4, 11), (4, 25)]
+}
+
+test "an overdue window keeps its panel until the next visit" {
+  jobs: List<(Window, Stage)> = [(window(1), :away(0, -30, -9)), (window(1), :waiting(7))]
+  expect trips(Problem { ..mondays(jobs, [panel(1, 1)]), start: 5 }) == [(-30, 11), (11, 18)]
+}
+
+type Soon = Int where 0 <= it <= 60
+type Length = Int where 1 <= it <= 25
+type Few = Int where 1 <= it <= 4
+
+data Drawn {
+  waiting: List<(Width, Bool, Length)>,
+  panels: [(Width, Width, (Bool, Length)?); 4],  // Each may be in a window already.
+  events: List<(Soon, Few, Bool)>,
+  capacity: Few,
+  visit_days: [Weekday; 2],
+  wait: BatchWait,
+}
+
+fn room(is_hall: Bool) -> Name {
+  if is_hall { "hall" } else { "attic" }
+}
+
+fn Drawn.problem(self) -> Problem {
+  var jobs = List<(Window, Stage)>()
+  for at, (width, _, holder) in @panels {
+    if holder is some((is_hall, length)) {
+      jobs.push((window(width, room(is_hall)), :away(at, -9, length - 5)))
+    }
+  }
+
+  for (width, is_hall, length) in @waiting.first_items(9) {
+    jobs.push((window(width, room(is_hall)), :waiting(length)))
+  }
+
+  panels = @panels.map(((one_end, other_end, _)) => panel(one_end, other_end))
+  events =
+    @events.map(((first, length, is_hall)) => event(first, first + length - 1, room(is_hall)))
+  Problem {
+    ..mondays(jobs, panels, events),
+    workshop: Workshop {
+      capacity: @capacity,
+      visit_days: copy @visit_days[..],
+      batch_wait_days: @wait,
+    },
+    last_collection: 2_000,
+  }
+}
+
+test "every window that a panel fits is booked, and living through the plan breaks no rule" (
+  drawn: Drawn,
+) {
+  problem = drawn.problem()
+  bookings = schedule(problem)
+  for at, slot in bookings {
+    expect (slot is not none) == problem.panels.any(each => each.fits(problem.windows[at]))
+  }
+
+  booked = bookings.filter_map(slot => slot)
+  for day in problem.start..=(booked.map(booking => booking.back).max() else 0) {
+    overnight = booked.filter(booking => booking.out <= day < booking.back)
+    expect Set.of(overnight.map(booking => booking.panel)).size == overnight.size
+    if booked.any(booking => booking.out == day) {
+      expect overnight.size <= problem.workshop.capacity
+    }
+
+    if booked.any(booking => booking.out == day or booking.back == day) {
+      expect problem.workshop.visits_on(day)
+    }
+  }
+
+  for at, slot in bookings {
+    booking = slot else continue
+    (opening, stage) = (problem.windows[at], problem.stages[at])
+    expect problem.panels[booking.panel].fits(opening) and booking.back >= booking.ready
+    soonest = problem.workshop.next_visit(max(booking.ready, problem.start))
+    expect booking.back == soonest
+      or booking.back - booking.ready <= problem.workshop.batch_wait_days
+    if stage is :waiting(days_needed) { expect booking.ready == booking.out + days_needed }
+    for each in problem.events {
+      if each.rooms.has(opening.room)
+          and booking.out <= each.span.last
+          and each.span.first <= booking.back {
+        expect stage is :away(_, _, _) and soonest >= each.span.first
+      }
+    }
+  }
+}
+
+test "following the plan doesn't change the rest of it" (drawn: Drawn, elapsed: Soon) {
+  problem = drawn.problem()
+  start = problem.start + elapsed
+  var windows = List<Window>(), stages = List<Stage>(), rest = List<Booking?>()
+  for at, slot in schedule(problem) {
+    booking = slot else continue
+    if booking.back < start { continue }
+    windows.push(problem.windows[at])
+    stages.push(
+      if booking.out < start {
+        :away(booking.panel, booking.out, booking.ready)
+      } else {
+        problem.stages[at]
+      }
+    )
+    rest.push(booking)
+  }
+
+  expect schedule(Problem { ..problem, windows, stages, start }) == rest
+}
