@@ -42,6 +42,11 @@ pub fn Panel.fits(self, window: Window) -> Bool {
     and @height_mm.min <= window.height_mm <= @height_mm.max
 }
 
+// Returns how many sizes of opening the panel fits.
+pub fn Panel.versatility(self) -> Int {
+  (@width_mm.max - @width_mm.min + 1) * (@height_mm.max - @height_mm.min + 1)
+}
+
 pub type Title = Text where 1 <= it.char_count() <= 200
 
 pub data Event { title: Title, span: Span, rooms: Set<Name>, views: Set<Name> }

@@ -10,6 +10,7 @@ import server/saved_state
 import ./access
 import ./events
 import ./panels
+import ./plan
 import ./refusals
 import ./repairs
 import ./state { database }
@@ -22,6 +23,7 @@ fn add_routes(edit router: http.Router<Text>) {
   events.add_routes(edit router)
   repairs.add_routes(edit router)
   visits.add_routes(edit router)
+  plan.add_routes(edit router)
   router.health("/healthz", () => true)
 }
 

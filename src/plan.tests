@@ -1,0 +1,95 @@
+import server/scenarios { day, wait }
+import ./scenes {
+  collect, enter_estimate, event, joiner, manager, send_revision, set_up_house, with_server,
+}
+
+with scenarios
+
+fn current_plan() -> Plan { json.decode<Plan>(manager().get("/plan").body) }
+
+// Returns a line for each visit, such as "2027-03-15 +library-1 -library-2/small".
+fn visit_lines() -> List<Text> {
+  current_plan().visits.map(visit => {
+    returns = visit.returns.map(each => " +{each.window}").join("")
+    collections = visit.collections.map(each => " -{each.window}/{each.panel}").join("")
+    "{visit.date}{returns}{collections}"
+  })
+}
+
+// Each window needs a week's work and a week's drying.
+fn with_estimates(scene: fn()) {
+  with_server(() => {
+    set_up_house()
+    for window in ["study-1", "ballroom-1", "library-1", "library-2"] {
+      expect enter_estimate(window, 7, 7).status() == 200
+    }
+
+    scene()
+  })
+}
+
+test "each visit returns one batch and collects the next" {
+  with_estimates(() => {
+    expect visit_lines() == [
+      "2027-03-01 -study-1/small -ballroom-1/large",
+      "2027-03-15 +study-1 +ballroom-1 -library-1/small",
+      "2027-03-29 +library-1 -library-2/small",
+      "2027-04-12 +library-2",
+    ]
+  })
+}
+
+test "rot moves the windows that wait for the panel, and keeps them clear of their events" {
+  with_estimates(() => {
+    expect collect("library-1", "small").status() == 201
+    expect collect("study-1", "large").status() == 201
+    expect manager()
+        .post("/events", event("2027-04-03", "2027-04-03", `"rooms":["library"]`))
+        .status()
+      == 201
+    expect visit_lines() == [
+      "2027-03-15 +library-1 +study-1 -ballroom-1/large -library-2/small",
+      "2027-03-29 +ballroom-1 +library-2",
+    ]
+
+    wait(day * 4)
+    expect send_revision("library-1", `"lower":{"work_days_left":24}`).status() == 200
+    expect visit_lines() == [
+      "2027-03-15 +study-1 -ballroom-1/large",
+      "2027-04-05 +library-1 +ballroom-1 -library-2/small",
+      "2027-04-19 +library-2",
+    ]
+
+    expect current_plan().threats.map(threat => threat.late_windows.map(late => late.window))
+      == [["library-1"]]
+  })
+}
+
+test "a visit that isn't made moves to the next visiting day" {
+  with_estimates(() => {
+    wait(day)
+    expect visit_lines()[0] == "2027-03-08 -study-1/small -ballroom-1/large"
+  })
+}
+
+test "the plan says why a window has no place in it" {
+  with_estimates(() => {
+    expect joiner().delete("/panels/large").status() == 204
+    expect manager()
+        .post("/events", event("2027-03-01", "9999-12-31", `"rooms":["study"]`))
+        .status()
+      == 201
+    expect current_plan().unplanned == [
+      Unplanned { window: "study-1", reason: :no_free_dates },
+      Unplanned { window: "ballroom-1", reason: :no_fitting_panel },
+    ]
+  })
+}
+
+test "the most particular panel is used first, which leaves the versatile one free" {
+  with_server(() => {
+    set_up_house()
+    expect enter_estimate("study-1", 7, 7).status() == 200
+    expect visit_lines()[0] == "2027-03-01 -study-1/small"
+  })
+}
