@@ -65,7 +65,7 @@ data SentEvent is Json {
   title: Title,
   first_day: time.Date,
   last_day: time.Date,
-  rooms: Rooms = [],
+  rooms: Rooms = Set(),
   views: Views = [],
 }
 
@@ -77,8 +77,11 @@ fn SentEvent.to_event(self, state: State, today: Day) -> Event {
     fail error.conflict("The event is already over.", code: "event_over")
   }
 
-  if state.house.first_unknown(@rooms, @views) is some(place) { fail refusals.unknown_place(place) }
-  Event { title: @title, span: Span { first, last }, rooms: Set.of(@rooms), views: Set.of(@views) }
+  if state.house.first_unknown(@rooms.keys(), @views) is some(place) {
+    fail refusals.unknown_place(place)
+  }
+
+  Event { title: @title, span: Span { first, last }, rooms: @rooms, views: Set.of(@views) }
 }
 
 fn book(manager: Manager, request: Request, sent: SentEvent) -> Response {

@@ -20,7 +20,7 @@ pub data Panel is Json { width_mm: Extent, height_mm: Extent }
 // use it, since a misspelled one would let a window go out over an event unnoticed.
 pub data House is Json { rooms: Rooms, views: Views }
 
-pub type Rooms = List<Name> where it.size <= 300, "can have at most 300 rooms"
+pub type Rooms = Set<Name> where it.size <= 300, "can have at most 300 rooms"
 pub type Views = List<Name> where it.size <= 20, "can have at most 20 views"
 
 // Returns the first of these rooms and views that the house doesn't have.
@@ -49,7 +49,7 @@ pub fn Panel.versatility(self) -> Int {
 
 pub type Title = Text where 1 <= it.char_count() <= 200
 
-pub data Event { title: Title, span: Span, rooms: Set<Name>, views: Set<Name> }
+pub data Event { title: Title, span: Span, rooms: Rooms, views: Set<Name> }
 
 // Returns whether the window has to have its sashes in for this event.
 pub fn Event.needs(self, window: Window) -> Bool {

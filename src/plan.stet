@@ -13,7 +13,10 @@ import ./warnings { Threat }
 // Collections are planned up to ten years ahead.
 const horizon_days = 3_653
 
-pub fn add_routes(edit router: http.Router<Text>) { router.read("GET /plan", show) }
+pub fn add_routes(edit router: http.Router<Text>) {
+  // At the largest sizes a plan takes a second or two, which is over the usual limit.
+  router.with(http.Options { slow: :finish }, group => group.read("GET /plan", show))
+}
 
 data Return { window: Name, panel: Name }
 data Collection { window: Name, panel: Name, ready_on: time.Date, back_on: time.Date }

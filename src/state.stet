@@ -12,7 +12,7 @@ pub const max_windows = 1_000
 pub const max_coming_events = 1_000
 
 pub type State {
-  pub house: House = House { rooms: [], views: [] },
+  pub house: House = House { rooms: Set(), views: [] },
   pub workshop: Workshop = workshop.usual,
   pub windows: store.Table<Name, Window> = store.Table(),
   pub panels: store.Table<Name, Panel> = store.Table(),

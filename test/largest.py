@@ -1,0 +1,112 @@
+#!/usr/bin/env python3
+"""Fills the built server to every limit, sends each kind of request, and kills it once."""
+import datetime
+import http.client
+import json
+import os
+import subprocess
+import time
+
+TOKENS = {"manager": "a-token-for-the-manager", "joiner": "a-token-for-the-joiner"}
+TODAY = datetime.datetime.now(datetime.timezone.utc).date()
+slowest = {}
+
+
+def start():
+    global server, connection
+    tokens = {f"{role.upper()}_TOKENS": f"{role}:{token}" for role, token in TOKENS.items()}
+    server = subprocess.Popen([os.environ["PROGRAM"]], env=os.environ | tokens, stdout=subprocess.PIPE)
+    assert server.stdout.readline(), "the server didn't start"
+    connection = http.client.HTTPConnection("127.0.0.1", int(os.environ["PORT"]), timeout=60)
+
+
+def call(role, method, path, body=None, status=200):
+    began = time.monotonic()
+    headers = {"authorization": f"Bearer {TOKENS[role]}", "content-type": "application/json"}
+    connection.request(method, path, None if body is None else json.dumps(body), headers)
+    reply = connection.getresponse()
+    text = reply.read()
+    assert reply.status == status, (method, path, reply.status, text[:300])
+    route = f"{method} /{path.split('/')[1]}"
+    slowest[route] = max(slowest.get(route, 0), time.monotonic() - began)
+    return json.loads(text) if text else None
+
+
+def names(kind, count):
+    return [f"{kind}-{number:0{39 - len(kind)}}" for number in range(count)]
+
+
+ROOMS, VIEWS = names("room", 300), names("view", 20)
+WINDOWS, PANELS = names("window", 1000), names("panel", 50)
+HOUSE = {"rooms": ROOMS, "views": VIEWS}
+PANEL = {"width_mm": {"min": 1, "max": 10_000}, "height_mm": {"min": 1, "max": 10_000}}
+WINDOW = {"room": ROOMS[-1], "views": VIEWS, "width_mm": 900, "height_mm": 1500}
+
+
+def estimate(work_days, drying_days):
+    sash = {"work_days": work_days, "drying_days": drying_days}
+    return {"upper": sash, "lower": sash}
+
+
+def event(days_ahead):
+    """It names as many places as it can, and needs a window only by the last that's looked at."""
+    date = str(TODAY + datetime.timedelta(days_ahead))
+    return {"title": "é" * 200, "first_day": date, "last_day": date, "rooms": ROOMS[:-1], "views": VIEWS[-1:]}
+
+
+def fill():
+    call("manager", "PUT", "/house", HOUSE)
+    week = "monday tuesday wednesday thursday friday saturday sunday".split()
+    call("joiner", "PUT", "/workshop", {"capacity": 50, "visit_days": week, "batch_wait_days": 60})
+    for panel in PANELS:
+        call("joiner", "PUT", f"/panels/{panel}", PANEL)
+    for window in WINDOWS:
+        call("manager", "PUT", f"/windows/{window}", WINDOW)
+        call("joiner", "PUT", f"/repairs/{window}", estimate(365, 120))
+    call("manager", "PUT", "/windows/one-too-many", WINDOW, 409)
+
+
+def check():
+    fill()
+    assert call("manager", "GET", "/plan")["visits"]
+
+    # With one useful panel, every day's matching tries all the others for every window.
+    for panel in PANELS[1:]:
+        call("joiner", "PUT", f"/panels/{panel}", PANEL | {"height_mm": {"min": 1, "max": 1}})
+    assert len(call("manager", "GET", "/plan")["unplanned"]) == 992
+    for panel in PANELS[1:]:
+        call("joiner", "PUT", f"/panels/{panel}", PANEL)
+
+    batch = [{"window": window, "panel": panel} for window, panel in zip(WINDOWS, PANELS[:49])]
+    call("joiner", "POST", "/visits", {"collected": batch}, 201)
+
+    # Half of the events are threatened by every window that's away, and the rest leave no gap for
+    # the others, so the planner has to try every window on every day of its ten years.
+    for days_ahead in [2 + n % 400 for n in range(500)] + [500 + 7 * n for n in range(500)]:
+        call("manager", "POST", "/events", event(days_ahead), 201)
+    call("manager", "POST", "/events", event(9), 409)
+    rot = {"lower": {"work_days_left": 365}, "reason": "Rot"}
+    threats = call("joiner", "POST", f"/repairs/{WINDOWS[0]}/revisions", rot)["threats"]
+    assert len(threats) == 500 and all(len(threat["late_windows"]) == 49 for threat in threats)
+
+    call("manager", "PUT", "/house", HOUSE)
+    assert len(call("manager", "GET", "/plan")["unplanned"]) == 951
+    assert len(call("joiner", "GET", "/events")["events"]) == 1000
+    assert len(call("joiner", "GET", "/windows")["windows"]) == 1000
+    repairs = call("manager", "GET", "/repairs")
+
+    server.kill()
+    server.wait()
+    start()
+    assert call("manager", "GET", "/repairs") == repairs
+    server.terminate()
+    assert server.wait(30) == 0
+
+
+start()
+try:
+    check()
+finally:
+    server.kill()
+for route, seconds in slowest.items():
+    print(f"{route}: at most {seconds * 1000:.0f} ms")
