@@ -1,0 +1,43 @@
+// These tests break each rule in `State.rules` on purpose. The routes never do, so nothing else
+// would notice if a rule were weakened.
+import ./samples
+
+// The window "a" is away with the panel "p". Its work ends on day 10, and it's dry on day 15.
+fn is_allowed(today: Day, make_edit: fn(edit State)) -> Bool {
+  sash = Progress { work_ends: 10, drying_days: 5 }
+  var before = State {}
+  before.windows.put("a", samples.window(2))
+  before.panels.put("p", samples.panel(1, 2))
+  before.panels.put("wide", samples.panel(3, 4))
+  before.away.put("a", Absence { panel: "p", left: 0, upper: sash, lower: sash })
+
+  var after = copy before, tx = saved_state.fake_tx("joe", days.date(today).start_of_day())
+  make_edit(edit after)
+  saved_state.run_rules(before, after, edit tx)
+  tx.broken_rule is none
+}
+
+fn may_revise(today: Day, change: fn(edit Absence)) -> Bool {
+  is_allowed(today, state => { _ = state.away.update("a", change) })
+}
+
+test "every open window has a panel that fits" {
+  expect is_allowed(1, state => state.panels.remove("wide"))
+  expect not is_allowed(1, state => state.panels.remove("p"))
+  expect not is_allowed(1, state => state.panels.put("p", samples.panel(1, 1)))
+  expect not is_allowed(1, state => state.windows.put("a", samples.window(3)))
+  expect not is_allowed(1, state => state.windows.remove("a"))
+  expect not may_revise(1, absence => absence.panel = "wide")
+}
+
+test "a window only comes back once it's dry" {
+  expect is_allowed(15, state => state.away.remove("a"))
+  expect not is_allowed(14, state => state.away.remove("a"))
+}
+
+test "drying time is never shortened" {
+  expect may_revise(7, absence => absence.upper.drying_days = 6)
+  expect may_revise(7, absence => absence.lower.work_ends = 7)
+  expect not may_revise(7, absence => absence.upper.drying_days = 4)
+  expect not may_revise(7, absence => absence.lower.work_ends = 6)
+}
