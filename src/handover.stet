@@ -4,10 +4,49 @@ import error
 import ./days { Day }
 import ./house { Name }
 import ./refusals
-import ./repair { Absence }
+import ./repair { Absence, Visit }
 import ./state { State }
 
-pub fn collect(edit state: State, id: Name, panel_id: Name, today: Day) {
+// The returns come first, so that their panels and their room in the workshop can go to the next
+// batch.
+pub fn carry_out(edit state: State, visit: Visit, today: Day) {
+  claim if succeeds and (old state).is_weathertight() { state.is_weathertight() }
+  claim if succeeds { only_dry_came_back(old state, state, today) }
+
+  for window in visit.returned {
+    invariant if (old state).is_weathertight() { state.is_weathertight() }
+    invariant only_dry_came_back(old state, state, today)
+    invariant every id: Name {
+      state.away.row(id) is none or state.away.row(id) == (old state).away.row(id)
+    }
+
+    put_back(edit state, window, today)
+  }
+
+  for item in visit.collected {
+    invariant if (old state).is_weathertight() { state.is_weathertight() }
+    invariant only_dry_came_back(old state, state, today)
+
+    collect(edit state, item.window, item.panel, today)
+  }
+}
+
+// Each window that was away is still away on the same terms, unless it was dry.
+pub spec fn only_dry_came_back(before: State, after: State, today: Day) -> Bool {
+  every id: Name {
+    if before.away.row(id) is some(was) and after.away.row(id) != some(was) {
+      today >= was.ready() and (after.away.row(id) is none or after.away.row(id)?.left == today)
+    }
+  }
+}
+
+fn collect(edit state: State, id: Name, panel_id: Name, today: Day) {
+  claim if succeeds and (old state).is_weathertight() { state.is_weathertight() }
+  claim if succeeds { state.away.differs_only_at((old state).away, id) }
+  claim if succeeds {
+    (old state).away.row(id) is none and state.away.row(id)?.left == today
+  }
+
   window = state.windows.get(id) else fail refusals.unknown("window", id)
   panel = state.panels.get(panel_id) else fail refusals.unknown("panel", panel_id)
   if state.away.has(id) { fail refusals.window_away(id) }
@@ -30,7 +69,7 @@ pub fn collect(edit state: State, id: Name, panel_id: Name, today: Day) {
   state.away.insert(id, absence)
 }
 
-pub fn put_back(edit state: State, id: Name, today: Day) {
+fn put_back(edit state: State, id: Name, today: Day) {
   absence = state.away.get(id) else fail refusals.not_away(id)
   if today < absence.ready() { fail refusals.not_dry(id, absence.ready()) }
   state.away.remove(id)

@@ -28,6 +28,7 @@ pub fn assign(
 
 // Finds the window a panel, by moving others to different panels if it has to. If it can't, it
 // leaves `holders` as they were.
+// allow(may-not-terminate): each level uses up one of the untried panels
 fn place(
   windows: [Window],
   panels: [Panel],

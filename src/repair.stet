@@ -15,6 +15,10 @@ pub data Estimate is Json { upper: SashEstimate, lower: SashEstimate }
 // Returns how long the window has to be away, which is until its slower sash is dry, and at least
 // overnight.
 pub fn Estimate.days_needed(self) -> Int {
+  claim result >= 1
+  claim result >= @upper.work_days + @upper.drying_days
+  claim result >= @lower.work_days + @lower.drying_days
+
   max(1, max(@upper.work_days + @upper.drying_days, @lower.work_days + @lower.drying_days))
 }
 
@@ -32,6 +36,17 @@ pub data Revision { work_days_left: WorkDays? = none, drying_days: DryingDays? =
 // Returns none if the revision would shorten the drying. More work is counted from today, and the
 // drying starts again after it, so days that the sash has already spent drying don't count.
 pub fn Progress.revised(self, revision: Revision, today: Day) -> Progress? {
+  claim (result is none) == (revision.drying_days is some(asked) and asked < @drying_days)
+
+  // After any more work, the sash gets at least all the drying that it was ever given.
+  claim if result is some(sash) {
+    sash.work_ends + sash.drying_days
+      >= @drying_days + match revision.work_days_left {
+        some(left) => today + left
+        none => @work_ends
+      }
+  }
+
   drying_days = revision.drying_days else @drying_days
   if drying_days < @drying_days { return none }
   work_ends = if revision.work_days_left is some(left) { today + left } else { @work_ends }
@@ -49,6 +64,11 @@ pub data Absence {
 }
 
 pub fn Absence.begin(estimate: Estimate, panel: Name, today: Day) -> Absence {
+  claim result.upper.work_ends + result.upper.drying_days
+    == today + estimate.upper.work_days + estimate.upper.drying_days
+  claim result.lower.work_ends + result.lower.drying_days
+    == today + estimate.lower.work_days + estimate.lower.drying_days
+
   Estimate { upper, lower } = estimate
   Absence {
     panel,
@@ -59,7 +79,12 @@ pub fn Absence.begin(estimate: Estimate, panel: Name, today: Day) -> Absence {
 }
 
 // Returns the first day on which the window may go back.
-pub fn Absence.ready(self) -> Day { max(@left + 1, max(@upper.dry_on(), @lower.dry_on())) }
+pub fn Absence.ready(self) -> Day {
+  claim result >= @upper.work_ends + @upper.drying_days
+  claim result >= @lower.work_ends + @lower.drying_days
+
+  max(@left + 1, max(@upper.dry_on(), @lower.dry_on()))
+}
 
 pub data Collection { window: Name, panel: Name }
 

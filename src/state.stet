@@ -75,6 +75,24 @@ fn State.panel_fits(self, panel_id: Name, window_id: Name) -> Bool {
     and panel.fits(window)
 }
 
+// Every window that's away has a panel that fits it, and that's in no other window.
+pub spec fn State.is_weathertight(self) -> Bool {
+  every id: Name {
+    if @away.row(id) is some(absence) {
+      @panels.row(absence.panel) is some(panel)
+        and @windows.row(id) is some(window)
+        and panel.fits(window)
+    }
+  }
+    and every one: Name, other: Name {
+      if one != other and @away.row(one) is some(first) and @away.row(other) is some(second) {
+        first.panel != second.panel
+      }
+    }
+}
+
+pub proof fn new_state_is_weathertight() { claim State {}.is_weathertight() }
+
 // Saying that the work ended on some earlier day would cut the drying as surely as lowering it.
 fn keeps_drying(was: Progress, now: Progress, today: Day) -> Bool {
   now.drying_days >= was.drying_days and (now.work_ends == was.work_ends or now.work_ends >= today)
@@ -89,20 +107,27 @@ pub State is saved_state.Stored {
     // The unique index keeps one panel from being in two openings.
     all_covered = away.all().to_list().all(((id, absence)) => after.panel_fits(absence.panel, id))
     tx.guard_rule("every open window has a panel that fits", all_covered)
+    if not tx.skips_proof {
+      proved require if before.is_weathertight() { after.is_weathertight() }
+    }
 
     returned_dry = away.all_changes(before.away, (_, was, now) => {
       now is not none or not (was is some(absence) and today < absence.ready())
     })
 
-    tx.guard_rule("a window only comes back once it's dry", returned_dry)
+    kept_returned_dry = tx.keeps_rule("a window only comes back once it's dry", returned_dry)
+    proved require kept_returned_dry
 
     drying_kept = away.all_changes(before.away, (_, was, now) => match (was, now) {
+      // A window that has dried may go out again, for a new repair.
+      (some(earlier), some(later)) if later.left == today and today >= earlier.ready() => true
       (some(earlier), some(later)) => keeps_drying(earlier.upper, later.upper, today)
         and keeps_drying(earlier.lower, later.lower, today)
       else => true
     })
 
-    tx.guard_rule("drying time is never shortened", drying_kept)
+    kept_drying = tx.keeps_rule("drying time is never shortened", drying_kept)
+    proved require kept_drying
 
     tx.guard_rule("panel quota", panels.size() <= max_panels, message: "There are too many panels.")
     tx.guard_rule(

@@ -56,8 +56,7 @@ data SentVisit is Json { returned: List<Name> = [], collected: List<Collection> 
 
 data Recorded is Json { visit: format.Flat<VisitReply>, threats: List<Threat> }
 
-// The returns come first, so that their panels and their room in the workshop can go to the next
-// batch. If any part is refused, none of the visit is saved.
+// If any part of a visit is refused, none of it is saved.
 fn record(joiner: Joiner, request: Request, sent: SentVisit) -> Response {
   error.check(
     not (sent.returned.is_empty() and sent.collected.is_empty()),
@@ -65,10 +64,8 @@ fn record(joiner: Joiner, request: Request, sent: SentVisit) -> Response {
   )
   database.write(request, joiner.caller, (state, tx) => {
     today = days.of(tx.now)
-    for window in sent.returned { handover.put_back(edit state, window, today) }
-    for item in sent.collected { handover.collect(edit state, item.window, item.panel, today) }
-
     visit = Visit { returned: sent.returned, collected: sent.collected }
+    handover.carry_out(edit state, visit, today)
     state.visits.insert((today, tx.new_id()), visit)
     http.json_of(201, Recorded {
       visit: format.Flat(describe(today, visit)),
