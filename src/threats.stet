@@ -17,6 +17,20 @@ pub fn responsible(
   workshop: Workshop,
   start: Day,
 ) -> List<AwayWindow> {
+  // A window that the event needs goes unnamed only if some visit can bring it back, dry, in time.
+  claim every each in away {
+    if event.needs(each.window) and not result.has(each) {
+      any day in start..event.span.first { day >= each.ready and workshop.visits_on(day) }
+    }
+  }
+
+  // No window is blamed unless the event needs it and there's no such visit.
+  claim every each in result {
+    away.has(each)
+      and event.needs(each.window)
+      and every day in start..event.span.first { day < each.ready or not workshop.visits_on(day) }
+  }
+
   away.filter(
     each => earliest_return(each, workshop, start) >= event.span.first and event.needs(each.window)
   )

@@ -32,6 +32,9 @@ pub fn Workshop.visits_on(self, day: Day) -> Bool { @visit_days.has(weekday(day)
 
 // Returns the first day on which the joiner can come, counting `from` itself.
 pub fn Workshop.next_visit(self, from: Day) -> Day {
+  claim result >= from and @visits_on(result)
+  claim every earlier in from..result { not @visits_on(earlier) }
+
   var day = from
   while not @visits_on(day) { day += 1 }
   day
