@@ -5,9 +5,19 @@ import ./house { Event, Window }
 
 // The spans are in the order that they start, and `reach[i]` is the latest end among the first
 // i + 1 of them.
-pub type Diary { spans: List<Span>, reach: List<Day> }
+pub type Diary { pub readonly spans: List<Span>, reach: List<Day> }
+  claim @reach.size == @spans.size
+  claim every j in 0..@spans.size {
+    every i in 0..=j {
+      @spans[i].first <= @spans[j].first and @spans[i].last <= @reach[j]
+    }
+  }
 
 pub fn Diary.new(window: Window, events: [Event]) -> Diary {
+  claim every event in events {
+    if event.needs(window) { result.spans.has(event.span) }
+  }
+
   var spans = events.filter_map(event => if event.needs(window) { some(event.span) } else { none })
   spans.sort_by(span => span.first)
 
@@ -19,6 +29,10 @@ pub fn Diary.new(window: Window, events: [Event]) -> Diary {
 
 // Returns whether the window can be spared on all of these days.
 pub fn Diary.is_clear(self, first: Day, last: Day) -> Bool {
+  claim if result {
+    every span in @spans { span.last < first or last < span.first }
+  }
+
   started = @spans.partition_point(span => span.first <= last)
   started == 0 or @reach[started - 1] < first
 }
