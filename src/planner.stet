@@ -2,13 +2,16 @@
 // visit returns the windows that are dry and collects as many as there are panels and room for.
 //
 // It looks only at how things stand, so while the joiner follows the plan, the rest stays the same.
+part proofs/planner
+
 import ./days { Day }
 import ./diary { Diary }
 import ./house { Event, Panel, Window }
 import ./matching
 import ./workshop { Workshop }
 
-pub type Stage = waiting(days_needed: Int) | away(panel: Size, left: Day, ready: Day)
+pub type DaysNeeded = Int where it >= 1
+pub type Stage = waiting(days_needed: DaysNeeded) | away(panel: Size, left: Day, ready: Day)
 
 // The windows are in the order of the queue, and each has its stage at the same position.
 pub data Problem {
@@ -24,23 +27,83 @@ pub data Problem {
 // `panel` is a position in the problem's panels, which can go to another window on the day `back`.
 pub data Booking { panel: Size, out: Day, ready: Day, back: Day }
 
+// No event needs the window on any of these days.
+pub spec fn is_spared(problem: Problem, window: Window, first: Day, last: Day) -> Bool {
+  every event in problem.events {
+    if event.needs(window) { event.span.last < first or last < event.span.first }
+  }
+}
+
+// What has to be true of the booking for the window at this position.
+pub spec fn is_safe(problem: Problem, at: Size, booking: Booking) -> Bool {
+  if at >= problem.windows.size or booking.panel >= problem.panels.size { return false }
+  window = problem.windows[at]
+  booking.back >= booking.ready
+    and problem.workshop.visits_on(booking.back)
+    and match problem.stages[at] {
+      :waiting(days_needed) => problem.panels[booking.panel].fits(window)
+        and booking.out >= problem.start
+        and booking.ready == booking.out + days_needed
+        and is_spared(problem, window, booking.out, booking.back)
+
+      // It's back for every event that any visit could bring it back for.
+      :away(panel, left, ready) => booking.panel == panel
+        and booking.out == left
+        and booking.ready == ready
+        and every event in problem.events {
+          every day in problem.start..event.span.first {
+            if event.needs(window) and day >= ready and problem.workshop.visits_on(day) {
+              booking.back < event.span.first
+            }
+          }
+        }
+    }
+}
+
+pub spec fn panels_never_overlap(bookings: [Booking?]) -> Bool {
+  every i in 0..bookings.size {
+    every j in 0..bookings.size {
+      if i != j
+          and bookings[i] is some(one)
+          and bookings[j] is some(other)
+          and one.panel == other.panel {
+        one.back <= other.out or other.back <= one.out
+      }
+    }
+  }
+}
+
 // Returns each window's booking, or none for one that can't be collected by `last_collection`.
 pub fn schedule(problem: Problem) -> List<Booking?> {
+  claim result.size == problem.windows.size
+  claim every at, slot in result {
+    if slot is some(booking) { is_safe(problem, at, booking) }
+  }
+
+  claim panels_never_overlap(result)
+
+  // So the panels that are in use now count in that too.
+  claim every at, stage in problem.stages {
+    if stage is :away(_, _, _) { result[at] is not none }
+  }
+
   diaries = problem.windows.map(window => Diary(window, problem.events))
   var bookings = List<Booking?>.filled(problem.windows.size, none), loans = first_loans(problem)
   var queue = first_queue(problem), day = problem.workshop.next_visit(problem.start)
   while loans.any(loan => loan is not none)
       or (day <= problem.last_collection and not queue.is_empty()) {
+    invariant day >= problem.start and loans_are_safe(problem, loans, day)
+    invariant past_is_safe(problem, loans, bookings, day)
+    invariant none_forgotten(problem, loans, bookings)
+
     next = problem.workshop.next_visit(day + 1)
     if can_skip_returns(problem, diaries, loans, day)
         and next_batch(problem, diaries, loans, queue, day).is_empty() {
       postpone_returns(edit loans, day, next)
     } else {
-      return_batch(edit loans, edit bookings, day)
-      for loan in next_batch(problem, diaries, loans, queue, day) {
-        loans[loan.booking.panel] = loan
-        queue.retain(window => window != loan.window)
-      }
+      return_batch(problem, edit loans, edit bookings, day)
+      batch = next_batch(problem, diaries, loans, queue, day)
+      collect_batch(edit loans, edit queue, batch)
     }
 
     day = next
@@ -54,6 +117,11 @@ data Loan { window: Size, booking: Booking }
 
 // Returns a place for each panel, with the loans of the windows that are already away.
 fn first_loans(problem: Problem) -> List<Loan?> {
+  claim loans_are_safe(problem, result, problem.start)
+  claim every window, stage in problem.stages {
+    if stage is :away(panel, _, _) { panel < result.size and result[panel]?.window == window }
+  }
+
   var loans = List<Loan?>.filled(problem.panels.size, none)
   for window, stage in problem.stages {
     if stage is :away(panel, left, ready) {
@@ -80,6 +148,17 @@ fn first_queue(problem: Problem) -> List<Size> {
 
 // Returns whether all the windows that could go back today can wait to share the next one's trip.
 fn can_skip_returns(problem: Problem, diaries: [Diary], loans: [Loan?], day: Day) -> Bool {
+  proved require diaries_cover(problem, diaries) and loans_are_safe(problem, loans, day)
+  claim every slot in loans {
+    if result and slot is some(loan) and loan.booking.back <= day {
+      any trip: Day {
+        trip > day
+          and problem.workshop.visits_on(trip)
+          and is_spared(problem, problem.windows[loan.window], day, trip)
+      }
+    }
+  }
+
   later = loans.filter_map(loan => loan?.booking.back).filter(back => back > day).min()
   loans.all(slot => {
     loan = slot else return true
@@ -91,17 +170,57 @@ fn can_skip_returns(problem: Problem, diaries: [Diary], loans: [Loan?], day: Day
 }
 
 fn postpone_returns(edit loans: List<Loan?>, day: Day, next: Day) {
+  claim loans.size == (old loans).size
+  claim every panel, slot in old loans {
+    loans[panel]
+      == if slot is some(loan) and loan.booking.back <= day {
+        some(Loan { ..loan, booking: Booking { ..loan.booking, back: next } })
+      } else {
+        slot
+      }
+  }
+
   for edit slot in loans {
     if edit slot is some(loan) and loan.booking.back <= day { loan.booking.back = next }
   }
 }
 
-fn return_batch(edit loans: List<Loan?>, edit bookings: List<Booking?>, day: Day) {
+fn return_batch(
+  problem: Problem,
+  edit loans: List<Loan?>,
+  edit bookings: List<Booking?>,
+  day: Day,
+) {
+  proved require loans_are_safe(problem, loans, day)
+    and past_is_safe(problem, loans, bookings, day)
+    and none_forgotten(problem, loans, bookings)
+  claim loans_are_safe(problem, loans, day + 1) and past_is_safe(problem, loans, bookings, day)
+  claim none_forgotten(problem, loans, bookings)
+
   for panel in 0..loans.size {
+    invariant loans_are_safe(problem, loans, day) and past_is_safe(problem, loans, bookings, day)
+    invariant none_forgotten(problem, loans, bookings)
+    invariant every done in 0..panel {
+      if loans[done] is some(loan) { loan.booking.back > day }
+    }
+
     if loans[panel] is some(loan) and loan.booking.back <= day {
       bookings[loan.window] = loan.booking
       loans[panel] = none
     }
+  }
+}
+
+fn collect_batch(edit loans: List<Loan?>, edit queue: List<Size>, batch: [Loan]) {
+  claim loans.size == (old loans).size
+  claim every panel, slot in loans {
+    slot == (old loans)[panel]
+      or (slot is some(loan) and batch.has(loan) and loan.booking.panel == panel)
+  }
+
+  for loan in batch {
+    loans[loan.booking.panel] = loan
+    queue.retain(window => window != loan.window)
   }
 }
 
@@ -113,6 +232,16 @@ fn next_batch(
   queue: [Size],
   day: Day,
 ) -> List<Loan> {
+  proved require diaries_cover(problem, diaries)
+    and loans.size == problem.panels.size
+    and day >= problem.start
+  claim every loan in result {
+    is_safe(problem, loan.window, loan.booking)
+      and loans[loan.booking.panel] is none
+      and loan.booking.out == day
+      and loan.booking.back > day
+  }
+
   is_free = loans.map(loan => loan is none)
   room = problem.workshop.capacity - is_free.count(each => not each)
   if day > problem.last_collection or room <= 0 or not is_free.has(true) { return [] }
