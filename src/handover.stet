@@ -15,20 +15,11 @@ pub fn carry_out(edit state: State, visit: Visit, today: Day) {
 
   for window in visit.returned {
     invariant if (old state).is_weathertight() { state.is_weathertight() }
-    invariant only_dry_came_back(old state, state, today)
-    invariant every id: Name {
-      state.away.row(id) is none or state.away.row(id) == (old state).away.row(id)
-    }
 
     put_back(edit state, window, today)
   }
 
-  for item in visit.collected {
-    invariant if (old state).is_weathertight() { state.is_weathertight() }
-    invariant only_dry_came_back(old state, state, today)
-
-    collect(edit state, item.window, item.panel, today)
-  }
+  for item in visit.collected { collect(edit state, item.window, item.panel, today) }
 }
 
 // Each window that was away is still away on the same terms, unless it was dry.

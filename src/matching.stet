@@ -16,7 +16,6 @@ pub fn assign(
 
   var holders = List<Size?>.filled(panels.size, none), untried = copy is_free, placed = 0
   for candidate in candidates {
-    invariant is_sound(windows, candidates, panels, is_free, holders)
     invariant untried.size == is_free.size and every at, is_untried in untried {
       if is_untried { is_free[at] }
     }

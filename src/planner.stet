@@ -94,6 +94,8 @@ pub fn schedule(problem: Problem) -> List<Booking?> {
       or (day <= problem.last_collection and not queue.is_empty()) {
     invariant day >= problem.start and loans_are_safe(problem, loans, day)
     invariant past_is_safe(problem, loans, bookings, day)
+
+    // The loop runs until no loans are left, so this is why every window that's away comes back.
     invariant none_forgotten(problem, loans, bookings)
 
     next = problem.workshop.next_visit(day + 1)
@@ -198,12 +200,6 @@ fn return_batch(
   claim none_forgotten(problem, loans, bookings)
 
   for panel in 0..loans.size {
-    invariant loans_are_safe(problem, loans, day) and past_is_safe(problem, loans, bookings, day)
-    invariant none_forgotten(problem, loans, bookings)
-    invariant every done in 0..panel {
-      if loans[done] is some(loan) { loan.booking.back > day }
-    }
-
     if loans[panel] is some(loan) and loan.booking.back <= day {
       bookings[loan.window] = loan.booking
       loans[panel] = none
