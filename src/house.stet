@@ -23,10 +23,11 @@ pub data House is Json { rooms: Rooms, views: Views }
 pub type Rooms = Set<Name> where it.size <= 300, "can have at most 300 rooms"
 pub type Views = List<Name> where it.size <= 20, "can have at most 20 views"
 
-// Returns the first of these rooms and views that the house doesn't have.
-pub fn House.first_unknown(self, rooms: [Name], views: [Name]) -> Name? {
-  rooms.first_where(room => not @rooms.has(room))
-    else views.first_where(view => not @views.has(view))
+// Returns the first of these rooms and views that the house doesn't have, as in "view lawn".
+pub fn House.first_unknown(self, rooms: [Name], views: [Name]) -> Text? {
+  if rooms.first_where(room => not @rooms.has(room)) is some(room) { return "room {room}" }
+  if views.first_where(view => not @views.has(view)) is some(view) { return "view {view}" }
+  none
 }
 
 // The size is that of the opening, and `views` are the outside views in which it can be seen.

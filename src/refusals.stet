@@ -6,18 +6,17 @@ import server/http { Request, Response }
 import ./days { Day }
 
 pub fn unknown_place(place: Str) -> Error {
-  error.with_sentence(
-    error.conflict(code: "unknown_place"),
-    `The house has no room or view called {place}.`,
-    [("place", place)],
-  )
+  error.with_sentence(error.conflict(code: "unknown_place"), `The house has no {place}.`, [
+    ("place", place),
+  ])
 }
 
 pub fn place_in_use(place: Str, user: Str) -> Error {
-  error.with_sentence(error.conflict(code: "place_in_use"), `{place} is still used by {user}.`, [
-    ("place", place),
-    ("user", user),
-  ])
+  error.with_sentence(
+    error.conflict(code: "place_in_use"),
+    `The {place} is still used by {user}.`,
+    [("place", place), ("user", user)],
+  )
 }
 
 pub fn unknown(kind: Str, name: Str) -> Error {

@@ -20,14 +20,16 @@ test "a window's room and views have to be the house's" {
     set_up_house()
     misspelled = manager().put("/windows/w", `{"room":"libary","width_mm":900,"height_mm":1500}`)
     expect refusal(misspelled) == "unknown_place"
-    expect misspelled.text_at("message") == "The house has no room or view called libary."
+    expect misspelled.text_at("message") == "The house has no room libary."
 
     room_as_view = `{"room":"study","views":["library"],"width_mm":900,"height_mm":1500}`
-    expect refusal(manager().put("/windows/w", room_as_view)) == "unknown_place"
+    mixed_up = manager().put("/windows/w", room_as_view)
+    expect refusal(mixed_up) == "unknown_place"
+    expect mixed_up.text_at("message") == "The house has no view library."
 
     no_lawn = manager().put("/house", `{"rooms":["ballroom","library","study"],"views":[]}`)
     expect refusal(no_lawn) == "place_in_use"
-    expect no_lawn.text_at("message") == "lawn is still used by the window ballroom-1."
+    expect no_lawn.text_at("message") == "The view lawn is still used by the window ballroom-1."
     expect joiner().get("/house").json_at("views") == `["lawn"]`
   })
 }
