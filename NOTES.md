@@ -16,3 +16,19 @@ SPEC.md is a short brief, so these were decided without the owner.
 5. Any delay that threatens an event names the windows responsible.
 6. Only the manager books events, only the joiner enters repairs, and nobody else sees either.
 7. Nothing that the service has confirmed is lost, or done twice by a retry.
+
+## Other rules
+- Estimates are in calendar days from collection. A window is ready when its slower sash is dry, and never on the day that it left. Sashes are worked on side by side, so the workshop's load doesn't lengthen an estimate.
+- A revision's `work_days_left` counts from today, and the sash's drying starts again in full after it, even if it's 0.
+- A window isn't whole on the day that it leaves or the day that it returns, so it has to be back the day before an event. Its panel can go to another window on the visit that returns it.
+- Windows are taken in the order that their estimates were first entered. One that can't go yet is passed over, and keeps its place.
+- Of the free panels that fit, the one that fits the fewest sizes is used first, unless another way of sharing them lets more of the batch go.
+- A dry window waits for a later one's trip only if that's within `batch_wait_days` of its being ready, and no event needs it meanwhile. A planned visit returns every window that's dry.
+- The plan is worked out afresh for each request, so a new event, estimate or revision can move any collection that hasn't happened. A visit that isn't recorded moves to the next visiting day, and an overdue window keeps its panel.
+- A visit is recorded on the day that it happens. It may be on any day, and may differ from the plan if it breaks no rule. Once one is recorded, the plan goes on from tomorrow.
+- A threat's `earliest_return` is the first usual visiting day on which the window is ready. `extra_visit_would_help` means that a trip on some other day would save the event.
+- Events may overlap each other. One that's over can't be booked, and is no longer listed.
+- Removing a window removes its estimate. A window that's away, a panel that's in use, and a room or view that a window or a coming event uses can't be removed.
+- Lowering the workshop's capacity doesn't send anything back early. It only holds up collections.
+- Collections are planned up to ten years ahead. A window that would go later is unplanned, with `no_free_dates`.
+- The limits are 300 rooms, 20 views, 1,000 windows, 50 panels, 1,000 coming events, openings of 10 m, and 365 days of work and 120 of drying in each estimate or revision.
