@@ -73,6 +73,7 @@ fn set_up_repairs(_name: Str) -> Customer {
 }
 
 test "no sequence of requests breaks a rule or gets a 500" (seed: request_search.Seed) {
+  set_time_limit(120s)
   request_search.run(with_server, seed, set_up_repairs)
 }
 
