@@ -12,6 +12,7 @@ import ./state { State }
 pub fn carry_out(edit state: State, visit: Visit, today: Day) {
   claim if succeeds and (old state).is_weathertight() { state.is_weathertight() }
   claim if succeeds { only_dry_came_back(old state, state, today) }
+  claim if succeeds { left_as_estimated(old state, state, today) }
 
   for window in visit.returned {
     invariant if (old state).is_weathertight() { state.is_weathertight() }
@@ -19,7 +20,14 @@ pub fn carry_out(edit state: State, visit: Visit, today: Day) {
     put_back(edit state, window, today)
   }
 
-  for item in visit.collected { collect(edit state, item.window, item.panel, today) }
+  for item in visit.collected {
+    invariant left_as_estimated(old state, state, today)
+    invariant every id: Name {
+      state.waiting.row(id) is none or state.waiting.row(id) == (old state).waiting.row(id)
+    }
+
+    collect(edit state, item.window, item.panel, today)
+  }
 }
 
 // Each window that was away is still away on the same terms, unless it was dry.
@@ -31,11 +39,26 @@ pub spec fn only_dry_came_back(before: State, after: State, today: Day) -> Bool 
   }
 }
 
+// Each window that has gone out left with the work and the drying of its estimate.
+pub spec fn left_as_estimated(before: State, after: State, today: Day) -> Bool {
+  every id: Name {
+    if after.away.row(id) is some(absence) and before.away.row(id) != some(absence) {
+      before.waiting.row(id) is some(waiting) and absence.begins_with(waiting.estimate, today)
+    }
+  }
+}
+
 fn collect(edit state: State, id: Name, panel_id: Name, today: Day) {
   claim if succeeds and (old state).is_weathertight() { state.is_weathertight() }
   claim if succeeds { state.away.differs_only_at((old state).away, id) }
+  claim if succeeds { state.waiting.differs_only_at((old state).waiting, id) }
   claim if succeeds {
-    (old state).away.row(id) is none and state.away.row(id)?.left == today
+    (old state).away.row(id) is none
+      and (old state).waiting.row(id) is some(waiting)
+      and state.waiting.row(id) is none
+      and state.away.row(id) is some(absence)
+      and absence.panel == panel_id
+      and absence.begins_with(waiting.estimate, today)
   }
 
   window = state.windows.get(id) else fail refusals.unknown("window", id)

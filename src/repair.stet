@@ -63,11 +63,18 @@ pub data Absence {
   reason: Title? = none,  // for the latest revision
 }
 
+// The sashes left today, each with its own work and drying. Those are kept apart, since a revision
+// may cut the work short.
+pub spec fn Absence.begins_with(self, estimate: Estimate, today: Day) -> Bool {
+  @left == today
+    and @upper.work_ends == today + estimate.upper.work_days
+    and @upper.drying_days == estimate.upper.drying_days
+    and @lower.work_ends == today + estimate.lower.work_days
+    and @lower.drying_days == estimate.lower.drying_days
+}
+
 pub fn Absence.begin(estimate: Estimate, panel: Name, today: Day) -> Absence {
-  claim result.upper.work_ends + result.upper.drying_days
-    == today + estimate.upper.work_days + estimate.upper.drying_days
-  claim result.lower.work_ends + result.lower.drying_days
-    == today + estimate.lower.work_days + estimate.lower.drying_days
+  claim result.panel == panel and result.begins_with(estimate, today)
 
   Estimate { upper, lower } = estimate
   Absence {
@@ -82,6 +89,7 @@ pub fn Absence.begin(estimate: Estimate, panel: Name, today: Day) -> Absence {
 pub fn Absence.ready(self) -> Day {
   claim result >= @upper.work_ends + @upper.drying_days
   claim result >= @lower.work_ends + @lower.drying_days
+  claim result > @left
 
   max(@left + 1, max(@upper.dry_on(), @lower.dry_on()))
 }

@@ -87,3 +87,17 @@ test "work can end early, but drying can only grow" {
     expect refusal(send_revision("library-2", `"lower":{"drying_days":9}`)) == "not_away"
   })
 }
+
+test "work that's done on the day of collection still leaves each sash all of its drying" {
+  with_server(() => {
+    set_up_house()
+    estimate = `{"upper":{"work_days":9,"drying_days":4},"lower":{"work_days":2,"drying_days":6}}`
+    expect joiner().put("/repairs/library-1", estimate).status() == 200
+    expect collect("library-1", "small").status() == 201
+    revised =
+      send_revision("library-1", `"upper":{"work_days_left":0},"lower":{"work_days_left":0}`)
+    expect revised.text_at("upper.dry_on") == "2027-03-05"
+    expect revised.text_at("lower.dry_on") == "2027-03-07"
+    expect refusal(put_back("library-1")) == "not_dry"
+  })
+}

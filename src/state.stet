@@ -3,7 +3,7 @@ import server/saved_state { Tx }
 import server/store
 import ./days { Day }
 import ./house { Event, House, Name, Panel, Window }
-import ./repair { Absence, Progress, Visit, Waiting }
+import ./repair { Absence, Progress, SashEstimate, Visit, Waiting }
 import ./threats { AwayWindow }
 import ./workshop { Workshop }
 
@@ -98,6 +98,19 @@ fn keeps_drying(was: Progress, now: Progress, today: Day) -> Bool {
   now.drying_days >= was.drying_days and (now.work_ends == was.work_ends or now.work_ends >= today)
 }
 
+// Days of work are no substitute for days of drying, since a revision may cut those short.
+fn gets_drying(estimate: SashEstimate, sash: Progress, today: Day) -> Bool {
+  sash.drying_days >= estimate.drying_days and sash.work_ends >= today
+}
+
+// Returns the absence that a change to a window's row begins, if it does. A window that has dried
+// may go out again, for a new repair.
+fn departure(was: Absence?, now: Absence?, today: Day) -> Absence? {
+  later = try now
+  earlier = was else return later
+  if later.left == today and today >= earlier.ready() { later } else { none }
+}
+
 pub State is saved_state.Stored {
   fn rules(before: State, after: State, edit tx: Tx) {
     // A new table won't compile until it's listed here. Give it a rule, or write `name: _`.
@@ -118,9 +131,18 @@ pub State is saved_state.Stored {
     kept_returned_dry = tx.keeps_rule("a window only comes back once it's dry", returned_dry)
     proved require kept_returned_dry
 
+    drying_given = away.all_changes(before.away, (id, was, now) => {
+      absence = departure(was, now, today) else return true
+      before.waiting.get(id) is some(waiting)
+        and gets_drying(waiting.estimate.upper, absence.upper, today)
+        and gets_drying(waiting.estimate.lower, absence.lower, today)
+    })
+
+    kept_drying_given = tx.keeps_rule("a sash leaves with its estimate's drying time", drying_given)
+    proved require kept_drying_given
+
     drying_kept = away.all_changes(before.away, (_, was, now) => match (was, now) {
-      // A window that has dried may go out again, for a new repair.
-      (some(earlier), some(later)) if later.left == today and today >= earlier.ready() => true
+      _ if departure(was, now, today) is not none => true
       (some(earlier), some(later)) => keeps_drying(earlier.upper, later.upper, today)
         and keeps_drying(earlier.lower, later.lower, today)
       else => true
