@@ -13,6 +13,8 @@ pub fn carry_out(edit state: State, visit: Visit, today: Day) {
   claim if succeeds and (old state).is_weathertight() { state.is_weathertight() }
   claim if succeeds { only_dry_came_back(old state, state, today) }
   claim if succeeds { left_as_estimated(old state, state, today) }
+  claim if succeeds { left_clear_of_events(old state, state, today) }
+  claim if succeeds { left_with_room(old state, state) }
 
   for window in visit.returned {
     invariant if (old state).is_weathertight() { state.is_weathertight() }
@@ -22,6 +24,8 @@ pub fn carry_out(edit state: State, visit: Visit, today: Day) {
 
   for item in visit.collected {
     invariant left_as_estimated(old state, state, today)
+    invariant left_clear_of_events(old state, state, today)
+    invariant left_with_room(old state, state)
     invariant every id: Name {
       state.waiting.row(id) is none or state.waiting.row(id) == (old state).waiting.row(id)
     }
@@ -48,6 +52,23 @@ pub spec fn left_as_estimated(before: State, after: State, today: Day) -> Bool {
   }
 }
 
+// No event needs a window that has gone out, until after the first usual visit at which it's dry.
+pub spec fn left_clear_of_events(before: State, after: State, today: Day) -> Bool {
+  every id: Name {
+    if after.away.row(id) is some(absence) and before.away.row(id) != some(absence) {
+      before.windows.row(id) is some(window)
+        and before.spares(window, today, before.workshop.next_visit(absence.ready()))
+    }
+  }
+}
+
+// If any window has gone out, the workshop isn't overfilled.
+pub spec fn left_with_room(before: State, after: State) -> Bool {
+  after.away.size() <= before.workshop.capacity or every id: Name {
+    after.away.row(id) is none or after.away.row(id) == before.away.row(id)
+  }
+}
+
 fn collect(edit state: State, id: Name, panel_id: Name, today: Day) {
   claim if succeeds and (old state).is_weathertight() { state.is_weathertight() }
   claim if succeeds { state.away.differs_only_at((old state).away, id) }
@@ -59,6 +80,9 @@ fn collect(edit state: State, id: Name, panel_id: Name, today: Day) {
       and state.away.row(id) is some(absence)
       and absence.panel == panel_id
       and absence.begins_with(waiting.estimate, today)
+      and state.windows.row(id) is some(window)
+      and state.spares(window, today, state.workshop.next_visit(absence.ready()))
+      and state.away.size() <= state.workshop.capacity
   }
 
   window = state.windows.get(id) else fail refusals.unknown("window", id)
@@ -73,10 +97,8 @@ fn collect(edit state: State, id: Name, panel_id: Name, today: Day) {
 
   absence = Absence.begin(waiting.estimate, panel_id, today)
   back = state.workshop.next_visit(absence.ready())
-  for (_, event) in state.coming_events(today) {
-    if event.span.overlaps(today, back) and event.needs(window) {
-      fail refusals.needed_for_event(id, event.title, back)
-    }
+  if state.first_clash(window, today, back) is some(event) {
+    fail refusals.needed_for_event(id, event.title, back)
   }
 
   state.waiting.remove(id)

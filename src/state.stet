@@ -41,6 +41,36 @@ pub fn State.coming_events(self, today: Day) -> List<(Text, Event)> {
     .sorted_by(((_, event)) => event.span.first)
 }
 
+// No stored event needs the window on any of these days.
+pub spec fn State.spares(self, window: Window, first: Day, last: Day) -> Bool {
+  every id: Text {
+    if @events.row(id) is some(event) and event.needs(window) {
+      event.span.last < first or last < event.span.first
+    }
+  }
+}
+
+// Returns the soonest event that needs the window on any of these days.
+pub fn State.first_clash(self, window: Window, first: Day, last: Day) -> Event? {
+  claim (result is none) == @spares(window, first, last)
+
+  var soonest: Event? = none
+  for row in @events.all_by(it => it.last_day).from(first) {
+    invariant every id: Text {
+      if soonest is none and @events.row(id) is some(seen) and not _rest.rows_left().has(id) {
+        not (seen.span.overlaps(first, last) and seen.needs(window))
+      }
+    }
+
+    // Only an event that clashes is copied, since one may name hundreds of rooms.
+    if not row.read(event => event.span.overlaps(first, last) and event.needs(window)) { continue }
+    clash = row.value()
+    if not (soonest is some(found) and found.span.first <= clash.span.first) { soonest = clash }
+  }
+
+  soonest
+}
+
 // Returns the windows that are waiting to be collected, with the longest wait first.
 pub fn State.queue(self) -> List<(Name, Waiting)> {
   @waiting.all().to_list().sorted_by(((_, waiting)) => waiting.ticket[..])
@@ -150,6 +180,20 @@ pub State is saved_state.Stored {
 
     kept_drying = tx.keeps_rule("drying time is never shortened", drying_kept)
     proved require kept_drying
+
+    events_spared = away.all_changes(before.away, (id, was, now) => {
+      absence = departure(was, now, today) else return true
+      back = after.workshop.next_visit(absence.ready())
+      windows.get(id) is some(window) and after.first_clash(window, today, back) is none
+    })
+
+    kept_events = tx.keeps_rule("no window leaves if an event needs it meanwhile", events_spared)
+    proved require kept_events
+
+    has_room = away.size() <= after.workshop.capacity
+      or away.all_changes(before.away, (_, was, now) => departure(was, now, today) is none)
+    kept_capacity = tx.keeps_rule("no window leaves for a workshop that's full", has_room)
+    proved require kept_capacity
 
     tx.guard_rule("panel quota", panels.size() <= max_panels, message: "There are too many panels.")
     tx.guard_rule(

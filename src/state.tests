@@ -7,7 +7,7 @@ const sash_estimate = SashEstimate { work_days: 3, drying_days: 4 }
 const estimate = Estimate { upper: sash_estimate, lower: sash_estimate }
 
 // The window "a" is away with the panel "p". Its work ends on day 10, and it's dry on day 15. The
-// window "b" is waiting, and "c" has no estimate.
+// window "b" is waiting, and "c" has no estimate. An event needs them all on days 18 and 19.
 fn is_allowed(today: Day, make_edit: fn(edit State)) -> Bool {
   sash = Progress { work_ends: 10, drying_days: 5 }
   var before = State {}
@@ -15,6 +15,7 @@ fn is_allowed(today: Day, make_edit: fn(edit State)) -> Bool {
   before.windows.put("b", samples.window(3))
   before.windows.put("c", samples.window(3))
   before.waiting.put("b", Waiting { ticket: "1", estimate })
+  before.events.put("wedding", samples.event(18, 19))
   before.panels.put("p", samples.panel(1, 2))
   before.panels.put("wide", samples.panel(3, 4))
   before.away.put("a", Absence { panel: "p", left: 0, upper: sash, lower: sash })
@@ -68,4 +69,20 @@ test "a sash leaves with its estimate's drying time" {
 
   // Nor can a dry window be sent out again with no estimate.
   expect not may_revise(15, absence => absence.left = 15)
+}
+
+// Days 11 and 18 are Mondays, when the joiner comes.
+test "no window leaves if an event needs it meanwhile" {
+  (today, may_leave) = each((4, true), (5, false), (18, false), (19, false), (20, true))
+  expect may_collect(today, "b", _ => {}) == may_leave
+}
+
+test "no window leaves for a workshop that's full" {
+  (capacity, has_room) = each((1, false), (2, true))
+  is_collected = is_allowed(1, state => {
+    state.workshop.capacity = capacity
+    state.away.put("b", Absence.begin(estimate, "wide", 1))
+  })
+
+  expect is_collected == has_room
 }

@@ -101,3 +101,19 @@ test "when two collections and a removal race for one panel, just one of them wi
     expect statuses.has(201) or statuses.has(204)
   })
 }
+
+test "a refused collection names the soonest event in its way" {
+  with_estimates(() => {
+    library = `"rooms":["library"]`
+    for booking in [
+      event("2027-03-09", "2027-03-09", library),
+      event("2027-03-05", "2027-03-20", library).replace("Wedding", "Filming"),
+      event("2027-03-12", "2027-03-25", library),
+    ] {
+      expect manager().post("/events", booking).status() == 201
+    }
+
+    expect collect("library-1", "small").text_at("message")
+      == "library-1 wouldn't be back until 2027-03-15, and is needed for Filming."
+  })
+}

@@ -77,8 +77,12 @@ def check():
     for panel in PANELS[1:]:
         call("joiner", "PUT", f"/panels/{panel}", PANEL)
 
+    # Every window of the batch has to be checked against every event, though none needs it.
+    harmless = [call("manager", "POST", "/events", event(400) | {"views": []}, 201) for _ in range(1000)]
     batch = [{"window": window, "panel": panel} for window, panel in zip(WINDOWS, PANELS[:49])]
     call("joiner", "POST", "/visits", {"collected": batch}, 201)
+    for booked in harmless:
+        call("manager", "DELETE", f"/events/{booked['id']}", status=204)
 
     # Half of the events are threatened by every window that's away, and the rest leave no gap for
     # the others, so the planner has to try every window on every day of its ten years.
