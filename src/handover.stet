@@ -16,6 +16,17 @@ pub fn carry_out(edit state: State, visit: Visit, today: Day) {
   claim if succeeds { left_clear_of_events(old state, state, today) }
   claim if succeeds { left_with_room(old state, state) }
 
+  // It does all that the joiner recorded.
+  claim every item in visit.collected {
+    if succeeds { state.away.row(item.window)?.panel == item.panel }
+  }
+
+  claim every id in visit.returned {
+    if succeeds {
+      state.away.row(id) is none or visit.collected.any(item => item.window == id)
+    }
+  }
+
   for window in visit.returned {
     invariant if (old state).is_weathertight() { state.is_weathertight() }
 
@@ -69,7 +80,24 @@ pub spec fn left_with_room(before: State, after: State) -> Bool {
   }
 }
 
+// Nothing stands in the way of taking this window out today with this panel.
+spec fn can_leave(state: State, id: Name, panel_id: Name, today: Day) -> Bool {
+  state.windows.row(id) is some(window)
+    and state.panels.row(panel_id) is some(panel)
+    and state.waiting.row(id) is some(waiting)
+    and state.away.row(id) is none
+    and panel.fits(window)
+    and every other: Name { state.away.row(other)?.panel != panel_id }
+    and state.away.size() < state.workshop.capacity
+    and state.spares(
+      window,
+      today,
+      state.workshop.next_visit(today + waiting.estimate.days_needed()),
+    )
+}
+
 fn collect(edit state: State, id: Name, panel_id: Name, today: Day) {
+  claim succeeds == can_leave(old state, id, panel_id, today)
   claim if succeeds and (old state).is_weathertight() { state.is_weathertight() }
   claim if succeeds { state.away.differs_only_at((old state).away, id) }
   claim if succeeds { state.waiting.differs_only_at((old state).waiting, id) }
@@ -106,6 +134,11 @@ fn collect(edit state: State, id: Name, panel_id: Name, today: Day) {
 }
 
 fn put_back(edit state: State, id: Name, today: Day) {
+  claim succeeds == ((old state).away.row(id) is some(was) and today >= was.ready())
+  claim if succeeds {
+    state.away.row(id) is none and state.away.differs_only_at((old state).away, id)
+  }
+
   absence = state.away.get(id) else fail refusals.not_away(id)
   if today < absence.ready() { fail refusals.not_dry(id, absence.ready()) }
   state.away.remove(id)

@@ -76,6 +76,9 @@ pub spec fn Absence.begins_with(self, estimate: Estimate, today: Day) -> Bool {
 pub fn Absence.begin(estimate: Estimate, panel: Name, today: Day) -> Absence {
   claim result.panel == panel and result.begins_with(estimate, today)
 
+  // The planner counts on this.
+  claim result.ready() == today + estimate.days_needed()
+
   Estimate { upper, lower } = estimate
   Absence {
     panel,
