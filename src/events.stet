@@ -9,7 +9,7 @@ import ./days { Day, Span }
 import ./house { Event, Name, Rooms, Title, Views }
 import ./refusals
 import ./state { database, State }
-import ./warnings { LateWindow, Outlook }
+import ./warnings { LateWindow, names_late_windows, Outlook }
 
 pub fn add_routes(edit router: http.Router<Text>) {
   router.read("GET /events", list)
@@ -32,6 +32,11 @@ data EventReply is Json {
 data EventList is Json { events: List<EventReply> }
 
 fn describe(outlook: Outlook, id: Str, event: Event) -> EventReply {
+  claim result.id == id
+  claim every state: State, today: Day {
+    if outlook.is_of(state, today) { names_late_windows(result.late_windows, state, today, event) }
+  }
+
   EventReply {
     id,
     title: event.title,
@@ -43,14 +48,27 @@ fn describe(outlook: Outlook, id: Str, event: Event) -> EventReply {
   }
 }
 
+fn describe_coming(state: State, today: Day) -> EventList {
+  claim every listed in result.events {
+    state.events.row(listed.id) is some(event)
+      and names_late_windows(listed.late_windows, state, today, event)
+  }
+
+  claim every id: Text {
+    if state.events.row(id) is some(event) and event.span.last >= today {
+      any listed in result.events { listed.id == id }
+    }
+  }
+
+  outlook = Outlook(state, today)
+  EventList {
+    events: state.coming_events(today).map(((id, event)) => describe(outlook, id, event)),
+  }
+}
+
 fn list(_: SignedIn<Text>, request: Request) -> EventList {
   today = days.of(Clock.now())
-  database.read(request, state => {
-    outlook = Outlook(state, today)
-    EventList {
-      events: state.coming_events(today).map(((id, event)) => describe(outlook, id, event)),
-    }
-  })
+  database.read(request, state => describe_coming(state, today))
 }
 
 fn show(_: SignedIn<Text>, request: Request, id: Str) -> EventReply {

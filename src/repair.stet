@@ -77,7 +77,8 @@ pub fn Absence.begin(estimate: Estimate, panel: Name, today: Day) -> Absence {
   claim result.panel == panel and result.begins_with(estimate, today)
 
   // The planner counts on this.
-  claim result.ready() == today + estimate.days_needed()
+  claim result.is_ready_on(today + estimate.days_needed())
+    and not result.is_ready_on(today + estimate.days_needed() - 1)
 
   Estimate { upper, lower } = estimate
   Absence {
@@ -88,11 +89,16 @@ pub fn Absence.begin(estimate: Estimate, panel: Name, today: Day) -> Absence {
   }
 }
 
+// Both sashes have had all their work and drying, and have been away overnight.
+pub spec fn Absence.is_ready_on(self, day: Day) -> Bool {
+  day > @left
+    and day >= @upper.work_ends + @upper.drying_days
+    and day >= @lower.work_ends + @lower.drying_days
+}
+
 // Returns the first day on which the window may go back.
 pub fn Absence.ready(self) -> Day {
-  claim result >= @upper.work_ends + @upper.drying_days
-  claim result >= @lower.work_ends + @lower.drying_days
-  claim result > @left
+  claim @is_ready_on(result) and not @is_ready_on(result - 1)
 
   max(@left + 1, max(@upper.dry_on(), @lower.dry_on()))
 }

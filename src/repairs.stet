@@ -6,11 +6,11 @@ import time
 import server/http { Request, Response, SignedIn }
 import server/verbs { Verbs }
 import ./access { Joiner }
-import ./days
+import ./days { Day }
 import ./house { Name, Title }
 import ./refusals
 import ./repair { Absence, Estimate, Progress, Revision, SashEstimate, Waiting }
-import ./state { database }
+import ./state { database, State }
 import ./warnings { Threat }
 
 pub fn add_routes(edit router: http.Router<Text>) {
@@ -110,24 +110,44 @@ data SentRevision is Json {
 
 data Revised is Json { repair: format.Flat<AwayReply>, threats: List<Threat> }
 
+// A sash has taken up its revision, and what that leaves out is as it was.
+spec fn is_revised(was: Progress, now: Progress, revision: Revision, today: Day) -> Bool {
+  now.drying_days == (revision.drying_days else was.drying_days)
+    and now.work_ends
+      == if revision.work_days_left is some(left) { today + left } else { was.work_ends }
+}
+
+fn save_revision(edit state: State, window: Name, sent: SentRevision, today: Day) -> Revised {
+  claim if succeeds {
+    (old state).away.row(window) is some(was)
+      and state.away.row(window) is some(now)
+      and is_revised(was.upper, now.upper, sent.upper, today)
+      and is_revised(was.lower, now.lower, sent.lower, today)
+  }
+
+  // The threats are those that there are after the delay.
+  claim if succeeds { warnings.names_threats(result.threats, state, today) }
+
+  if not state.windows.has(window) { fail error.not_found() }
+  was = state.away.get(window) else fail refusals.not_away(window)
+  upper = was.upper.revised(sent.upper, today)
+    else fail refusals.drying_shortened("upper", was.upper.drying_days)
+  lower = was.lower.revised(sent.lower, today)
+    else fail refusals.drying_shortened("lower", was.lower.drying_days)
+  absence = Absence { ..was, upper, lower, reason: sent.reason }
+  state.away.put(window, absence)
+  Revised {
+    repair: format.Flat(describe_away(window, absence)),
+    threats: warnings.all(state, today),
+  }
+}
+
 fn revise(joiner: Joiner, request: Request, window: Name, sent: SentRevision) -> Response {
   error.check(
     sent.upper != Revision {} or sent.lower != Revision {},
     "a revision has to give work_days_left or drying_days for a sash",
   )
   database.write(request, joiner.caller, (state, tx) => {
-    today = days.of(tx.now)
-    if not state.windows.has(window) { fail error.not_found() }
-    was = state.away.get(window) else fail refusals.not_away(window)
-    upper = was.upper.revised(sent.upper, today)
-      else fail refusals.drying_shortened("upper", was.upper.drying_days)
-    lower = was.lower.revised(sent.lower, today)
-      else fail refusals.drying_shortened("lower", was.lower.drying_days)
-    absence = Absence { ..was, upper, lower, reason: sent.reason }
-    state.away.put(window, absence)
-    http.json_of(200, Revised {
-      repair: format.Flat(describe_away(window, absence)),
-      threats: warnings.all(state, today),
-    })
+    http.json_of(200, save_revision(edit state, window, sent, days.of(tx.now)))
   })
 }

@@ -34,6 +34,16 @@ EventIndexes is store.Indexes<Text, Event> {
 
 // Returns the events that aren't over yet, with their ids, in the order that they start.
 pub fn State.coming_events(self, today: Day) -> List<(Text, Event)> {
+  claim every (id, event) in result {
+    identical(@events.row(id), some(event)) and event.span.last >= today
+  }
+
+  claim every id: Text {
+    if @events.row(id) is some(event) and event.span.last >= today {
+      any (listed, same) in result { listed == id and identical(same, event) }
+    }
+  }
+
   @events
     .all_by(it => it.last_day)
     .from(today)
@@ -87,7 +97,22 @@ pub fn State.window_holding(self, panel: Name) -> Name? {
   window
 }
 
+// This is what's stored about a window that's away.
+pub spec fn State.has_away(self, away: AwayWindow) -> Bool {
+  @away.row(away.id) is some(absence)
+    and @windows.row(away.id) == some(away.window)
+    and away.panel == absence.panel
+    and away.left == absence.left
+    and absence.is_ready_on(away.ready)
+    and not absence.is_ready_on(away.ready - 1)
+}
+
 pub fn State.away_windows(self) -> List<AwayWindow> {
+  claim every each in result { @has_away(each) }
+  claim every id: Name {
+    @away.row(id) is none or any each in result { each.id == id }
+  }
+
   @away.all().to_list().map(((id, absence)) => {
     window = @windows.get(id) else panic("a window can't be removed while it's away")
     AwayWindow { id, window, panel: absence.panel, left: absence.left, ready: absence.ready() }
@@ -96,6 +121,8 @@ pub fn State.away_windows(self) -> List<AwayWindow> {
 
 // Once today's visit is recorded, the joiner isn't expected to come again today.
 pub fn State.first_open_day(self, today: Day) -> Day {
+  claim today <= result <= today + 1
+
   if @visits.count_under(today) > 0 { today + 1 } else { today }
 }
 

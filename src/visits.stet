@@ -10,7 +10,7 @@ import ./days { Day }
 import ./handover
 import ./house { Name }
 import ./repair { Collection, Visit }
-import ./state { database }
+import ./state { database, State }
 import ./warnings { Threat }
 import ./workshop { Workshop }
 
@@ -56,6 +56,15 @@ data SentVisit is Json { returned: List<Name> = [], collected: List<Collection> 
 
 data Recorded is Json { visit: format.Flat<VisitReply>, threats: List<Threat> }
 
+fn save_visit(edit state: State, id: Text, visit: Visit, today: Day) -> Recorded {
+  // The threats are those that the visit leaves behind.
+  claim if succeeds { warnings.names_threats(result.threats, state, today) }
+
+  handover.carry_out(edit state, visit, today)
+  state.visits.insert((today, id), visit)
+  Recorded { visit: format.Flat(describe(today, visit)), threats: warnings.all(state, today) }
+}
+
 // If any part of a visit is refused, none of it is saved.
 fn record(joiner: Joiner, request: Request, sent: SentVisit) -> Response {
   error.check(
@@ -63,13 +72,7 @@ fn record(joiner: Joiner, request: Request, sent: SentVisit) -> Response {
     "a visit has to return or collect a window",
   )
   database.write(request, joiner.caller, (state, tx) => {
-    today = days.of(tx.now)
     visit = Visit { returned: sent.returned, collected: sent.collected }
-    handover.carry_out(edit state, visit, today)
-    state.visits.insert((today, tx.new_id()), visit)
-    http.json_of(201, Recorded {
-      visit: format.Flat(describe(today, visit)),
-      threats: warnings.all(state, today),
-    })
+    http.json_of(201, save_visit(edit state, tx.new_id(), visit, days.of(tx.now)))
   })
 }

@@ -21,10 +21,62 @@ pub data Threat is Json {
   late_windows: List<LateWindow>,
 }
 
+// The window is away, the event needs it and isn't over, and none of the joiner's usual visits can
+// bring it back, dry, by the day before.
+pub spec fn will_miss(state: State, today: Day, id: Name, event: Event) -> Bool {
+  state.away.row(id) is some(absence)
+    and state.windows.row(id) is some(window)
+    and event.needs(window)
+    and event.span.last >= today
+    and every day in state.first_open_day(today)..event.span.first {
+      not (absence.is_ready_on(day) and state.workshop.visits_on(day))
+    }
+}
+
+// These are all the windows that will miss the event, and no others.
+pub spec fn names_late_windows(
+  named: [LateWindow],
+  state: State,
+  today: Day,
+  event: Event,
+) -> Bool {
+  every late in named { will_miss(state, today, late.window, event) } and every id: Name {
+    if will_miss(state, today, id, event) {
+      any late in named { late.window == id }
+    }
+  }
+}
+
+// These are all the stored events that a window will miss, and no others, each with its windows.
+pub spec fn names_threats(named: [Threat], state: State, today: Day) -> Bool {
+  every threat in named {
+    state.events.row(threat.event) is some(event)
+      and not threat.late_windows.is_empty()
+      and names_late_windows(threat.late_windows, state, today, event)
+  }
+    and every id: Text, window: Name {
+      if state.events.row(id) is some(event) and will_miss(state, today, window, event) {
+        any threat in named { threat.event == id }
+      }
+    }
+}
+
 // What's needed to judge any number of events.
 pub type Outlook { away: List<AwayWindow>, workshop: Workshop, today: Day, start: Day }
 
+pub spec fn Outlook.is_of(self, state: State, today: Day) -> Bool {
+  every each in @away { state.has_away(each) }
+    and every id: Name {
+      state.away.row(id) is none or any each in @away { each.id == id }
+    }
+    and @workshop == state.workshop
+    and @today == today
+    and @start == state.first_open_day(today)
+}
+
 pub fn Outlook.new(state: State, today: Day) -> Outlook {
+  claim result.is_of(state, today)
+
   Outlook {
     away: state.away_windows(),
     workshop: state.workshop,
@@ -34,6 +86,10 @@ pub fn Outlook.new(state: State, today: Day) -> Outlook {
 }
 
 pub fn Outlook.late_windows(self, event: Event) -> List<LateWindow> {
+  claim every state: State, today: Day {
+    if @is_of(state, today) { names_late_windows(result, state, today, event) }
+  }
+
   if event.span.last < @today { return [] }
   threats.responsible(event, @away, @workshop, @start).map(away => LateWindow {
     window: away.id,
@@ -45,10 +101,25 @@ pub fn Outlook.late_windows(self, event: Event) -> List<LateWindow> {
 
 // Returns every event that's threatened, soonest first.
 pub fn all(state: State, today: Day) -> List<Threat> {
+  claim names_threats(result, state, today)
+
   outlook = Outlook(state, today)
-  state.coming_events(today).filter_map(((id, event)) => {
+  coming = state.coming_events(today)
+  var found = List<Threat>()
+  for done, (id, event) in coming {
+    invariant every at in 0..done {
+      every window: Name {
+        if will_miss(state, today, window, coming[at].1) {
+          any threat in found { threat.event == coming[at].0 }
+        }
+      }
+    }
+
     late_windows = outlook.late_windows(event)
-    if late_windows.is_empty() { return none }
-    Threat { event: id, title: event.title, first_day: days.date(event.span.first), late_windows }
-  })
+    if late_windows.is_empty() { continue }
+    first_day = days.date(event.span.first)
+    found.push(Threat { event: id, title: event.title, first_day, late_windows })
+  }
+
+  found
 }
