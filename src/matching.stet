@@ -13,12 +13,15 @@ pub fn assign(
   limit: Int,
 ) -> List<Size?> {
   claim is_sound(windows, candidates, panels, is_free, result)
+  claim result.count(holder => holder is not none) <= max(limit, 0)
 
   var holders = List<Size?>.filled(panels.size, none), untried = copy is_free, placed = 0
   for candidate in candidates {
     invariant untried.size == is_free.size and every at, is_untried in untried {
       if is_untried { is_free[at] }
     }
+
+    invariant holders.count(holder => holder is not none) == placed and placed <= max(limit, 0)
 
     if placed >= limit { break }
 
@@ -61,6 +64,8 @@ fn place(
   edit untried: List<Bool>,
 ) -> Bool {
   claim holders.size == (old holders).size and untried.size == (old untried).size
+  claim holders.count(holder => holder is not none)
+    == (old holders).count(holder => holder is not none) + Int(result)
   claim every at, is_untried in untried {
     if is_untried { (old untried)[at] }
   }

@@ -43,6 +43,7 @@ pub spec fn is_safe(problem: Problem, at: Size, booking: Booking) -> Bool {
     and match problem.stages[at] {
       :waiting(days_needed) => problem.panels[booking.panel].fits(window)
         and booking.out >= problem.start
+        and problem.workshop.visits_on(booking.out)
         and booking.ready == booking.out + days_needed
         and is_spared(problem, window, booking.out, booking.back)
 
@@ -73,6 +74,11 @@ pub spec fn panels_never_overlap(bookings: [Booking?]) -> Bool {
   }
 }
 
+// How many windows are in the workshop on the night after this day.
+pub spec fn away_overnight(bookings: [Booking?], day: Day) -> Int {
+  bookings.count(slot => slot is some(booking) and booking.out <= day < booking.back)
+}
+
 // Returns each window's booking, or none for one that can't be collected by `last_collection`.
 pub fn schedule(problem: Problem) -> List<Booking?> {
   claim result.size == problem.windows.size
@@ -81,6 +87,14 @@ pub fn schedule(problem: Problem) -> List<Booking?> {
   }
 
   claim panels_never_overlap(result)
+
+  // No collection overfills the workshop. It may be overfull to begin with, if its capacity was
+  // lowered.
+  claim every at, slot in result {
+    if slot is some(booking) and problem.stages[at] is :waiting(_) {
+      away_overnight(result, booking.out) <= problem.workshop.capacity
+    }
+  }
 
   // So the panels that are in use now count in that too.
   claim every at, stage in problem.stages {
@@ -97,6 +111,7 @@ pub fn schedule(problem: Problem) -> List<Booking?> {
 
     // The loop runs until no loans are left, so this is why every window that's away comes back.
     invariant none_forgotten(problem, loans, bookings)
+    invariant never_overfilled(problem, loans, bookings, day)
 
     next = problem.workshop.next_visit(day + 1)
     if can_skip_returns(problem, diaries, loans, day)
@@ -105,7 +120,10 @@ pub fn schedule(problem: Problem) -> List<Booking?> {
     } else {
       return_batch(problem, edit loans, edit bookings, day)
       batch = next_batch(problem, diaries, loans, queue, day)
+      prove never_overfilled(problem, loans, bookings, day)
+      prove away_overnight(bookings, day) == 0
       collect_batch(edit loans, edit queue, batch)
+      prove batch.is_empty() or load(loans, bookings, day) <= problem.workshop.capacity
     }
 
     day = next
@@ -120,6 +138,10 @@ data Loan { window: Size, booking: Booking }
 // Returns a place for each panel, with the loans of the windows that are already away.
 fn first_loans(problem: Problem) -> List<Loan?> {
   claim loans_are_safe(problem, result, problem.start)
+  claim every slot in result {
+    if slot is some(loan) { problem.stages[loan.window] is :away(_, _, _) }
+  }
+
   claim every window, stage in problem.stages {
     if stage is :away(panel, _, _) { panel < result.size and result[panel]?.window == window }
   }
@@ -173,6 +195,7 @@ fn can_skip_returns(problem: Problem, diaries: [Diary], loans: [Loan?], day: Day
 
 fn postpone_returns(edit loans: List<Loan?>, day: Day, next: Day) {
   claim loans.size == (old loans).size
+  claim every night: Day { lent_by(loans, night) == lent_by(old loans, night) }
   claim every panel, slot in old loans {
     loans[panel]
       == if slot is some(loan) and loan.booking.back <= day {
@@ -198,8 +221,15 @@ fn return_batch(
     and none_forgotten(problem, loans, bookings)
   claim loans_are_safe(problem, loans, day + 1) and past_is_safe(problem, loans, bookings, day)
   claim none_forgotten(problem, loans, bookings)
+  claim if never_overfilled(problem, old loans, old bookings, day) {
+    never_overfilled(problem, loans, bookings, day)
+  }
 
   for panel in 0..loans.size {
+    invariant if never_overfilled(problem, old loans, old bookings, day) {
+      never_overfilled(problem, loans, bookings, day)
+    }
+
     if loans[panel] is some(loan) and loan.booking.back <= day {
       bookings[loan.window] = loan.booking
       loans[panel] = none
@@ -214,7 +244,17 @@ fn collect_batch(edit loans: List<Loan?>, edit queue: List<Size>, batch: [Loan])
       or (slot is some(loan) and batch.has(loan) and loan.booking.panel == panel)
   }
 
-  for loan in batch {
+  claim every night: Day {
+    lent_by(loans, night)
+      <= lent_by(old loans, night) + batch.count(loan => loan.booking.out <= night)
+  }
+
+  for done, loan in batch {
+    invariant every night: Day {
+      lent_by(loans, night)
+        <= lent_by(old loans, night) + batch[..done].count(each => each.booking.out <= night)
+    }
+
     loans[loan.booking.panel] = loan
     queue.retain(window => window != loan.window)
   }
@@ -231,12 +271,16 @@ fn next_batch(
   proved require diaries_cover(problem, diaries)
     and loans.size == problem.panels.size
     and day >= problem.start
+    and problem.workshop.visits_on(day)
   claim every loan in result {
     is_safe(problem, loan.window, loan.booking)
       and loans[loan.booking.panel] is none
       and loan.booking.out == day
       and loan.booking.back > day
   }
+
+  claim result.is_empty()
+    or loans.count(slot => slot is not none) + result.size <= problem.workshop.capacity
 
   is_free = loans.map(loan => loan is none)
   room = problem.workshop.capacity - is_free.count(each => not each)

@@ -46,3 +46,28 @@ spec fn none_forgotten(problem: Problem, loans: [Loan?], bookings: [Booking?]) -
     }
   }
 }
+
+// How many of the present loans had begun by this day.
+spec fn lent_by(loans: [Loan?], day: Day) -> Int {
+  loans.count(slot => slot is some(loan) and loan.booking.out <= day)
+}
+
+// The most windows that can turn out to have been away on the night after this day.
+spec fn load(loans: [Loan?], bookings: [Booking?], day: Day) -> Int {
+  lent_by(loans, day) + away_overnight(bookings, day)
+}
+
+// Each collection so far was before `day`, and left the workshop within its capacity.
+spec fn never_overfilled(problem: Problem, loans: [Loan?], bookings: [Booking?], day: Day) -> Bool {
+  every slot in loans {
+    if slot is some(loan) and problem.stages.get(loan.window) is some(:waiting(_)) {
+      loan.booking.out < day
+        and load(loans, bookings, loan.booking.out) <= problem.workshop.capacity
+    }
+  }
+    and every window, slot in bookings {
+      if slot is some(booking) and problem.stages.get(window) is some(:waiting(_)) {
+        booking.out < day and load(loans, bookings, booking.out) <= problem.workshop.capacity
+      }
+    }
+}
