@@ -6,7 +6,11 @@ pub type Day = Int
 
 pub fn of(moment: Moment) -> Day { time.date(moment).day_number() }
 
-pub fn date(day: Day) -> time.Date { time.Date.from_day_number(day) }
+pub fn date(day: Day) -> time.Date {
+  claim result.day_number() == day
+
+  time.Date.from_day_number(day)
+}
 
 // It includes both of its ends.
 pub data Span { first: Day, last: Day } where first <= last

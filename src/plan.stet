@@ -1,12 +1,14 @@
 // The route for the plan. It's worked out afresh from what's stored, so no change and no passing
 // day can leave it out of date.
+part proofs/plan
+
 import json { Json }
 import time
 import server/http { Request, SignedIn }
 import server/verbs { Verbs }
 import ./days { Day }
-import ./house { Name, Window }
-import ./planner { Problem, Stage }
+import ./house { Event, Name, Panel, Window }
+import ./planner { Booking, Problem, Stage }
 import ./state { database, State }
 import ./warnings { Threat }
 
@@ -41,6 +43,18 @@ fn show(_: SignedIn<Text>, request: Request) -> Plan {
 data Names { windows: List<Name>, panels: List<Name> }
 
 fn problem_for(state: State, today: Day) -> (Problem, Names) {
+  claim has_panels(state, result.1.panels, result.0.panels)
+  claim has_windows(state, result.1, result.0.windows, result.0.stages)
+  claim has_events(state, today, result.0.events)
+  claim result.0.workshop == state.workshop and result.0.start == state.open_from(today)
+  claim every id: Name {
+    state.away.row(id) is none or any at in 0..result.1.windows.size {
+      result.1.windows[at] == id and result.0.stages[at] is :away(_, _, _)
+    }
+  }
+
+  claim every id: Name { state.waiting.row(id) is none or result.1.windows.has(id) }
+
   // The planner tries them in order, so the ones that fit the most openings are kept for last.
   panels = state.panels.all().to_list().sorted_by(((_, panel)) => panel.versatility())
   var names = Names { windows: [], panels: panels.map(((id, _)) => id) }
@@ -71,22 +85,148 @@ fn problem_for(state: State, today: Day) -> (Problem, Names) {
   (problem, names)
 }
 
-fn plan_for(state: State, today: Day) -> Plan {
-  (problem, names) = problem_for(state, today)
-  var visits = Map<Day, Visit>(), unplanned = List<Unplanned>()
-  for at, slot in planner.schedule(problem) {
-    window = names.windows[at]
-    booking = slot else {
-      has_panel = problem.panels.any(panel => panel.fits(problem.windows[at]))
-      unplanned.push(Unplanned {
-        window,
-        reason: if has_panel { :no_free_dates } else { :no_fitting_panel },
-      })
+// The window is waiting, and goes out with a stored panel that fits it. It stays for its estimate's
+// time, and no stored event needs it before it's back.
+spec fn is_safe_collection(state: State, date: time.Date, collection: Collection) -> Bool {
+  (out, back) = (date.day_number(), collection.back_on.day_number())
+  state.windows.row(collection.window) is some(window)
+    and state.waiting.row(collection.window) is some(waiting)
+    and state.panels.row(collection.panel) is some(panel)
+    and panel.fits(window)
+    and back >= collection.ready_on.day_number()
+    and collection.ready_on.day_number() == out + waiting.estimate.days_needed()
+    and state.spares(window, out, back)
+}
 
-      continue
+// The window is away now, and comes back dry. If that's too late for an event, the threats say so.
+spec fn is_safe_return(state: State, today: Day, threats: [Threat], back: Day, id: Name) -> Bool {
+  state.away.row(id) is some(absence)
+    and state.windows.row(id) is some(window)
+    and absence.is_ready_on(back)
+    and every event_id: Text {
+      if state.events.row(event_id) is some(event)
+          and event.needs(window)
+          and event.span.last >= today
+          and back >= event.span.first {
+        any threat in threats {
+          threat.event == event_id and any late in threat.late_windows { late.window == id }
+        }
+      }
+    }
+}
+
+spec fn returns_window(visit: Visit, id: Name) -> Bool {
+  any each in visit.returns { each.window == id }
+}
+
+// No other window that the visit handles has the collection's panel while the collection needs it.
+spec fn leaves_panel_free(
+  state: State,
+  visit: Visit,
+  date: time.Date,
+  collection: Collection,
+) -> Bool {
+  (out, back, day) = (date.day_number(), collection.back_on.day_number(), visit.date.day_number())
+  every each in visit.collections {
+    if each.window != collection.window and each.panel == collection.panel {
+      each.back_on.day_number() <= out or back <= day
+    }
+  }
+    and every each in visit.returns {
+      if state.waiting.row(each.window) is none
+          and state.away.row(each.window) is some(absence)
+          and absence.panel == collection.panel {
+        day <= out or back <= absence.left
+      }
+    }
+}
+
+fn plan_for(state: State, today: Day) -> Plan {
+  claim warnings.names_threats(result.threats, state, today)
+  claim every visit in result.visits {
+    every collection in visit.collections { is_safe_collection(state, visit.date, collection) }
+  }
+
+  // The other returns are of windows that the plan itself collects.
+  claim every visit in result.visits {
+    every each in visit.returns {
+      state.waiting.row(each.window) is not none
+        or is_safe_return(state, today, result.threats, visit.date.day_number(), each.window)
+    }
+  }
+
+  claim every id: Name {
+    state.away.row(id) is none or any visit in result.visits { returns_window(visit, id) }
+  }
+
+  // No window that's waiting is forgotten either.
+  claim every id: Name {
+    state.waiting.row(id) is none
+      or any visit in result.visits { returns_window(visit, id) }
+      or any each in result.unplanned { each.window == id }
+  }
+
+  claim every visit in result.visits {
+    every collection in visit.collections {
+      every other in result.visits { leaves_panel_free(state, other, visit.date, collection) }
+    }
+  }
+
+  (problem, names) = problem_for(state, today)
+  bookings = planner.schedule(problem)
+  prove every at, id in names.windows {
+    state.away.row(id) is none or state.waiting.row(id) is not none or bookings[at] is not none
+  }
+
+  Plan {
+    today: days.date(today),
+    threats: warnings.all(state, today),
+    unplanned: unplanned_for(problem, names, bookings),
+    visits: visits_for(problem, names, bookings),
+  }
+}
+
+fn unplanned_for(problem: Problem, names: Names, bookings: [Booking?]) -> List<Unplanned> {
+  claim every at, slot in bookings {
+    slot is not none or any each in result { names.windows.get(at) == some(each.window) }
+  }
+
+  var unplanned = List<Unplanned>()
+  for at, slot in bookings {
+    if slot is not none { continue }
+    has_panel = problem.panels.any(panel => panel.fits(problem.windows[at]))
+    unplanned.push(Unplanned {
+      window: names.windows[at],
+      reason: if has_panel { :no_free_dates } else { :no_fitting_panel },
+    })
+  }
+
+  unplanned
+}
+
+fn visits_for(problem: Problem, names: Names, bookings: [Booking?]) -> List<Visit> {
+  claim every visit in result { is_as_booked(problem, names, bookings, visit) }
+  claim every at, slot in bookings {
+    slot is none or any visit in result { returns_window(visit, names.windows[at]) }
+  }
+
+  var visits = Map<Day, Visit>()
+  for at, slot in bookings {
+    invariant every day, visit in visits {
+      visit.date.day_number() == day and is_as_booked(problem, names, bookings, visit)
     }
 
-    (panel, back_on) = (names.panels[booking.panel], days.date(booking.back))
+    invariant every done in 0..at {
+      if bookings[done] is some(booked) {
+        visits.get(booked.back) is some(visit)
+          and done < names.windows.size
+          and returns_window(visit, names.windows[done])
+      }
+    }
+
+    booking = slot else continue
+    (window, panel) = (names.windows[at], names.panels[booking.panel])
+    back_on = days.date(booking.back)
     visits.get_or_insert(booking.back, Visit { date: back_on }).returns
       .push(Return { window, panel })
     if problem.stages[at] is :waiting(_) {
@@ -100,10 +240,5 @@ fn plan_for(state: State, today: Day) -> Plan {
     }
   }
 
-  Plan {
-    today: days.date(today),
-    threats: warnings.all(state, today),
-    unplanned,
-    visits: visits.values().sorted_by(visit => visit.date),
-  }
+  visits.values().sorted_by(visit => visit.date)
 }

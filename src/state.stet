@@ -83,6 +83,11 @@ pub fn State.first_clash(self, window: Window, first: Day, last: Day) -> Event? 
 
 // Returns the windows that are waiting to be collected, with the longest wait first.
 pub fn State.queue(self) -> List<(Name, Waiting)> {
+  claim every (id, waiting) in result { @waiting.row(id) == some(waiting) }
+  claim every id: Name {
+    @waiting.row(id) is none or any (listed, _) in result { listed == id }
+  }
+
   @waiting.all().to_list().sorted_by(((_, waiting)) => waiting.ticket[..])
 }
 
@@ -120,8 +125,12 @@ pub fn State.away_windows(self) -> List<AwayWindow> {
 }
 
 // Once today's visit is recorded, the joiner isn't expected to come again today.
+pub spec fn State.open_from(self, today: Day) -> Day {
+  today + Int(@visits.count_in(:under(today)) > 0)
+}
+
 pub fn State.first_open_day(self, today: Day) -> Day {
-  claim today <= result <= today + 1
+  claim result == @open_from(today)
 
   if @visits.count_under(today) > 0 { today + 1 } else { today }
 }

@@ -28,7 +28,7 @@ pub spec fn will_miss(state: State, today: Day, id: Name, event: Event) -> Bool 
     and state.windows.row(id) is some(window)
     and event.needs(window)
     and event.span.last >= today
-    and every day in state.first_open_day(today)..event.span.first {
+    and every day in state.open_from(today)..event.span.first {
       not (absence.is_ready_on(day) and state.workshop.visits_on(day))
     }
 }
@@ -71,7 +71,7 @@ pub spec fn Outlook.is_of(self, state: State, today: Day) -> Bool {
     }
     and @workshop == state.workshop
     and @today == today
-    and @start == state.first_open_day(today)
+    and @start == state.open_from(today)
 }
 
 pub fn Outlook.new(state: State, today: Day) -> Outlook {
