@@ -16,6 +16,12 @@ pub fn carry_out(edit state: State, visit: Visit, today: Day) {
   claim if succeeds { left_clear_of_events(old state, state, today) }
   claim if succeeds { left_with_room(old state, state) }
 
+  claim every id: Name {
+    if succeeds and state.waiting.row(id) is some(waiting) {
+      (old state).waiting.row(id) == some(waiting)
+    }
+  }
+
   // It does all that the joiner recorded.
   claim every item in visit.collected {
     if succeeds { state.away.row(item.window)?.panel == item.panel }
@@ -54,11 +60,13 @@ pub spec fn only_dry_came_back(before: State, after: State, today: Day) -> Bool 
   }
 }
 
-// Each window that has gone out left with the work and the drying of its estimate.
+// Each window that has gone out left with the work and the drying of its estimate, and used it up.
 pub spec fn left_as_estimated(before: State, after: State, today: Day) -> Bool {
   every id: Name {
     if after.away.row(id) is some(absence) and before.away.row(id) != some(absence) {
-      before.waiting.row(id) is some(waiting) and absence.begins_with(waiting.estimate, today)
+      before.waiting.row(id) is some(waiting)
+        and absence.begins_with(waiting.estimate, today)
+        and after.waiting.row(id) is none
     }
   }
 }

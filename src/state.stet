@@ -180,7 +180,7 @@ fn departure(was: Absence?, now: Absence?, today: Day) -> Absence? {
 pub State is saved_state.Stored {
   fn rules(before: State, after: State, edit tx: Tx) {
     // A new table won't compile until it's listed here. Give it a rule, or write `name: _`.
-    State { house: _, workshop: _, windows, panels, events, waiting: _, away, visits: _ } = after
+    State { house: _, workshop: _, windows, panels, events, waiting, away, visits: _ } = after
     today = days.of(tx.now)
 
     // The unique index keeps one panel from being in two openings.
@@ -199,9 +199,9 @@ pub State is saved_state.Stored {
 
     drying_given = away.all_changes(before.away, (id, was, now) => {
       absence = departure(was, now, today) else return true
-      before.waiting.get(id) is some(waiting)
-        and gets_drying(waiting.estimate.upper, absence.upper, today)
-        and gets_drying(waiting.estimate.lower, absence.lower, today)
+      before.waiting.get(id) is some(queued)
+        and gets_drying(queued.estimate.upper, absence.upper, today)
+        and gets_drying(queued.estimate.lower, absence.lower, today)
     })
 
     kept_drying_given = tx.keeps_rule("a sash leaves with its estimate's drying time", drying_given)
@@ -216,6 +216,14 @@ pub State is saved_state.Stored {
 
     kept_drying = tx.keeps_rule("drying time is never shortened", drying_kept)
     proved require kept_drying
+
+    estimate_used_up = away.all_changes(before.away, (id, was, now) => {
+      departure(was, now, today) is none or not waiting.has(id)
+    }) and waiting.all_changes(before.waiting, (id, _, now) => now is none or not away.has(id))
+
+    kept_estimate_used_up =
+      tx.keeps_rule("a window that's away isn't waiting too", estimate_used_up)
+    proved require kept_estimate_used_up
 
     events_spared = away.all_changes(before.away, (id, was, now) => {
       absence = departure(was, now, today) else return true
