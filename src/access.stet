@@ -7,8 +7,8 @@ import server/config
 import server/http { SignedIn }
 import server/verbs
 
-const manager_role = 1
-const joiner_role = 2
+pub const manager_role = 1
+pub const joiner_role = 2
 
 pub type Tokens { managers: config.Tokens, joiners: config.Tokens }
 

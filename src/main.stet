@@ -18,6 +18,11 @@ import ./visits
 import ./windows
 
 fn add_routes(edit router: http.Router<Text>) {
+  // Only the health check is open to someone who hasn't signed in.
+  claim before http.Router.adds(_, route, _) {
+    route.entry is :credential or route.text == "GET /healthz"
+  }
+
   panels.add_routes(edit router)
   windows.add_routes(edit router)
   events.add_routes(edit router)

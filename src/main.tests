@@ -3,7 +3,8 @@ import server/access_test { Customer }
 import server/request_search
 import server/scenarios { Reply, anonymous, as_user, day, wait }
 import ./scenes {
-  collect, enter_estimate, event, joiner, manager, send_revision, set_up_house, with_server,
+  collect, enter_estimate, event, joiner, manager, send_revision, set_up_house, small_panel,
+  with_server,
 }
 
 with scenarios
@@ -70,6 +71,45 @@ fn set_up_repairs(_name: Str) -> Customer {
   }
 
   Customer { people: [manager(), joiner()] }
+}
+
+fn with_repairs(scene: fn()) {
+  with_server(() => {
+    _ = set_up_repairs("")
+    scene()
+  })
+}
+
+const managers_paths = "/house /windows/:id /events /events/:id"
+const joiners_paths = "/workshop /panels/:id /repairs/:window /repairs/:window/revisions /visits"
+
+fn both_roles(name: Str) -> Customer {
+  // The test copies these requests, since it can't think of any like them that work.
+  house = `{"rooms":["ballroom","library","study"],"views":["lawn","drive"]}`
+  expect manager().put("/house", house).status() == 200
+  window = `{"room":"library","width_mm":900,"height_mm":1500}`
+  expect manager().put("/windows/{name}", window).status() == 200
+  expect manager().delete("/windows/{name}").status() == 204
+  expect joiner().put("/panels/{name}", small_panel).status() == 200
+  expect joiner().delete("/panels/{name}").status() == 204
+  ball = event("2027-06-01", "2027-06-01", `"rooms":["ballroom","study"]`)
+  id = manager().post("/events", ball).text_at("id")
+  expect manager().put("/events/{id}", ball).status() == 200
+
+  Customer {
+    people: [manager(), joiner()],
+    refused: [
+      (manager(), "POST PUT PATCH DELETE /* except {managers_paths}"),
+      (joiner(), "POST PUT PATCH DELETE /* except {joiners_paths}"),
+    ],
+  }
+}
+
+// This finds the routes by itself, so a write on a new path has to refuse both roles until the path
+// is listed above.
+test "each role is refused by every write that isn't its own" {
+  set_time_limit(120s)
+  access_test.run(with_repairs, both_roles, [:shared("/*")])
 }
 
 test "no sequence of requests breaks a rule or gets a 500" (seed: request_search.Seed) {

@@ -1,6 +1,7 @@
 // The stored data, and the rules that every change to it has to pass.
 import server/saved_state { Tx }
 import server/store
+import ./access { joiner_role, manager_role }
 import ./days { Day }
 import ./house { Event, House, Name, Panel, Window }
 import ./repair { Absence, Progress, SashEstimate, Visit, Waiting }
@@ -180,8 +181,27 @@ fn departure(was: Absence?, now: Absence?, today: Day) -> Absence? {
 pub State is saved_state.Stored {
   fn rules(before: State, after: State, edit tx: Tx) {
     // A new table won't compile until it's listed here. Give it a rule, or write `name: _`.
-    State { house: _, workshop: _, windows, panels, events, waiting, away, visits: _ } = after
+    State { house, workshop: _, windows, panels, events, waiting, away, visits } = after
     today = days.of(tx.now)
+
+    // These two aren't proved, since a proof doesn't know that `tx.role` is the caller's.
+    by_manager = tx.role == manager_role
+      or (house == before.house
+        and windows.all_changes(before.windows, (_, _, _) => false)
+        and events.all_changes(before.events, (_, _, _) => false))
+    tx.guard_rule("only the manager changes the house and its events", by_manager)
+
+    // A window that the manager removes takes its estimate with it.
+    by_joiner = tx.role == joiner_role
+      or (after.workshop == before.workshop
+        and panels.all_changes(before.panels, (_, _, _) => false)
+        and waiting.all_changes(
+          before.waiting,
+          (id, _, now) => now is none and before.windows.has(id) and not windows.has(id),
+        )
+        and away.all_changes(before.away, (_, _, _) => false)
+        and visits.all_changes(before.visits, (_, _, _) => false))
+    tx.guard_rule("only the joiner changes the workshop and its repairs", by_joiner)
 
     // The unique index keeps one panel from being in two openings.
     all_covered = away.all().to_list().all(((id, absence)) => after.panel_fits(absence.panel, id))

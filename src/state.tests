@@ -10,7 +10,7 @@ const estimate = Estimate { upper: sash_estimate, lower: sash_estimate }
 //
 // The window "a" is away with the panel "p". Its work ends on day 10, and it's dry on day 15. The
 // window "b" is waiting, and "c" has no estimate. An event needs them all on days 18 and 19.
-fn verdict(today: Day, make_edit: fn(edit State)) -> Text {
+fn verdict(today: Day, role: Int = joiner_role, make_edit: fn(edit State)) -> Text {
   sash = Progress { work_ends: 10, drying_days: 5 }
   var before = State {}
   before.windows.put("a", samples.window(2))
@@ -22,7 +22,7 @@ fn verdict(today: Day, make_edit: fn(edit State)) -> Text {
   before.panels.put("wide", samples.panel(3, 4))
   before.away.put("a", Absence { panel: "p", left: 0, upper: sash, lower: sash })
 
-  var after = copy before, tx = saved_state.fake_tx("joe", days.date(today).start_of_day())
+  var after = copy before, tx = saved_state.fake_tx("joe", days.date(today).start_of_day(), role)
   make_edit(edit after)
   saved_state.run_rules(before, after, edit tx)
   broken = tx.broken_rule else return "ok"
@@ -44,13 +44,55 @@ fn collecting(today: Day, window: Name, change: fn(edit Absence)) -> Text {
   verdict(today, state => take_out(edit state, window, absence))
 }
 
+type ManagersEdit = add_view | add_window | remove_window | book_event | cancel_event
+
+fn ManagersEdit.apply(self, edit state: State) {
+  match self {
+    :add_view => state.house.views = ["lawn"]
+    :add_window => state.windows.put("d", samples.window(1))
+    :remove_window => {
+      state.windows.remove("b")
+      state.waiting.remove("b")
+    }
+    :book_event => state.events.put("ball", samples.event(30, 30))
+    :cancel_event => state.events.remove("wedding")
+  }
+}
+
+test "only the manager changes the house and its events" {
+  change = each(ManagersEdit.all)
+  expect verdict(1, manager_role, state => change.apply(edit state)) == "ok"
+  expect verdict(1, each(0, joiner_role), state => change.apply(edit state))
+    == "only the manager changes the house and its events"
+}
+
+type JoinersEdit = set_capacity | remove_panel | enter | withdraw | put_back | record_visit
+
+fn JoinersEdit.apply(self, edit state: State) {
+  match self {
+    :set_capacity => state.workshop.capacity = 9
+    :remove_panel => state.panels.remove("wide")
+    :enter => state.waiting.put("c", Waiting { ticket: "2", estimate })
+    :withdraw => state.waiting.remove("b")
+    :put_back => state.away.remove("a")
+    :record_visit => state.visits.put((15, "1"), Visit { returned: ["a"], collected: [] })
+  }
+}
+
+test "only the joiner changes the workshop and its repairs" {
+  change = each(JoinersEdit.all)
+  expect verdict(15, joiner_role, state => change.apply(edit state)) == "ok"
+  expect verdict(15, each(0, manager_role), state => change.apply(edit state))
+    == "only the joiner changes the workshop and its repairs"
+}
+
 test "every open window has a panel that fits" {
   rule = "every open window has a panel that fits"
   expect verdict(1, state => state.panels.remove("wide")) == "ok"
   expect verdict(1, state => state.panels.remove("p")) == rule
   expect verdict(1, state => state.panels.put("p", samples.panel(1, 1))) == rule
-  expect verdict(1, state => state.windows.put("a", samples.window(3))) == rule
-  expect verdict(1, state => state.windows.remove("a")) == rule
+  expect verdict(1, manager_role, state => state.windows.put("a", samples.window(3))) == rule
+  expect verdict(1, manager_role, state => state.windows.remove("a")) == rule
   expect revising(1, absence => absence.panel = "wide") == rule
 }
 
