@@ -1,10 +1,10 @@
 // Scenes that cover the whole server: who may call it, and what holds whatever is sent or fails.
 import server/access_test { Customer }
 import server/request_search
-import server/scenarios { Reply, anonymous, as_user, day, wait }
+import server/scenarios { Reply, anonymous, as_user, day, power_loss, start, wait }
 import ./scenes {
-  collect, enter_estimate, event, joiner, manager, send_revision, set_up_house, small_panel,
-  with_server,
+  collect, collection, enter_estimate, event, joiner, manager, send_revision, set_up_house,
+  small_panel, with_server,
 }
 
 with scenarios
@@ -136,5 +136,34 @@ test "whatever fails, a visit is saved whole or not at all, and a retry doesn't 
 
     expect swap_windows().status() == 201
     expect manager().get("/visits").int_at("visits.size") == 2
+  })
+}
+
+fn everything_stored() -> List<Text> {
+  ["/house", "/windows", "/panels", "/workshop", "/events", "/repairs", "/visits"].map(
+    path => manager().get(path).body
+  )
+}
+
+test "a write outlasts a power cut, and isn't done again by a retry the next morning" {
+  (is_managers, path, body) = each(
+    (true, "/events", event("2027-06-01", "2027-06-01", `"rooms":["study"]`)),
+    (false, "/repairs/library-1/revisions", `{"reason":"Rot","lower":{"work_days_left":9}}`),
+    (false, "/visits", collection("study-1", "large")),
+  )
+
+  with_repairs(() => {
+    sender = (if is_managers { manager() } else { joiner() }).with_header("idempotency-key", "once")
+    reply = sender.post(path, body)
+    expect reply.status() is 200 | 201
+    confirmed = everything_stored()
+
+    power_loss()
+    start([])
+    expect everything_stored() == confirmed
+
+    wait(20h)
+    expect sender.post(path, body).body == reply.body
+    expect everything_stored() == confirmed
   })
 }

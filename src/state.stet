@@ -259,6 +259,10 @@ pub State is saved_state.Stored {
     kept_capacity = tx.keeps_rule("no window leaves for a workshop that's full", has_room)
     proved require kept_capacity
 
+    history_is_fixed = visits.all_old_rows(before.visits, _ => false)
+    kept_history = tx.keeps_rule("a recorded visit is never changed", history_is_fixed)
+    proved require kept_history
+
     tx.guard_rule("panel quota", panels.size() <= max_panels, message: "There are too many panels.")
     tx.guard_rule(
       "window quota",

@@ -1,6 +1,6 @@
 // These tests break each rule in `State.rules` on purpose. The routes never do, so nothing else
 // would notice if a rule were weakened.
-import ./repair { Estimate }
+import ./repair { Collection, Estimate }
 import ./samples
 
 const sash_estimate = SashEstimate { work_days: 3, drying_days: 4 }
@@ -18,6 +18,11 @@ fn verdict(today: Day, role: Int = joiner_role, make_edit: fn(edit State)) -> Te
   before.windows.put("c", samples.window(3))
   before.waiting.put("b", Waiting { ticket: "1", estimate })
   before.events.put("wedding", samples.event(18, 19))
+  before.visits.put((0, "1"), Visit {
+    returned: [],
+    collected: [Collection { window: "a", panel: "p" }],
+  })
+
   before.panels.put("p", samples.panel(1, 2))
   before.panels.put("wide", samples.panel(3, 4))
   before.away.put("a", Absence { panel: "p", left: 0, upper: sash, lower: sash })
@@ -149,4 +154,12 @@ fn collecting_with_capacity(capacity: workshop.Capacity) -> Text {
 test "no window leaves for a workshop that's full" {
   expect collecting_with_capacity(2) == "ok"
   expect collecting_with_capacity(1) == "no window leaves for a workshop that's full"
+}
+
+test "a recorded visit is never changed" {
+  rule = "a recorded visit is never changed"
+  visit = Visit { returned: ["a"], collected: [] }
+  expect verdict(1, state => state.visits.put((0, "2"), visit)) == "ok"
+  expect verdict(1, state => state.visits.put((0, "1"), visit)) == rule
+  expect verdict(1, state => state.visits.remove((0, "1"))) == rule
 }

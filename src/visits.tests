@@ -117,3 +117,19 @@ test "a refused collection names the soonest event in its way" {
       == "library-1 wouldn't be back until 2027-03-15, and is needed for Filming."
   })
 }
+
+test "when a collection races an event, it's refused or else the event names the window" {
+  with_estimates(() => {
+    replies = simulate(only: [], () => tasks.map_index(2, i => match i {
+      0 => collect("library-1", "small")
+      else => manager().post("/events", event("2027-03-10", "2027-03-10", `"rooms":["library"]`))
+    }))
+
+    if replies[0].status() == 201 {
+      expect replies[1].text_at("late_windows.0.window") == "library-1"
+    } else {
+      expect refusal(replies[0]) == "needed_for_event"
+      expect replies[1].int_at("late_windows.size") == 0
+    }
+  })
+}

@@ -69,3 +69,31 @@ test "a window that a visit leaves behind is named at once" {
     expect put_back("study-1").text_at("threats.0.late_windows.0.window") == "library-1"
   })
 }
+
+test "new visiting days, or a view that a window turns out to be in, can threaten an event too" {
+  with_windows_away(() => {
+    _ = book("2027-03-17", `"views":["lawn"]`)
+    expect manager().get("/plan").int_at("threats.size") == 0
+
+    fridays = `{"capacity":4,"visit_days":["friday"],"batch_wait_days":0}`
+    expect joiner().put("/workshop", fridays).status() == 200
+    expect manager().get("/plan").json_at("threats.0.late_windows")
+      == `[{"window":"study-1","ready_on":"2027-03-15","earliest_return":"2027-03-19","extra_visit_would_help":true}]`
+
+    seen_from_lawn = `{"room":"library","views":["lawn"],"width_mm":900,"height_mm":1500}`
+    expect manager().put("/windows/library-1", seen_from_lawn).status() == 200
+    expect manager().get("/plan").text_at("threats.0.late_windows.0.window") == "library-1"
+  })
+}
+
+test "an event that has begun is threatened until it's over" {
+  with_windows_away(() => {
+    filming = manager().post("/events", event("2027-02-20", "2027-03-02", `"rooms":["study"]`))
+    expect filming.json_at("late_windows.0.extra_visit_would_help") == "false"
+    wait(day)
+    expect manager().get("/plan").int_at("threats.size") == 1
+    wait(day)
+    expect manager().get("/plan").int_at("threats.size") == 0
+    expect manager().get("/events/{filming.text_at("id")}").int_at("late_windows.size") == 0
+  })
+}
