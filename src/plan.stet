@@ -53,7 +53,11 @@ fn problem_for(state: State, today: Day) -> (Problem, Names) {
     }
   }
 
-  claim every id: Name { state.waiting.row(id) is none or result.1.windows.has(id) }
+  claim every id: Name {
+    state.waiting.row(id) is none or any at in 0..result.1.windows.size {
+      result.1.windows[at] == id and result.0.stages[at] is :waiting(_)
+    }
+  }
 
   // The planner tries them in order, so the ones that fit the most openings are kept for last.
   panels = state.panels.all().to_list().sorted_by(((_, panel)) => panel.versatility())
@@ -119,6 +123,10 @@ spec fn returns_window(visit: Visit, id: Name) -> Bool {
   any each in visit.returns { each.window == id }
 }
 
+spec fn collects_window(visit: Visit, id: Name) -> Bool {
+  any each in visit.collections { each.window == id }
+}
+
 // No other window that the visit handles has the collection's panel while the collection needs it.
 spec fn leaves_panel_free(
   state: State,
@@ -162,7 +170,7 @@ fn plan_for(state: State, today: Day) -> Plan {
   // No window that's waiting is forgotten either.
   claim every id: Name {
     state.waiting.row(id) is none
-      or any visit in result.visits { returns_window(visit, id) }
+      or any visit in result.visits { collects_window(visit, id) }
       or any each in result.unplanned { each.window == id }
   }
 
@@ -210,6 +218,12 @@ fn visits_for(problem: Problem, names: Names, bookings: [Booking?]) -> List<Visi
     slot is none or any visit in result { returns_window(visit, names.windows[at]) }
   }
 
+  claim every at, slot in bookings {
+    if slot is not none and problem.stages[at] is :waiting(_) {
+      any visit in result { collects_window(visit, names.windows[at]) }
+    }
+  }
+
   var visits = Map<Day, Visit>()
   for at, slot in bookings {
     invariant every day, visit in visits {
@@ -221,6 +235,15 @@ fn visits_for(problem: Problem, names: Names, bookings: [Booking?]) -> List<Visi
         visits.get(booked.back) is some(visit)
           and done < names.windows.size
           and returns_window(visit, names.windows[done])
+      }
+    }
+
+    invariant every done in 0..at {
+      if bookings[done] is some(booked) {
+        done < problem.stages.size
+          and (problem.stages[done] is not :waiting(_)
+            or (visits.get(booked.out) is some(visit)
+              and collects_window(visit, names.windows[done])))
       }
     }
 
