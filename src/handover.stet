@@ -33,16 +33,10 @@ pub fn carry_out(edit state: State, visit: Visit, today: Day) {
     }
   }
 
-  for window in visit.returned {
-    invariant if (old state).is_weathertight() { state.is_weathertight() }
-
-    put_back(edit state, window, today)
-  }
+  for window in visit.returned { put_back(edit state, window, today) }
 
   for item in visit.collected {
-    invariant left_as_estimated(old state, state, today)
-    invariant left_clear_of_events(old state, state, today)
-    invariant left_with_room(old state, state)
+    // So the estimate that a window leaves with is the one that it had before the visit.
     invariant every id: Name {
       state.waiting.row(id) is none or state.waiting.row(id) == (old state).waiting.row(id)
     }

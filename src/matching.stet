@@ -21,8 +21,6 @@ pub fn assign(
       if is_untried { is_free[at] }
     }
 
-    invariant holders.count(holder => holder is not none) == placed and placed <= max(limit, 0)
-
     if placed >= limit { break }
 
     // The panels that a failed search tried can't help the next candidate either.

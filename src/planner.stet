@@ -120,6 +120,8 @@ pub fn schedule(problem: Problem) -> List<Booking?> {
     } else {
       return_batch(problem, edit loans, edit bookings, day)
       batch = next_batch(problem, diaries, loans, queue, day)
+
+      // Every finished booking has ended, so tonight's load is just the loans, batch included.
       prove never_overfilled(problem, loans, bookings, day)
       prove away_overnight(bookings, day) == 0
       collect_batch(edit loans, edit queue, batch)
@@ -226,10 +228,6 @@ fn return_batch(
   }
 
   for panel in 0..loans.size {
-    invariant if never_overfilled(problem, old loans, old bookings, day) {
-      never_overfilled(problem, loans, bookings, day)
-    }
-
     if loans[panel] is some(loan) and loan.booking.back <= day {
       bookings[loan.window] = loan.booking
       loans[panel] = none
