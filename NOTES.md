@@ -6,6 +6,7 @@ SPEC.md is a short brief, so these were decided without the owner.
 - **Should the joiner confirm that drying has begun?** For now, drying is counted from the day that the work is expected to end. If the work overruns, the joiner has to say so.
 - **Should an event be refused when a window that's already away can't be back for it?** It's accepted, and the reply names the windows. The manager decides whether to move it.
 - **Can a visit that was recorded by mistake be undone?** No, since that would be a way round the drying time.
+- **Should a change to the visiting days, or to a window's room or views, reply with the threats that it causes?** For now it doesn't. The plan and the events name the windows from then on.
 - **Which time zone is the house in?** Days are counted in UTC.
 
 ## Rules that must always hold
@@ -27,6 +28,8 @@ SPEC.md is a short brief, so these were decided without the owner.
 - The plan is worked out afresh for each request, so a new event, estimate or revision can move any collection that hasn't happened. A visit that isn't recorded moves to the next visiting day, and an overdue window keeps its panel.
 - A visit is recorded on the day that it happens. It may be on any day, and may differ from the plan if it breaks no rule. Once one is recorded, the plan goes on from tomorrow.
 - A threat's `earliest_return` is the first usual visiting day on which the window is ready. `extra_visit_would_help` means that a trip on some other day would save the event.
+- A retry is known by its `idempotency-key`, for a day. Without one, or later than that, it counts as a new request.
+- A collection that's refused for an event names the one that starts soonest.
 - Events may overlap each other. One that's over can't be booked, and is no longer listed.
 - Removing a window removes its estimate. A window that's away, a panel that's in use, and a room or view that a window or a coming event uses can't be removed.
 - Lowering the workshop's capacity doesn't send anything back early. It only holds up collections.

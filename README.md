@@ -46,28 +46,47 @@ Both roles can read everything. `GET` works on `/house`, `/windows`, `/windows/:
 | `POST /repairs/:window/revisions` | joiner | After that, a new `work_days_left` or `drying_days` for `upper`, `lower` or both, and a `reason`. The reply has all the `threats` |
 | `POST /visits` | joiner | The windows `returned` today, by name, and those `collected`. The reply has all the `threats` |
 
-Names are 1 to 40 lower-case letters, digits or hyphens. A refusal is a 409 such as `{"error": "not_dry", "message": "library-1 isn't ready until 2027-03-15."}`, and saves nothing. Send an `idempotency-key` header to make a retry safe. NOTES.md has the finer rules and the limits.
+Names are 1 to 40 lower-case letters, digits or hyphens. A refusal is a 409 such as `{"error": "not_dry", "message": "library-1 isn't ready until 2027-03-15."}`, and saves nothing. Send an `idempotency-key` header to make a retry safe for a day. NOTES.md has the finer rules and the limits.
 
 ## What's proved, and what's only tested
 
-Proved of the planner, for any windows, panels and events that it's given:
-- Each window that it books out gets a panel that fits, and no panel is in two windows at once, counting those already away.
-- No window is brought back before it's ready, or booked out over an event that needs it.
-- A window that's already away is back for every event that a visit on the joiner's usual days could get it back for.
-
-Proved of threats: of the windows that are away, those named for an event are exactly the ones that it needs and that no such visit can bring back in time.
-
 Proved of every route, and checked again at each save:
 - Every window that's away has a panel that fits it and that's in no other window.
+- A sash leaves with all the drying time of its estimate. From then on that time never goes down, and the end of its work is never moved into the past.
 - A window stays away, and so keeps a panel, until both its sashes are dry.
-- From when it leaves until then, a sash's drying time never goes down, and the end of its work is never moved into the past.
+- No window leaves if a stored event needs it between that day and the first usual visit at which it's due to be dry, or if that would overfill the workshop.
+- A window is never both away and waiting, and a recorded visit is never changed or removed.
 
 Both sashes leave and return together because they share one record.
 
+Proved of a recorded visit:
+- Each collection is accepted if the window is waiting, the panel fits and is free, the workshop has room and no event is in the way. Each return is accepted if the window is away and dry.
+- A visit that's accepted takes out each window that it lists, with the panel that it names, and puts back each one that it returns.
+
+Proved of the plan, from the stored rows to the names and dates in it:
+- Each window that it books out gets a panel that fits, for at least the time of its estimate, and no event needs the window meanwhile. No other window has that panel then, counting those already away.
+- Every window that's away is brought back, and only once it's dry. If that's too late for an event, the plan's threats name the window for that event.
+- Every waiting window is either collected or listed as unplanned.
+
+Proved of the planner's bookings, which the plan is made from:
+- They're on the joiner's usual days, and no collection overfills the workshop.
+- A window that's already away is back for every event that a visit on those days could get it back for.
+
+Proved of the threats in the plan, the list of events, and the replies to a revision and a visit: for every stored event that isn't over, the windows named are exactly those that are away, that it needs, and that no usual visit can bring back dry in time.
+
+Every route but the health check is proved to need a signed-in caller.
+
+Only checked at each save, and not proved:
+- That only the manager changes the house, its windows and its events, and only the joiner changes the rest. The exception is that an estimate goes when its window is removed.
+- The limits on panels, windows and events.
+
 Only tested:
-- What "fits" and "needs" mean, and which weekday a date is. The proofs take those as given.
-- Passing the stored rows to the planner and to the search for threats, and turning their answers into replies.
-- That the planner books every window that it can, keeps to the workshop's capacity, fills each batch, and doesn't change its mind while it's followed. It doesn't look for the shortest plan.
-- That a recorded collection is refused if it would clash with an event or overfill the workshop.
-- Who may call what, simultaneous requests, crashes and retries.
+- What "fits" and "needs" mean, which weekday a date is, and what day it is now. The proofs take those as given, and trust the store and the server's libraries.
+- That each handler passes on the request, and sends the reply that was proved. That includes the `late_windows` in the reply about a single event.
+- The dates given for a late window, `extra_visit_would_help`, and the reason that a window is unplanned.
+- That a window which the plan collects is among the returns on its `back_on` date, and on no other.
+- That the planner books every window that it can, fills each batch, and doesn't change its mind while it's followed. It doesn't look for the shortest plan.
+- That each planned visit is accepted when it's recorded. src/seasons.tests follows the plan on drawn houses, through rot, new events and missed visits, and checks the plan and the threats against a plain model.
+- Which token has which role, and that each write refuses the other role. That test finds new routes by itself.
+- Simultaneous requests, crashes and retries.
 - Running at every limit at once (test/largest.py), where a plan takes a second or two.
