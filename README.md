@@ -60,7 +60,7 @@ Proved of every route, and checked again at each save:
 Both sashes leave and return together because they share one record.
 
 Proved of a recorded visit:
-- Each collection is accepted if the window is waiting, the panel fits and is free, the workshop has room and no event is in the way. Each return is accepted if the window is away and dry.
+- The step that takes a window out succeeds whenever the window is waiting, the panel fits and is free, the workshop has room and no event is in the way. The step that puts one back succeeds whenever it's away and dry. That a whole visit is then accepted is only tested.
 - A visit that's accepted takes out each window that it lists, with the panel that it names, and puts back each one that it returns.
 
 Proved of the plan, from the stored rows to the names and dates in it:
