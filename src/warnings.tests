@@ -86,6 +86,27 @@ test "new visiting days, or a view that a window turns out to be in, can threate
   })
 }
 
+test "the joiner is told when new visiting days would make a window miss an event" {
+  with_windows_away(() => {
+    party = book("2027-03-17", `"views":["lawn"]`)
+    saved = joiner().put("/workshop", `{"capacity":4,"visit_days":["friday"],"batch_wait_days":0}`)
+    expect saved.json_at("visit_days") == `["friday"]`
+    expect saved.text_at("threats.0.event") == party
+    expect saved.text_at("threats.0.late_windows.0.window") == "study-1"
+  })
+}
+
+test "the manager is told when a window that's away turns out to be needed for an event" {
+  places = each(`"room":"ballroom"`, `"room":"library","views":["lawn"]`)
+  with_windows_away(() => {
+    ball = book("2027-03-10", `"rooms":["ballroom"],"views":["lawn"]`)
+    saved = manager().put("/windows/library-1", "\{{places},\"width_mm\":900,\"height_mm\":1500}")
+    expect saved.text_at("id") == "library-1"
+    expect saved.text_at("threats.0.event") == ball
+    expect saved.text_at("threats.0.late_windows.0.window") == "library-1"
+  })
+}
+
 test "an event that has begun is threatened until it's over" {
   with_windows_away(() => {
     filming = manager().post("/events", event("2027-02-20", "2027-03-02", `"rooms":["study"]`))
