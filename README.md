@@ -38,10 +38,10 @@ Both roles can read everything. `GET` works on `/house`, `/windows`, `/windows/:
 | Write | Who | Notes |
 |-|-|-|
 | `PUT /house` | manager | The names of all the `rooms` and `views` |
-| `PUT`, `DELETE /windows/:id` | manager | Its room, the views that it's seen in, and its opening's size |
+| `PUT`, `DELETE /windows/:id` | manager | Its room, the views that it's seen in, and its opening's size. The reply to a `PUT` has all the `threats` |
 | `POST /events`, and `PUT`, `DELETE /events/:id` | manager | It needs `rooms`, `views` or both. The reply's `late_windows` can't be back for it |
 | `PUT`, `DELETE /panels/:id` | joiner | The range of openings that it fits |
-| `PUT /workshop` | joiner | At first, `{"capacity": 4, "visit_days": ["monday"], "batch_wait_days": 14}`. A dry window may wait that long to share a trip |
+| `PUT /workshop` | joiner | At first, `{"capacity": 4, "visit_days": ["monday"], "batch_wait_days": 14}`. A dry window may wait that long to share a trip. The reply has all the `threats` |
 | `PUT`, `DELETE /repairs/:window` | joiner | The estimate for both sashes, until they're collected |
 | `POST /repairs/:window/revisions` | joiner | After that, a new `work_days_left` or `drying_days` for `upper`, `lower` or both, and a `reason`. The reply has all the `threats` |
 | `POST /visits` | joiner | The windows `returned` today, by name, and those `collected`. The reply has all the `threats` |
@@ -72,7 +72,7 @@ Proved of the planner's bookings, which the plan is made from:
 - They're on the joiner's usual days, and no collection overfills the workshop.
 - A window that's already away is back for every event that a visit on those days could get it back for.
 
-Proved of the threats in the plan, the list of events, and the replies to a revision and a visit: for every stored event that isn't over, the windows named are exactly those that are away, that it needs, and that no usual visit can bring back dry in time.
+Proved of the threats in the plan, the list of events, and the replies to a revision, a visit, and a change to the workshop or a window: for every stored event that isn't over, the windows named are exactly those that are away, that it needs, and that no usual visit can bring back dry in time.
 
 Every route but the health check is proved to need a signed-in caller.
 
@@ -83,6 +83,7 @@ Only checked at each save, and not proved:
 Only tested:
 - What "fits" and "needs" mean, which weekday a date is, and what day it is now. The proofs take those as given, and trust the store and the server's libraries.
 - That each handler passes on the request, and sends the reply that was proved. That includes the `late_windows` in the reply about a single event.
+- That no other write can threaten an event without saying so (src/delays.tests).
 - The dates given for a late window, `extra_visit_would_help`, and the reason that a window is unplanned.
 - That a window which the plan collects is among the returns on its `back_on` date, and on no other.
 - That the planner books every window that it can, fills each batch, and doesn't change its mind while it's followed. It doesn't look for the shortest plan.

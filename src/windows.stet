@@ -1,13 +1,15 @@
 // The routes for the house's rooms, views and windows, which the manager keeps.
 import error
+import format
 import json { Json }
 import server/http { Request, Response, SignedIn }
 import server/verbs { Verbs }
 import ./access { Manager }
-import ./days
+import ./days { Day }
 import ./house { House, Name, Window }
 import ./refusals
 import ./state { database, State }
+import ./warnings { Threat }
 
 pub fn add_routes(edit router: http.Router<Text>) {
   router.read("GET /house", show_house)
@@ -78,20 +80,33 @@ fn show(_: SignedIn<Text>, request: Request, id: Name) -> WindowReply {
   database.read(request, state => describe(state, id, error.found(state.windows.get(id))))
 }
 
+data SavedWindow is Json { window: format.Flat<WindowReply>, threats: List<Threat> }
+
+fn set_window(edit state: State, id: Name, window: Window, today: Day) -> SavedWindow {
+  claim if succeeds { state.windows.row(id) == some(window) }
+
+  // Another room or view can make a window that's away late for an event.
+  claim if succeeds { warnings.names_threats(result.threats, state, today) }
+
+  if state.house.first_unknown([window.room], window.views) is some(place) {
+    fail refusals.unknown_place(place)
+  }
+
+  if state.away.get(id) is some(absence) {
+    panel = state.panels.get(absence.panel) else panic("a panel can't be removed while it's in use")
+    if not panel.fits(window) { fail refusals.misfit(absence.panel, id) }
+  }
+
+  state.windows.put(id, window)
+  SavedWindow {
+    window: format.Flat(describe(state, id, window)),
+    threats: warnings.all(state, today),
+  }
+}
+
 fn save(manager: Manager, request: Request, id: Name, window: Window) -> Response {
-  database.write(request, manager.caller, (state, _) => {
-    if state.house.first_unknown([window.room], window.views) is some(place) {
-      fail refusals.unknown_place(place)
-    }
-
-    if state.away.get(id) is some(absence) {
-      panel =
-        state.panels.get(absence.panel) else panic("a panel can't be removed while it's in use")
-      if not panel.fits(window) { fail refusals.misfit(absence.panel, id) }
-    }
-
-    state.windows.put(id, window)
-    http.json_of(200, describe(state, id, window))
+  database.write(request, manager.caller, (state, tx) => {
+    http.json_of(200, set_window(edit state, id, window, days.of(tx.now)))
   })
 }
 

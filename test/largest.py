@@ -39,6 +39,8 @@ def names(kind, count):
 ROOMS, VIEWS = names("room", 300), names("view", 20)
 WINDOWS, PANELS = names("window", 1000), names("panel", 50)
 HOUSE = {"rooms": ROOMS, "views": VIEWS}
+WEEK = "monday tuesday wednesday thursday friday saturday sunday".split()
+WORKSHOP = {"capacity": 50, "visit_days": WEEK, "batch_wait_days": 60}
 PANEL = {"width_mm": {"min": 1, "max": 10_000}, "height_mm": {"min": 1, "max": 10_000}}
 WINDOW = {"room": ROOMS[-1], "views": VIEWS, "width_mm": 900, "height_mm": 1500}
 
@@ -56,8 +58,7 @@ def event(days_ahead):
 
 def fill():
     call("manager", "PUT", "/house", HOUSE)
-    week = "monday tuesday wednesday thursday friday saturday sunday".split()
-    call("joiner", "PUT", "/workshop", {"capacity": 50, "visit_days": week, "batch_wait_days": 60})
+    call("joiner", "PUT", "/workshop", WORKSHOP)
     for panel in PANELS:
         call("joiner", "PUT", f"/panels/{panel}", PANEL)
     for window in WINDOWS:
@@ -92,6 +93,9 @@ def check():
     rot = {"lower": {"work_days_left": 365}, "reason": "Rot"}
     threats = call("joiner", "POST", f"/repairs/{WINDOWS[0]}/revisions", rot)["threats"]
     assert len(threats) == 500 and all(len(threat["late_windows"]) == 49 for threat in threats)
+
+    assert call("joiner", "PUT", "/workshop", WORKSHOP)["threats"] == threats
+    assert call("manager", "PUT", f"/windows/{WINDOWS[0]}", WINDOW)["threats"] == threats
 
     call("manager", "PUT", "/house", HOUSE)
     assert len(call("manager", "GET", "/plan")["unplanned"]) == 951
