@@ -155,3 +155,34 @@ test "following the plan doesn't change the rest of it" (drawn: Drawn, elapsed: 
 
   expect schedule(Problem { ..problem, windows, stages, start }) == rest
 }
+
+// Returns whether the window could leave on this day, and be back before any event needs it.
+fn is_free_to_go(problem: Problem, at: Int, day: Day) -> Bool {
+  :waiting(days_needed) = problem.stages[at] else return false
+  back = problem.workshop.next_visit(day + days_needed)
+  problem.events.all(each => {
+    not each.rooms.has(problem.windows[at].room) or each.span.last < day or back < each.span.first
+  })
+}
+
+test "no window is kept waiting while a panel for it is idle, or goes to one further back" (
+  drawn: Drawn,
+) {
+  problem = drawn.problem()
+  bookings = schedule(problem)
+  for at, slot in bookings {
+    booking = slot else continue
+    for day in problem.start..booking.out {
+      if not (problem.workshop.visits_on(day) and is_free_to_go(problem, at, day)) { continue }
+
+      overnight = bookings.filter_map(each => each).filter(each => each.out <= day < each.back)
+      further_back = bookings[at + 1..].filter_map(each => each)
+      for position, spare in problem.panels {
+        if not spare.fits(problem.windows[at]) { continue }
+        expect overnight.size >= problem.workshop.capacity
+          or overnight.any(each => each.panel == position)
+        expect not further_back.any(each => each.out == day and each.panel == position)
+      }
+    }
+  }
+}
