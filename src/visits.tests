@@ -133,3 +133,25 @@ test "when a collection races an event, it's refused or else the event names the
     }
   })
 }
+
+test "past visits come newest first, a hundred at a time, with none left out" {
+  with_estimates(() => {
+    for _ in 0..51 {
+      expect enter_estimate("library-1", 0, 0).status() == 200
+      expect collect("library-1", "small").status() == 201
+      wait(day)
+      expect put_back("library-1").status() == 201
+    }
+
+    newest = json.decode<VisitList>(manager().get("/visits").body)
+    cursor = newest.next else panic("there's a second page")
+    oldest = json.decode<VisitList>(manager().get("/visits?from={cursor}").body)
+    expect newest.visits.size == 100 and oldest.visits.size == 2 and oldest.next is none
+
+    history = (newest.visits + oldest.visits).reversed()
+    for at, visit in history {
+      expect visit.date.day_number() == history[0].date.day_number() + (at + 1) / 2
+      expect visit.returned.size == at % 2
+    }
+  })
+}

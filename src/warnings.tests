@@ -62,6 +62,16 @@ test "a missed visit is a delay too, and an extra one makes up for it" {
   })
 }
 
+test "an extra visit only helps a window that's dry by the day before the event" {
+  (date, would_help) = each(("2027-03-18", "false"), ("2027-03-19", "true"))
+  with_windows_away(() => {
+    expect send_revision("study-1", `"lower":{"drying_days":10}`).text_at("ready_on")
+      == "2027-03-18"
+    party = manager().get("/events/{book(date, `"views":["lawn"]`)}")
+    expect party.json_at("late_windows.0.extra_visit_would_help") == would_help
+  })
+}
+
 test "a window that a visit leaves behind is named at once" {
   with_windows_away(() => {
     _ = book("2027-03-18", `"rooms":["library"]`)
