@@ -61,7 +61,7 @@ Both sashes leave and return together because they share one record.
 
 Proved of a recorded visit:
 - The step that takes a window out succeeds whenever the window is waiting, the panel fits and is free, the workshop has room and no event is in the way. The step that puts one back succeeds whenever it's away and dry. That a whole visit is then accepted is only tested.
-- A visit that's accepted takes out each window that it lists, with the panel that it names, and puts back each one that it returns.
+- A visit that's accepted takes out each window that it lists, with the panel that it names, and puts back each one that it returns. It's added to the past visits.
 
 Proved of the plan, from the stored rows to the names and dates in it:
 - Each window that it books out gets a panel that fits, for at least the time of its estimate, and no event needs the window meanwhile. No other window has that panel then, counting those already away.

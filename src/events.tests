@@ -1,5 +1,7 @@
 import server/scenarios { day, wait }
-import ./scenes { event, joiner, manager, refusal, set_up_house, with_server }
+import ./scenes {
+  collect, enter_estimate, event, joiner, manager, refusal, set_up_house, with_server,
+}
 
 with scenarios
 
@@ -22,6 +24,20 @@ test "events are booked, moved and canceled, and listed by date until they're ov
     expect joiner().get("/events").int_at("events.size") == 1
     expect manager().delete("/events/{late}").status() == 204
     expect joiner().get("/events").int_at("events.size") == 0
+  })
+}
+
+test "a changed event is stored as it was sent, and holds up the windows that it now needs" {
+  (places, window, panel) =
+    each((`"views":["lawn"]`, "ballroom-1", "large"), (`"rooms":["library"]`, "library-1", "small"))
+  with_server(() => {
+    set_up_house()
+    id = manager().post("/events", event("2027-05-01", "2027-05-01", study)).text_at("id")
+    changed = manager().put("/events/{id}", event("2027-03-09", "2027-03-10", places))
+    expect changed.body.contains(places) and joiner().get("/events/{id}").body == changed.body
+
+    expect enter_estimate(window, 7, 7).status() == 200
+    expect refusal(collect(window, panel)) == "needed_for_event"
   })
 }
 

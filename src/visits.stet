@@ -68,6 +68,8 @@ data SentVisit is Json { returned: List<Name> = [], collected: List<Collection> 
 data Recorded is Json { visit: format.Flat<VisitReply>, threats: List<Threat> }
 
 fn save_visit(edit state: State, id: Text, visit: Visit, today: Day) -> Recorded {
+  claim if succeeds { state.visits.row((today, id)) == some(visit) }
+
   // The threats are those that the visit leaves behind.
   claim if succeeds { warnings.names_threats(result.threats, state, today) }
 
