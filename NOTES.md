@@ -2,11 +2,16 @@
 
 ## Open questions
 SPEC.md is a short brief, so these were decided without the owner.
-- **May the joiner correct a drying time?** Until the window is collected, yes, since it's only an estimate. After that it can only grow, even if it was mistyped.
-- **Should the joiner confirm that drying has begun?** For now, drying is counted from the day that the work is expected to end. If the work overruns, the joiner has to say so.
+- **May the joiner correct a drying time?** Until the window is collected, yes, since it's only an estimate. After that it can only grow, even if it was mistyped, so 100 for 10 keeps the window away for three more months.
+- **Should the joiner confirm that drying has begun?** For now, drying is counted from the day that the work is expected to end. If the work overruns, the joiner has to say so, or the window can go back wet.
+- **Is drying counted in dates, or in full days?** In dates, so it can be up to a day short by the clock. Paint that goes on at five on Monday counts as a day dry on Tuesday morning. The alternative is to add a day to every repair.
+- **Should rot in a sash with no drying time need one?** For now it doesn't. If its estimate had zeros and a revision gives only more work, the sash is ready on the day that the work ends.
+- **Should a dry window wait to share a trip when its panel or its place is wanted?** For now it does. The next window can then miss its last gap before a long booking, and go months later, or be listed with `no_free_dates`. Setting `batch_wait_days` to 0 avoids that, at the cost of more trips.
 - **Should an event be refused when a window that's already away can't be back for it?** It's accepted, and the reply names the windows. The manager decides whether to move it.
 - **Can a visit that was recorded by mistake be undone?** No, since that would be a way round the drying time.
-- **Which time zone is the house in?** Days are counted in UTC.
+- **Should the manager be sent word of a threat?** For now nothing is sent. They have to read the plan or the events to learn of rot or a missed visit.
+- **Should a window's `views` have to be given?** For now, a `PUT` that leaves them out clears them, and events in those views then no longer hold the window up.
+- **Which time zone is the house in?** Days are counted in UTC. Far from it, a visit can count as the day before or after, so in New Zealand a return that's planned for Monday can be refused until midday.
 
 ## Rules that must always hold
 1. No sash is booked out without a fitting panel that's free for its whole absence.
@@ -15,7 +20,7 @@ SPEC.md is a short brief, so these were decided without the owner.
 4. No window is booked out over an event that needs its room or a view that it's in.
 5. Any delay that threatens an event names the windows responsible, in the plan and in the reply to the write that caused it.
 6. Only the manager books events, only the joiner enters repairs, and nobody else sees either.
-7. Nothing that the service has confirmed is lost, or done twice by a retry.
+7. Nothing that the service has confirmed is lost, or done twice by a retry within a day.
 
 ## Other rules
 - Estimates are in calendar days from collection. A window is ready when its slower sash is dry, and never on the day that it left. Sashes are worked on side by side, so the workshop's load doesn't lengthen an estimate.
@@ -26,8 +31,8 @@ SPEC.md is a short brief, so these were decided without the owner.
 - A dry window waits for a later one's trip only if that's within `batch_wait_days` of its being ready, and no event needs it meanwhile. A planned visit returns every window that's dry.
 - The plan is worked out afresh for each request, so a new event, estimate or revision can move any collection that hasn't happened. A visit that isn't recorded moves to the next visiting day, and an overdue window keeps its panel.
 - A visit is recorded on the day that it happens. It may be on any day, and may differ from the plan if it breaks no rule. Once one is recorded, the plan goes on from tomorrow.
-- A threat's `earliest_return` is the first usual visiting day on which the window is ready. `extra_visit_would_help` means that a trip on some other day would save the event.
-- A retry is known by its `idempotency-key`, for a day. Without one, or later than that, it counts as a new request.
+- A threat's `earliest_return` is the first usual visiting day on which the window is ready. `extra_visit_would_help` means that a trip on some other day would get that window back in time. The event may have other late windows.
+- A retry is known by its `idempotency-key`, for a day. Without one, or later than that, it counts as a new request. If the first reply was over about 1 MB, a retry gets 409 `already_done`, which means that the write was saved.
 - A collection that's refused for an event names the one that starts soonest.
 - Events may overlap each other. One that's over can't be booked, and is no longer listed.
 - Removing a window removes its estimate. A window that's away, a panel that's in use, and a room or view that a window or a coming event uses can't be removed.

@@ -57,7 +57,7 @@ Proved of every route, and checked again at each save:
 - No window leaves if a stored event needs it between that day and the first usual visit at which it's due to be dry, or if that would overfill the workshop.
 - A window is never both away and waiting, and a recorded visit is never changed or removed.
 
-Both sashes leave and return together because they share one record.
+Both sashes leave and return together because they share one record. "Dry" goes by dates, counted from the day that the joiner expects the work to end.
 
 Proved of a recorded visit:
 - The step that takes a window out succeeds whenever the window is waiting, the panel fits and is free, the workshop has room and no event is in the way. The step that puts one back succeeds whenever it's away and dry. That a whole visit is then accepted is only tested.
@@ -82,11 +82,11 @@ Only checked at each save, and not proved:
 
 Only tested:
 - What "fits" and "needs" mean, which weekday a date is, and what day it is now. The proofs take those as given, and trust the store and the server's libraries.
-- That each handler passes on the request, and sends the reply that was proved. That includes the `late_windows` in the reply about a single event.
+- That each handler passes on the request, stores what was sent, and sends the reply that was proved. That includes the `late_windows` in the reply about a single event.
 - That no other write can threaten an event without saying so (src/delays.tests).
 - The dates given for a late window, `extra_visit_would_help`, and the reason that a window is unplanned.
 - That a window which the plan collects is among the returns on its `back_on` date, and on no other.
-- That the planner books every window that it can, fills each batch, and doesn't change its mind while it's followed. It doesn't look for the shortest plan.
+- That the planner fills each batch in the order of the queue, and doesn't change its mind while it's followed. It doesn't look ahead, so another plan may be shorter, or may find dates for a window that this one leaves unplanned.
 - That each planned visit is accepted when it's recorded. src/seasons.tests follows the plan on drawn houses, through rot, new events and missed visits, and checks the plan and the threats against a plain model.
 - Which token has which role, and that each write refuses the other role. That test finds new routes by itself.
 - Simultaneous requests, crashes and retries.
