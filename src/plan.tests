@@ -1,6 +1,7 @@
 import server/scenarios { day, wait }
 import ./scenes {
-  collect, enter_estimate, event, joiner, manager, send_revision, set_up_house, with_server,
+  collect, enter_estimate, enter_for_both_sashes, event, joiner, manager, send_revision,
+  set_up_house, set_up_matching_windows, small_panel, with_server,
 }
 
 with scenarios
@@ -91,5 +92,64 @@ test "the most particular panel is used first, which leaves the versatile one fr
     set_up_house()
     expect enter_estimate("study-1", 7, 7).status() == 200
     expect visit_lines()[0] == "2027-03-01 -study-1/small"
+  })
+}
+
+// library-1 is dry on March 8, and could wait until study-1 is, on the 22nd. saloon-1 needs one of
+// their panels for two weeks.
+fn with_exhibition(first_day: Str, last_day: Str, scene: fn()) {
+  with_server(() => {
+    set_up_matching_windows()
+    expect enter_for_both_sashes("library-1", 3, 4).status() == 200
+    expect enter_for_both_sashes("study-1", 14, 7).status() == 200
+    expect enter_for_both_sashes("saloon-1", 7, 7).status() == 200
+    expect manager().post("/events", event(first_day, last_day, `"rooms":["saloon"]`)).status()
+      == 201
+    scene()
+  })
+}
+
+const without_waiting: List<Text> = [
+  "2027-03-01 -library-1/a -study-1/b",
+  "2027-03-08 +library-1 -saloon-1/a",
+  "2027-03-22 +study-1 +saloon-1",
+]
+
+test "a dry window doesn't wait if the next one needs its panel to be back before an event" {
+  (first_day, last_day) =
+    each(("2027-03-27", "2027-09-30"), ("2027-03-27", "2040-09-30"), ("2027-04-05", "2027-09-30"))
+  with_exhibition(first_day, last_day, () => {
+    expect visit_lines() == without_waiting
+    expect current_plan().unplanned.is_empty()
+  })
+}
+
+test "a dry window doesn't wait if the next one needs its place in the workshop either" {
+  with_exhibition("2027-03-27", "2027-09-30", () => {
+    expect joiner().put("/panels/c", small_panel).status() == 200
+    workshop = `{"capacity":2,"visit_days":["monday"],"batch_wait_days":14}`
+    expect joiner().put("/workshop", workshop).status() == 200
+    expect visit_lines() == without_waiting
+  })
+}
+
+test "a dry window waits if the next one can still go on the shared trip" {
+  with_exhibition("2027-04-06", "2027-09-30", () => {
+    expect visit_lines() == [
+      "2027-03-01 -library-1/a -study-1/b",
+      "2027-03-22 +library-1 +study-1 -saloon-1/a",
+      "2027-04-05 +saloon-1",
+    ]
+  })
+}
+
+test "a dry window waits if the next one couldn't go now anyway" {
+  with_exhibition("2027-03-22", "2027-09-30", () => {
+    expect visit_lines() == [
+      "2027-03-01 -library-1/a -study-1/b",
+      "2027-03-22 +library-1 +study-1",
+      "2027-10-04 -saloon-1/a",
+      "2027-10-18 +saloon-1",
+    ]
   })
 }

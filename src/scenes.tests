@@ -43,6 +43,23 @@ pub fn set_up_house() {
   }
 }
 
+// The panels a and b both fit all three windows. Only library-1 can be seen from the lawn.
+pub fn set_up_matching_windows() {
+  house = `{"rooms":["library","study","saloon"],"views":["lawn"]}`
+  expect manager().put("/house", house).status() == 200
+  for panel in ["a", "b"] {
+    expect joiner().put("/panels/{panel}", small_panel).status() == 200
+  }
+
+  for (id, window) in [
+    ("library-1", `{"room":"library","views":["lawn"],"width_mm":900,"height_mm":1500}`),
+    ("study-1", `{"room":"study","views":[],"width_mm":900,"height_mm":1500}`),
+    ("saloon-1", `{"room":"saloon","views":[],"width_mm":900,"height_mm":1500}`),
+  ] {
+    expect manager().put("/windows/{id}", window).status() == 200
+  }
+}
+
 // Returns the code of a 409.
 pub fn refusal(reply: Reply) -> Text {
   expect reply.status() == 409
@@ -60,6 +77,11 @@ pub fn enter_estimate(window: Str, work_days: Int, drying_days: Int) -> Reply {
   lower = json.object().put("work_days", work_days).put("drying_days", drying_days)
   joiner()
     .put("/repairs/{window}", json.object().object("upper", upper).object("lower", lower).finish())
+}
+
+pub fn enter_for_both_sashes(window: Str, work_days: Int, drying_days: Int) -> Reply {
+  sash = json.object().put("work_days", work_days).put("drying_days", drying_days).finish()
+  joiner().put("/repairs/{window}", "\{\"upper\":{sash},\"lower\":{sash}}")
 }
 
 pub fn collection(window: Str, panel: Str) -> Text {
