@@ -1,19 +1,9 @@
-import ./samples { panel, window, Width }
+import ./samples { can_cover, panel, window, Width }
 
 test "a window gives up its panel to one that has no other" {
   panels = [panel(1, 2), panel(2, 3)]
   expect assign([window(2)], [0], panels, [true, true], 9) == [some(0), none]
   expect assign([window(2), window(1)], [0, 1], panels, [true, true], 9) == [some(1), some(0)]
-}
-
-// Tries every way of giving these windows a panel each.
-fn can_cover(windows: [Window], panels: [Panel]) -> Bool {
-  first = windows.first() else return true
-  for at, each in panels {
-    if each.fits(first) and can_cover(windows[1..], panels[..at] + panels[at + 1..]) { return true }
-  }
-
-  false
 }
 
 type Limit = Int where 0 <= it <= 6

@@ -1,5 +1,5 @@
 import ./house { Name }
-import ./samples { event, panel, window, Width }
+import ./samples { can_cover, event, panel, window, Width }
 import ./workshop { BatchWait, Weekday }
 
 // Day 4 is a Monday, and so are 11, 18, 25 and 32.
@@ -156,13 +156,16 @@ test "following the plan doesn't change the rest of it" (drawn: Drawn, elapsed: 
   expect schedule(Problem { ..problem, windows, stages, start }) == rest
 }
 
+fn is_needed(problem: Problem, at: Int, first: Day, last: Day) -> Bool {
+  problem.events.any(each => {
+    each.rooms.has(problem.windows[at].room) and first <= each.span.last and each.span.first <= last
+  })
+}
+
 // Returns whether the window could leave on this day, and be back before any event needs it.
 fn is_free_to_go(problem: Problem, at: Int, day: Day) -> Bool {
   :waiting(days_needed) = problem.stages[at] else return false
-  back = problem.workshop.next_visit(day + days_needed)
-  problem.events.all(each => {
-    not each.rooms.has(problem.windows[at].room) or each.span.last < day or back < each.span.first
-  })
+  not is_needed(problem, at, day, problem.workshop.next_visit(day + days_needed))
 }
 
 test "no window is kept waiting while a panel for it is idle, or goes to one further back" (
@@ -184,5 +187,55 @@ test "no window is kept waiting while a panel for it is idle, or goes to one fur
         expect not further_back.any(each => each.out == day and each.panel == position)
       }
     }
+  }
+}
+
+// Returns the windows that would be collected on this day, if only `kept` stayed in the workshop.
+fn would_go(problem: Problem, bookings: [Booking?], kept: [Booking], day: Day) -> List<Int> {
+  var free = List<Panel>(), batch = List<Int>()
+  for position, spare in problem.panels {
+    if not kept.any(each => each.panel == position) { free.push(spare) }
+  }
+
+  for at, slot in bookings {
+    has_left = slot is some(booking) and booking.out < day
+    if not has_left
+        and is_free_to_go(problem, at, day)
+        and kept.size + batch.size < problem.workshop.capacity
+        and can_cover((batch + [at]).map(each => problem.windows[each]), free) {
+      batch.push(at)
+    }
+  }
+
+  batch
+}
+
+test "dry windows wait for the next trip whenever they can, unless that costs a window its gap" (
+  drawn: Drawn,
+) {
+  problem = drawn.problem()
+  bookings = schedule(problem)
+  booked = bookings.filter_map(slot => slot)
+  for day in problem.start..=(booked.map(booking => booking.back).max() else 0) {
+    away = booked.filter(each => each.out < day <= each.back)
+    (dry, wet) = (away.filter(each => each.ready <= day), away.filter(each => each.ready > day))
+    if dry.is_empty() or not problem.workshop.visits_on(day) { continue }
+
+    trip = problem.workshop.next_visit(wet.map(each => each.ready).min() else continue)
+    loses_gap =
+      would_go(problem, bookings, wet, day).any(at => not is_free_to_go(problem, at, trip))
+    if loses_gap { expect dry.all(each => each.back == day) }
+
+    // The joiner isn't sent for without a reason either.
+    var has_reason = loses_gap or not would_go(problem, bookings, away, day).is_empty()
+    for at, slot in bookings {
+      if slot is some(booking) and dry.has(booking) {
+        has_reason = has_reason
+          or trip - booking.ready > problem.workshop.batch_wait_days
+          or is_needed(problem, at, day, trip)
+      }
+    }
+
+    if not has_reason { expect dry.all(each => each.back > day) }
   }
 }

@@ -18,3 +18,13 @@ pub fn panel(one_end: Width, other_end: Width) -> Panel {
 pub fn event(first: Day, last: Day, room: Name = "hall") -> Event {
   Event { title: "Wedding", span: Span { first, last }, rooms: Set.of([room]), views: Set() }
 }
+
+// Tries every way of giving these windows a panel each.
+pub fn can_cover(windows: [Window], panels: [Panel]) -> Bool {
+  first = windows.first() else return true
+  for at, each in panels {
+    if each.fits(first) and can_cover(windows[1..], panels[..at] + panels[at + 1..]) { return true }
+  }
+
+  false
+}
