@@ -6,7 +6,6 @@ SPEC.md is a short brief, so these were decided without the owner.
 - **Should the joiner confirm that drying has begun?** For now, drying is counted from the day that the work is expected to end. If the work overruns, the joiner has to say so, or the window can go back wet.
 - **Is drying counted in dates, or in full days?** In dates, so it can be up to a day short by the clock. Paint that goes on at five on Monday counts as a day dry on Tuesday morning. The alternative is to add a day to every repair.
 - **Should rot in a sash with no drying time need one?** For now it doesn't. If its estimate had zeros and a revision gives only more work, the sash is ready on the day that the work ends.
-- **Should a dry window wait to share a trip when its panel or its place is wanted?** For now it does. The next window can then miss its last gap before a long booking, and go months later, or be listed with `no_free_dates`. Setting `batch_wait_days` to 0 avoids that, at the cost of more trips.
 - **Should an event be refused when a window that's already away can't be back for it?** It's accepted, and the reply names the windows. The manager decides whether to move it.
 - **Can a visit that was recorded by mistake be undone?** No, since that would be a way round the drying time.
 - **Should the manager be sent word of a threat?** For now nothing is sent. They have to read the plan or the events to learn of rot or a missed visit.
@@ -21,6 +20,7 @@ SPEC.md is a short brief, so these were decided without the owner.
 5. Any delay that threatens an event names the windows responsible, in the plan and in the reply to the write that caused it.
 6. Only the manager books events, only the joiner enters repairs, and nobody else sees either.
 7. Nothing that the service has confirmed is lost, or done twice by a retry within a day.
+8. A dry window never waits for a shared trip on which an event would stop a window that could otherwise have gone now.
 
 ## Other rules
 - Estimates are in calendar days from collection. A window is ready when its slower sash is dry, and never on the day that it left. Sashes are worked on side by side, so the workshop's load doesn't lengthen an estimate.
@@ -29,6 +29,7 @@ SPEC.md is a short brief, so these were decided without the owner.
 - Windows are taken in the order that their estimates were first entered. One that can't go yet is passed over, and keeps its place.
 - Of the free panels that fit, the one that fits the fewest sizes is used first, unless another way of sharing them lets more of the batch go.
 - A dry window waits for a later one's trip only if that's within `batch_wait_days` of its being ready, and no event needs it meanwhile. A planned visit returns every window that's dry.
+- In rule 8, the shared trip is the next one on which another window is due back, and the windows that count are those that would be collected if the dry ones went back now. The question is asked afresh on each usual visiting day.
 - The plan is worked out afresh for each request, so a new event, estimate or revision can move any collection that hasn't happened. A visit that isn't recorded moves to the next visiting day, and an overdue window keeps its panel.
 - A visit is recorded on the day that it happens. It may be on any day, and may differ from the plan if it breaks no rule. Once one is recorded, the plan goes on from tomorrow.
 - A threat's `earliest_return` is the first usual visiting day on which the window is ready. `extra_visit_would_help` means that a trip on some other day would get that window back in time. The event may have other late windows.

@@ -46,6 +46,8 @@ Both roles can read everything. `GET` works on `/house`, `/windows`, `/windows/:
 | `POST /repairs/:window/revisions` | joiner | After that, a new `work_days_left` or `drying_days` for `upper`, `lower` or both, and a `reason`. The reply has all the `threats` |
 | `POST /visits` | joiner | The windows `returned` today, by name, and those `collected`. The reply has all the `threats` |
 
+Dry windows don't wait to share a trip if an event would stop a window from going on that trip, when it could have gone on their return. The plan looks no further ahead than that, so another plan may be shorter, or may find dates for a window that this one leaves unplanned.
+
 Names are 1 to 40 lower-case letters, digits or hyphens. A refusal is a 409 such as `{"error": "not_dry", "message": "library-1 isn't ready until 2027-03-15."}`, and saves nothing. Send an `idempotency-key` header to make a retry safe for a day. NOTES.md has the finer rules and the limits.
 
 ## What's proved, and what's only tested
@@ -86,7 +88,8 @@ Only tested:
 - That no other write can threaten an event without saying so (src/delays.tests).
 - The dates given for a late window, `extra_visit_would_help`, and the reason that a window is unplanned.
 - That a window which the plan collects is among the returns on its `back_on` date, and on no other.
-- That the planner fills each batch in the order of the queue, and doesn't change its mind while it's followed. It doesn't look ahead, so another plan may be shorter, or may find dates for a window that this one leaves unplanned.
+- That the planner fills each batch in the order of the queue, and doesn't change its mind while it's followed.
+- When dry windows wait to share a trip, and that waiting for the next one costs no window its gap before an event.
 - That each planned visit is accepted when it's recorded. src/seasons.tests follows the plan on drawn houses, through rot, new events and missed visits, and checks the plan and the threats against a plain model.
 - Which token has which role, and that each write refuses the other role. That test finds new routes by itself.
 - Simultaneous requests, crashes and retries.

@@ -115,7 +115,8 @@ pub fn schedule(problem: Problem) -> List<Booking?> {
 
     next = problem.workshop.next_visit(day + 1)
     if can_skip_returns(problem, diaries, loans, day)
-        and next_batch(problem, diaries, loans, queue, day).is_empty() {
+        and next_batch(problem, diaries, loans, queue, day).is_empty()
+        and not waiting_loses_gap(problem, diaries, loans, queue, day) {
       postpone_returns(edit loans, day, next)
     } else {
       return_batch(problem, edit loans, edit bookings, day)
@@ -172,6 +173,11 @@ fn first_queue(problem: Problem) -> List<Size> {
   queue
 }
 
+// Returns the first day after this one on which a window is due back.
+fn next_trip(loans: [Loan?], day: Day) -> Day? {
+  loans.filter_map(loan => loan?.booking.back).filter(back => back > day).min()
+}
+
 // Returns whether all the windows that could go back today can wait to share the next one's trip.
 fn can_skip_returns(problem: Problem, diaries: [Diary], loans: [Loan?], day: Day) -> Bool {
   proved require diaries_cover(problem, diaries) and loans_are_safe(problem, loans, day)
@@ -185,7 +191,7 @@ fn can_skip_returns(problem: Problem, diaries: [Diary], loans: [Loan?], day: Day
     }
   }
 
-  later = loans.filter_map(loan => loan?.booking.back).filter(back => back > day).min()
+  later = next_trip(loans, day)
   loans.all(slot => {
     loan = slot else return true
     if loan.booking.back > day { return true }
@@ -193,6 +199,28 @@ fn can_skip_returns(problem: Problem, diaries: [Diary], loans: [Loan?], day: Day
     shared_trip - loan.booking.ready <= problem.workshop.batch_wait_days
       and diaries[loan.window].is_clear(day, shared_trip)
   })
+}
+
+// Returns whether a window that would be collected today, if the dry ones went back, would be
+// stopped by an event on the next trip.
+fn waiting_loses_gap(
+  problem: Problem,
+  diaries: [Diary],
+  loans: [Loan?],
+  queue: [Size],
+  day: Day,
+) -> Bool {
+  proved require diaries_cover(problem, diaries)
+    and loans.size == problem.panels.size
+    and day >= problem.start
+    and problem.workshop.visits_on(day)
+
+  if not loans.any(slot => slot is some(loan) and loan.booking.back <= day) { return false }
+  shared_trip = next_trip(loans, day) else return false
+  still_wet =
+    loans.map(slot => if slot is some(loan) and loan.booking.back > day { slot } else { none })
+  next_batch(problem, diaries, still_wet, queue, day)
+    .any(loan => not has_gap(problem, diaries, loan.window, shared_trip))
 }
 
 fn postpone_returns(edit loans: List<Loan?>, day: Day, next: Day) {
@@ -284,7 +312,7 @@ fn next_batch(
   room = problem.workshop.capacity - is_free.count(each => not each)
   if day > problem.last_collection or room <= 0 or not is_free.has(true) { return [] }
 
-  candidates = queue.filter(window => diaries[window].is_clear(day, dates(problem, window, day).1))
+  candidates = queue.filter(window => has_gap(problem, diaries, window, day))
   var batch = List<Loan>()
   for panel, holder in matching.assign(problem.windows, candidates, problem.panels, is_free, room) {
     window = holder else continue
@@ -293,6 +321,11 @@ fn next_batch(
   }
 
   batch
+}
+
+// Returns whether a window that left on this day could be back before an event needs it.
+fn has_gap(problem: Problem, diaries: [Diary], window: Size, out: Day) -> Bool {
+  diaries[window].is_clear(out, dates(problem, window, out).1)
 }
 
 // Returns when a window that left on this day would be ready, and when it could be back.

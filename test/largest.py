@@ -75,6 +75,14 @@ def check():
     for panel in PANELS[1:]:
         call("joiner", "PUT", f"/panels/{panel}", PANEL | {"height_mm": {"min": 1, "max": 1}})
     assert len(call("manager", "GET", "/plan")["unplanned"]) == 992
+
+    # With two, a window is dry and waits for the other on nearly every day, and so that's done twice.
+    call("joiner", "PUT", f"/panels/{PANELS[1]}", PANEL)
+    for at, window in enumerate(WINDOWS[:130]):
+        call("joiner", "PUT", f"/repairs/{window}", estimate(60 if at % 2 else 1, 0))
+    assert len(call("manager", "GET", "/plan")["unplanned"]) == 878
+    for window in WINDOWS[:130]:
+        call("joiner", "PUT", f"/repairs/{window}", estimate(365, 120))
     for panel in PANELS[1:]:
         call("joiner", "PUT", f"/panels/{panel}", PANEL)
 
