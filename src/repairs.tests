@@ -1,7 +1,7 @@
 import server/scenarios { day, wait }
 import ./scenes {
   collect, enter_estimate, joiner, manager, put_back, refusal, send_revision, set_up_house,
-  with_server,
+  set_up_matching_windows, with_server,
 }
 
 with scenarios
@@ -99,5 +99,66 @@ test "work that's done on the day of collection still leaves each sash all of it
     expect revised.text_at("upper.dry_on") == "2027-03-05"
     expect revised.text_at("lower.dry_on") == "2027-03-07"
     expect refusal(put_back("library-1")) == "not_dry"
+  })
+}
+
+// library-1 left on March 1, and it's now the 3rd. Its upper sash looked sound and has zeros, and
+// its lower one is to be dry on the 11th.
+fn with_sound_upper_sash(scene: fn()) {
+  with_server(() => {
+    set_up_matching_windows()
+    expect enter_estimate("library-1", 3, 7).status() == 200
+    expect collect("library-1", "a").status() == 201
+    wait(day * 2)
+    scene()
+  })
+}
+
+fn ready_after(sashes: Str) -> Text { send_revision("library-1", sashes).text_at("ready_on") }
+
+test "more work on a sash with no drying time is refused until it's given one" {
+  with_sound_upper_sash(() => {
+    before = manager().get("/repairs")
+    refused = send_revision("library-1", `"upper":{"work_days_left":12},"lower":{"drying_days":9}`)
+    expect refusal(refused) == "drying_needed" and refused.text_at("message").contains("upper")
+    expect manager().get("/repairs").body == before.body
+    expect before.text_at("away.0.ready_on") == "2027-03-11"
+
+    expect ready_after(`"upper":{"work_days_left":12,"drying_days":7}`) == "2027-03-22"
+    expect ready_after(`"upper":{"work_days_left":13}`) == "2027-03-23"
+  })
+}
+
+test "the joiner can say that work needs no drying, but has to say it each time" {
+  with_sound_upper_sash(() => {
+    expect ready_after(`"upper":{"work_days_left":0}`) == "2027-03-11"
+    expect ready_after(`"upper":{"work_days_left":12,"drying_days":0}`) == "2027-03-15"
+    upper = each(`{"work_days_left":13}`, `{"work_days_left":13,"drying_days":null}`)
+    expect refusal(send_revision("library-1", "\"upper\":{upper}")) == "drying_needed"
+  })
+}
+
+test "a refused revision names its sash, and the upper if both break a drying rule" {
+  (work, less_drying) = (`{"work_days_left":12}`, `{"drying_days":1}`)
+  (upper_days, upper, lower_days, lower, code, sash) = each(
+    (0, work, 0, work, "drying_needed", "upper"),
+    (0, work, 7, less_drying, "drying_needed", "upper"),
+    (7, less_drying, 0, work, "drying_shortened", "upper"),
+    (7, less_drying, 7, less_drying, "drying_shortened", "upper"),
+    (7, work, 0, work, "drying_needed", "lower"),
+    (7, work, 7, less_drying, "drying_shortened", "lower"),
+  )
+
+  with_server(() => {
+    set_up_matching_windows()
+    estimate = Estimate {
+      upper: SashEstimate { work_days: 3, drying_days: upper_days },
+      lower: SashEstimate { work_days: 3, drying_days: lower_days },
+    }
+
+    expect joiner().put("/repairs/library-1", json.encode(estimate)).status() == 200
+    expect collect("library-1", "a").status() == 201
+    refused = send_revision("library-1", "\"upper\":{upper},\"lower\":{lower}")
+    expect refusal(refused) == code and refused.text_at("message").starts_with("The {sash} sash ")
   })
 }
