@@ -117,12 +117,26 @@ spec fn is_revised(was: Progress, now: Progress, revision: Revision, today: Day)
       == if revision.work_days_left is some(left) { today + left } else { was.work_ends }
 }
 
+// A sash has been given work to come, and can go back as soon as that ends.
+spec fn has_new_work_and_no_drying(was: Progress, now: Progress, today: Day) -> Bool {
+  now.work_ends != was.work_ends and now.work_ends > today and now.drying_days == 0
+}
+
 fn save_revision(edit state: State, window: Name, sent: SentRevision, today: Day) -> Revised {
   claim if succeeds {
     (old state).away.row(window) is some(was)
       and state.away.row(window) is some(now)
       and is_revised(was.upper, now.upper, sent.upper, today)
       and is_revised(was.lower, now.lower, sent.lower, today)
+  }
+
+  // A sash only gets more work and no drying if the joiner says that it needs none.
+  claim if succeeds
+      and (old state).away.row(window) is some(was)
+      and state.away.row(window) is some(now) {
+    (sent.upper.drying_days == 0 or not has_new_work_and_no_drying(was.upper, now.upper, today))
+      and (sent.lower.drying_days == 0
+        or not has_new_work_and_no_drying(was.lower, now.lower, today))
   }
 
   // The threats are those that there are after the delay.
