@@ -5,7 +5,6 @@ SPEC.md is a short brief, so these were decided without the owner.
 - **May the joiner correct a drying time?** Until the window is collected, yes, since it's only an estimate. After that it can only grow, even if it was mistyped, so 100 for 10 keeps the window away for three more months.
 - **Should the joiner confirm that drying has begun?** For now, drying is counted from the day that the work is expected to end. If the work overruns, the joiner has to say so, or the window can go back wet.
 - **Is drying counted in dates, or in full days?** In dates, so it can be up to a day short by the clock. Paint that goes on at five on Monday counts as a day dry on Tuesday morning. The alternative is to add a day to every repair.
-- **Should rot in a sash with no drying time need one?** For now it doesn't. If its estimate had zeros and a revision gives only more work, the sash is ready on the day that the work ends.
 - **Should an event be refused when a window that's already away can't be back for it?** It's accepted, and the reply names the windows. The manager decides whether to move it.
 - **Can a visit that was recorded by mistake be undone?** No, since that would be a way round the drying time.
 - **Should the manager be sent word of a threat?** For now nothing is sent. They have to read the plan or the events to learn of rot or a missed visit.
@@ -21,10 +20,12 @@ SPEC.md is a short brief, so these were decided without the owner.
 6. Only the manager books events, only the joiner enters repairs, and nobody else sees either.
 7. Nothing that the service has confirmed is lost, or done twice by a retry within a day.
 8. A dry window never waits for a shared trip on which an event would stop a window that could otherwise have gone now.
+9. A sash with no drying time is never given more work unless the joiner says how long it must dry.
 
 ## Other rules
 - Estimates are in calendar days from collection. A window is ready when its slower sash is dry, and never on the day that it left. Sashes are worked on side by side, so the workshop's load doesn't lengthen an estimate.
 - A revision's `work_days_left` counts from today, and the sash's drying starts again in full after it, even if it's 0.
+- If either sash's revision is refused, neither is saved. If both break a drying rule, the refusal is the upper's.
 - A window isn't whole on the day that it leaves or the day that it returns, so it has to be back the day before an event. Its panel can go to another window on the visit that returns it.
 - Windows are taken in the order that their estimates were first entered. One that can't go yet is passed over, and keeps its place.
 - Of the free panels that fit, the one that fits the fewest sizes is used first, unless another way of sharing them lets more of the batch go.

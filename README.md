@@ -43,7 +43,7 @@ Both roles can read everything. `GET` works on `/house`, `/windows`, `/windows/:
 | `PUT`, `DELETE /panels/:id` | joiner | The range of openings that it fits |
 | `PUT /workshop` | joiner | At first, `{"capacity": 4, "visit_days": ["monday"], "batch_wait_days": 14}`. A dry window may wait that long to share a trip. The reply has all the `threats` |
 | `PUT`, `DELETE /repairs/:window` | joiner | The estimate for both sashes, until they're collected |
-| `POST /repairs/:window/revisions` | joiner | After that, a new `work_days_left` or `drying_days` for `upper`, `lower` or both, and a `reason`. The reply has all the `threats` |
+| `POST /repairs/:window/revisions` | joiner | After that, a new `work_days_left` or `drying_days` for `upper`, `lower` or both, and a `reason`. If a sash's drying time is 0, a `work_days_left` above 0 needs `drying_days` too, which may be 0, or it gets `drying_needed`. The reply has all the `threats` |
 | `POST /visits` | joiner | The windows `returned` today, by name, and those `collected`. The reply has all the `threats` |
 
 Dry windows don't wait to share a trip if an event would stop a window from going on that trip, when it could have gone on their return. The plan looks no further ahead than that, so another plan may be shorter, or may find dates for a window that this one leaves unplanned.
@@ -60,6 +60,8 @@ Proved of every route, and checked again at each save:
 - A window is never both away and waiting, and a recorded visit is never changed or removed.
 
 Both sashes leave and return together because they share one record. "Dry" goes by dates, counted from the day that the joiner expects the work to end.
+
+Proved of a revision: a sash with no drying time is only given more work if the revision says how long it must dry.
 
 Proved of a recorded visit:
 - The step that takes a window out succeeds whenever the window is waiting, the panel fits and is free, the workshop has room and no event is in the way. The step that puts one back succeeds whenever it's away and dry. That a whole visit is then accepted is only tested.

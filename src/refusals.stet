@@ -73,6 +73,14 @@ pub fn drying_shortened(sash: Str, drying_days: Int) -> Error {
   )
 }
 
+pub fn drying_needed(sash: Str) -> Error {
+  error.with_sentence(
+    error.conflict(code: "drying_needed"),
+    `The {sash} sash has no drying time, so give its drying_days too, or 0 if it needs none.`,
+    [("sash", sash)],
+  )
+}
+
 pub fn needed_for_event(window: Str, title: Str, back: Day) -> Error {
   error.with_sentence(
     error.conflict(code: "needed_for_event"),

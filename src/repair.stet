@@ -33,14 +33,23 @@ pub fn Progress.dry_on(self) -> Day { @work_ends + @drying_days }
 // What the joiner has learned about a sash since it was collected. What's left out stays as it was.
 pub data Revision { work_days_left: WorkDays? = none, drying_days: DryingDays? = none }
 
-// Returns none if the revision would shorten the drying. More work is counted from today, and the
-// drying starts again after it, so days that the sash has already spent drying don't count.
-pub fn Progress.revised(self, revision: Revision, today: Day) -> Progress? {
-  claim (result is none) == (revision.drying_days is some(asked) and asked < @drying_days)
+pub type DryingError = shortened | needed
+
+// More work is counted from today, and the drying starts again after it, so days that the sash has
+// already spent drying don't count.
+pub fn Progress.revised(self, revision: Revision, today: Day) -> Progress {
+  claim match revision.drying_days {
+    some(asked) => if asked < @drying_days { fails DryingError.shortened } else { succeeds }
+    none => if @drying_days == 0 and revision.work_days_left is some(left) and left > 0 {
+      fails DryingError.needed
+    } else {
+      succeeds
+    }
+  }
 
   // After any more work, the sash gets at least all the drying that it was ever given.
-  claim if result is some(sash) {
-    sash.work_ends + sash.drying_days
+  claim if succeeds {
+    result.work_ends + result.drying_days
       >= @drying_days + match revision.work_days_left {
         some(left) => today + left
         none => @work_ends
@@ -48,7 +57,14 @@ pub fn Progress.revised(self, revision: Revision, today: Day) -> Progress? {
   }
 
   drying_days = revision.drying_days else @drying_days
-  if drying_days < @drying_days { return none }
+  if drying_days < @drying_days { fail DryingError.shortened }
+
+  // A sash that looked sound has no drying time, which says nothing of what a repair will need.
+  has_work_left = revision.work_days_left is some(days) and days > 0
+  if has_work_left and @drying_days == 0 and revision.drying_days is none {
+    fail DryingError.needed
+  }
+
   work_ends = if revision.work_days_left is some(left) { today + left } else { @work_ends }
   Progress { work_ends, drying_days }
 }

@@ -110,6 +110,15 @@ data SentRevision is Json {
 
 data Revised is Json { repair: format.Flat<AwayReply>, threats: List<Threat> }
 
+fn revise_sash(name: Str, was: Progress, revision: Revision, today: Day) -> Progress {
+  was.revised(revision, today) catch e {
+    match e {
+      :shortened => fail refusals.drying_shortened(name, was.drying_days)
+      :needed => fail refusals.drying_needed(name)
+    }
+  }
+}
+
 // A sash has taken up its revision, and what that leaves out is as it was.
 spec fn is_revised(was: Progress, now: Progress, revision: Revision, today: Day) -> Bool {
   now.drying_days == (revision.drying_days else was.drying_days)
@@ -144,10 +153,8 @@ fn save_revision(edit state: State, window: Name, sent: SentRevision, today: Day
 
   if not state.windows.has(window) { fail error.not_found() }
   was = state.away.get(window) else fail refusals.not_away(window)
-  upper = was.upper.revised(sent.upper, today)
-    else fail refusals.drying_shortened("upper", was.upper.drying_days)
-  lower = was.lower.revised(sent.lower, today)
-    else fail refusals.drying_shortened("lower", was.lower.drying_days)
+  upper = revise_sash("upper", was.upper, sent.upper, today)
+  lower = revise_sash("lower", was.lower, sent.lower, today)
   absence = Absence { ..was, upper, lower, reason: sent.reason }
   state.away.put(window, absence)
   Revised {
