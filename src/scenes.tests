@@ -71,12 +71,15 @@ pub fn event(first_day: Str, last_day: Str, places: Str) -> Text {
   `{"title":"Wedding","first_day":"` + first_day + `","last_day":"` + last_day + `",` + places + "}"
 }
 
-// Enters an estimate for the lower sash. The upper one needs nothing.
-pub fn enter_estimate(window: Str, work_days: Int, drying_days: Int) -> Reply {
+// Returns an estimate for the lower sash. The upper one needs nothing.
+pub fn estimate(work_days: Int, drying_days: Int) -> Text {
   upper = json.object().put("work_days", 0).put("drying_days", 0)
   lower = json.object().put("work_days", work_days).put("drying_days", drying_days)
-  joiner()
-    .put("/repairs/{window}", json.object().object("upper", upper).object("lower", lower).finish())
+  json.object().object("upper", upper).object("lower", lower).finish()
+}
+
+pub fn enter_estimate(window: Str, work_days: Int, drying_days: Int) -> Reply {
+  joiner().put("/repairs/{window}", estimate(work_days, drying_days))
 }
 
 pub fn enter_for_both_sashes(window: Str, work_days: Int, drying_days: Int) -> Reply {
