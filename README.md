@@ -78,7 +78,7 @@ Proved of the planner's bookings, which the plan is made from:
 
 Proved of the threats in the plan, the list of events, and the replies to a revision, a visit, and a change to the workshop or a window: for every stored event that isn't over, the windows named are exactly those that are away, that it needs, and that no usual visit can bring back dry in time.
 
-Every route but the health check is proved to need a signed-in caller.
+Every route but the health check is proved to need a signed-in caller, and no `GET` is a write.
 
 Only checked at each save, and not proved:
 - That only the manager changes the house, its windows and its events, and only the joiner changes the rest. The exception is that an estimate goes when its window is removed.
@@ -87,7 +87,7 @@ Only checked at each save, and not proved:
 Only tested:
 - What "fits" and "needs" mean, which weekday a date is, and what day it is now. The proofs take those as given, and trust the store and the server's libraries.
 - That each handler passes on the request, stores what was sent, and sends the reply that was proved. That includes the `late_windows` in the reply about a single event.
-- That no other write can threaten an event without saying so (src/delays.tests).
+- That no other write can threaten an event without saying so. src/delays.tests draws writes to every route, and fails if the server has one that it doesn't send.
 - The dates given for a late window, `extra_visit_would_help`, and the reason that a window is unplanned.
 - That a window which the plan collects is among the returns on its `back_on` date, and on no other.
 - That the planner fills each batch in the order of the queue, and doesn't change its mind while it's followed.

@@ -23,6 +23,11 @@ fn add_routes(edit router: http.Router<Text>) {
     route.entry is :credential or route.text == "GET /healthz"
   }
 
+  // delays.tests checks every route that isn't a GET, so this leaves no write out of it.
+  claim before http.Router.adds(_, route, _) {
+    not (route.writes and route.text.starts_with("GET "))
+  }
+
   panels.add_routes(edit router)
   windows.add_routes(edit router)
   events.add_routes(edit router)
