@@ -1,5 +1,8 @@
 import server/scenarios
-import ./scenes { joiner, manager, refusal, set_up_house, with_server }
+import ./scenes {
+  enter_for_both_sashes, event, joiner, manager, refusal, set_up_house, set_up_matching_windows,
+  with_server,
+}
 
 with scenarios
 
@@ -31,5 +34,24 @@ test "a window's room and views have to be the house's" {
     expect refusal(no_lawn) == "place_in_use"
     expect no_lawn.text_at("message") == "The view lawn is still used by the window ballroom-1."
     expect joiner().get("/house").json_at("views") == `["lawn"]`
+  })
+}
+
+test "a window's views have to be given, so correcting its size can't clear them" {
+  with_server(() => {
+    set_up_matching_windows()
+    expect enter_for_both_sashes("library-1", 7, 7).status() == 200
+    party = event("2027-03-10", "2027-03-10", `"views":["lawn"]`)
+    expect manager().post("/events", party).status() == 201
+    before = manager().get("/windows").body
+
+    wider = `{"room":"library","width_mm":905,"height_mm":1500}`
+    refused = manager().put(each("/windows/library-1", "/windows/library-2"), wider)
+    expect refused.status() == 400 and refused.text_at("field") == "views"
+    expect manager().get("/windows").body == before
+    expect manager().get("/plan").text_at("visits.0.date") == "2027-03-15"
+
+    expect manager().put("/windows/library-1", wider.replace("}", `,"views":[]}`)).status() == 200
+    expect manager().get("/plan").text_at("visits.0.date") == "2027-03-01"
   })
 }
