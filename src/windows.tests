@@ -3,6 +3,7 @@ import ./scenes {
   enter_for_both_sashes, event, joiner, manager, refusal, set_up_house, set_up_matching_windows,
   with_server,
 }
+import ./writes { Write }
 
 with scenarios
 
@@ -53,5 +54,56 @@ test "a window's views have to be given, so correcting its size can't clear them
 
     expect manager().put("/windows/library-1", wider.replace("}", `,"views":[]}`)).status() == 200
     expect manager().get("/plan").text_at("visits.0.date") == "2027-03-01"
+  })
+}
+
+// Returns the body with each field left out in turn, and with each null, and then as it is.
+fn with_fields_missing(body: Str) -> List<Text> {
+  if body.is_empty() { return [""] }
+  whole = json.decode<Map<Text, json.Tree>>(body)
+  var bodies = List<Text>()
+  for name, _ in whole {
+    var sent = copy whole
+    sent[name] = :null
+    bodies.push(json.encode_deep(sent))
+    _ = sent.swap_remove(name)
+    bodies.push(json.encode_deep(sent))
+  }
+
+  bodies + [body]
+}
+
+// Returns each window's name with each view that it's in.
+fn seen_in() -> Set<(Text, Text)> {
+  listed = json.decode<WindowList>(manager().get("/windows").body).windows
+  Set.of(listed.flat_map(window => window.views.map(view => (window.id, "{view}"))))
+}
+
+data SentViews is Json { views: List<Text>? }
+
+test "a window only leaves a view when it's removed, or its views are sent without that one" (
+  drawn: [Write; 4],
+) {
+  set_time_limit(120s)
+  with_server(() => {
+    set_up_house()
+    for _ in drawn {
+      party = event("2027-06-01", "2027-06-01", `"views":["lawn"]`)  // to be moved or canceled
+      expect manager().post("/events", party).status() == 201
+    }
+
+    for write in drawn {
+      whole = write.request()
+      for body in with_fields_missing(whole.body) {
+        before = seen_in()
+        _ = writes.Request { ..whole, body }.send()
+        for (window, view) in before.difference(seen_in()) {
+          expect whole.name == window and write is :save_window(_, _, _) | :remove_window(_)
+          if write is :save_window(_, _, _) {
+            expect json.decode<SentViews>(body).views is some(sent) and not sent.has(view)
+          }
+        }
+      }
+    }
   })
 }
