@@ -8,7 +8,7 @@ SPEC.md is a short brief, so these were decided without the owner.
 - **Should an event be refused when a window that's already away can't be back for it?** It's accepted, and the reply names the windows. The manager decides whether to move it.
 - **Can a visit that was recorded by mistake be undone?** No, since that would be a way round the drying time.
 - **Should the manager be sent word of a threat?** For now nothing is sent. They have to read the plan or the events to learn of rot or a missed visit.
-- **Should a window's `views` have to be given?** For now, a `PUT` that leaves them out clears them, and events in those views then no longer hold the window up.
+- **Should a change to an event have to give both its `rooms` and its `views`?** For now it needs only one of them, and the list that's left out is cleared. So moving a party in the saloon and on the lawn, and sending only its `rooms`, frees the lawn's windows to go out over it.
 - **Which time zone is the house in?** Days are counted in UTC. Far from it, a visit can count as the day before or after, so in New Zealand a return that's planned for Monday can be refused until midday.
 
 ## Rules that must always hold
@@ -21,6 +21,7 @@ SPEC.md is a short brief, so these were decided without the owner.
 7. Nothing that the service has confirmed is lost, or done twice by a retry within a day.
 8. A dry window never waits for a shared trip on which an event would stop a window that could otherwise have gone now.
 9. A sash with no drying time is never given more work unless the joiner says how long it must dry.
+10. A window only leaves a view when the manager sends its views without that one.
 
 ## Other rules
 - Estimates are in calendar days from collection. A window is ready when its slower sash is dry, and never on the day that it left. Sashes are worked on side by side, so the workshop's load doesn't lengthen an estimate.

@@ -31,12 +31,8 @@ pub fn House.first_unknown(self, rooms: [Name], views: [Name]) -> Text? {
 }
 
 // The size is that of the opening, and `views` are the outside views in which it can be seen.
-pub data Window is Json {
-  room: Name,
-  views: Views = [],
-  width_mm: Millimeters,
-  height_mm: Millimeters,
-}
+// They have no default, or a request that left them out would clear them.
+pub data Window is Json { room: Name, views: Views, width_mm: Millimeters, height_mm: Millimeters }
 
 pub fn Panel.fits(self, window: Window) -> Bool {
   @width_mm.min <= window.width_mm <= @width_mm.max

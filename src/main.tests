@@ -87,7 +87,7 @@ fn both_roles(name: Str) -> Customer {
   // The test copies these requests, since it can't think of any like them that work.
   house = `{"rooms":["ballroom","library","study"],"views":["lawn","drive"]}`
   expect manager().put("/house", house).status() == 200
-  window = `{"room":"library","width_mm":900,"height_mm":1500}`
+  window = `{"room":"library","views":["lawn","drive"],"width_mm":900,"height_mm":1500}`
   expect manager().put("/windows/{name}", window).status() == 200
   expect manager().delete("/windows/{name}").status() == 204
   expect joiner().put("/panels/{name}", small_panel).status() == 200

@@ -5,7 +5,7 @@ import ./house { Event, Extent, Name, Panel, Window }
 pub type Width = Int where 1 <= it <= 4
 
 pub fn window(width: Width, room: Name = "hall") -> Window {
-  Window { room, width_mm: width, height_mm: 1 }
+  Window { room, views: [], width_mm: width, height_mm: 1 }
 }
 
 pub fn panel(one_end: Width, other_end: Width) -> Panel {

@@ -35,8 +35,8 @@ pub fn set_up_house() {
   expect joiner().put("/panels/large", large_panel).status() == 200
   for (id, window) in [
     ("ballroom-1", `{"room":"ballroom","views":["lawn"],"width_mm":1200,"height_mm":2300}`),
-    ("library-1", `{"room":"library","width_mm":900,"height_mm":1500}`),
-    ("library-2", `{"room":"library","width_mm":900,"height_mm":1500}`),
+    ("library-1", `{"room":"library","views":[],"width_mm":900,"height_mm":1500}`),
+    ("library-2", `{"room":"library","views":[],"width_mm":900,"height_mm":1500}`),
     ("study-1", `{"room":"study","views":["lawn"],"width_mm":980,"height_mm":1650}`),
   ] {
     expect manager().put("/windows/{id}", window).status() == 200

@@ -80,7 +80,7 @@ test "while a window is away, nothing can take its panel or its drying time from
     expect collect("library-1", "small").status() == 201
     expect refusal(joiner().delete("/panels/small")) == "panel_in_use"
     expect refusal(joiner().put("/panels/small", large_panel)) == "misfit"
-    wider = `{"room":"library","width_mm":1001,"height_mm":1500}`
+    wider = `{"room":"library","views":[],"width_mm":1001,"height_mm":1500}`
     expect refusal(manager().put("/windows/library-1", wider)) == "misfit"
     expect manager().put("/windows/library-1", wider.replace("1001", "1000")).status() == 200
     expect refusal(manager().delete("/windows/library-1")) == "window_away"

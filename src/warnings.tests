@@ -107,7 +107,7 @@ test "the joiner is told when new visiting days would make a window miss an even
 }
 
 test "the manager is told when a window that's away turns out to be needed for an event" {
-  places = each(`"room":"ballroom"`, `"room":"library","views":["lawn"]`)
+  places = each(`"room":"ballroom","views":[]`, `"room":"library","views":["lawn"]`)
   with_windows_away(() => {
     ball = book("2027-03-10", `"rooms":["ballroom"],"views":["lawn"]`)
     saved = manager().put("/windows/library-1", "\{{places},\"width_mm\":900,\"height_mm\":1500}")

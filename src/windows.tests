@@ -22,7 +22,8 @@ test "a window shows the panels that fit it" {
 test "a window's room and views have to be the house's" {
   with_server(() => {
     set_up_house()
-    misspelled = manager().put("/windows/w", `{"room":"libary","width_mm":900,"height_mm":1500}`)
+    misspelled =
+      manager().put("/windows/w", `{"room":"libary","views":[],"width_mm":900,"height_mm":1500}`)
     expect refusal(misspelled) == "unknown_place"
     expect misspelled.text_at("message") == "The house has no room libary."
 
