@@ -1,7 +1,7 @@
 import server/scenarios { day, wait }
 import ./scenes {
-  collect, enter_estimate, event, joiner, manager, put_back, send_revision, set_up_house,
-  with_server,
+  collect, enter_estimate, enter_for_both_sashes, event, joiner, manager, put_back, send_revision,
+  set_up_house, set_up_matching_windows, with_server,
 }
 
 with scenarios
@@ -103,6 +103,23 @@ test "the joiner is told when new visiting days would make a window miss an even
     expect saved.json_at("visit_days") == `["friday"]`
     expect saved.text_at("threats.0.event") == party
     expect saved.text_at("threats.0.late_windows.0.window") == "study-1"
+  })
+}
+
+test "going back to the first visiting days can make a window miss an event too" {
+  with_server(() => {
+    set_up_matching_windows()
+    fridays = `{"capacity":4,"visit_days":["friday"],"batch_wait_days":14}`
+    expect joiner().put("/workshop", fridays).status() == 200
+    expect enter_for_both_sashes("library-1", 2, 2).status() == 200
+    expect collect("library-1", "a").status() == 201
+    party = book("2027-03-06", `"views":["lawn"]`)
+    expect manager().get("/plan").int_at("threats.size") == 0
+
+    saved = joiner().put("/workshop", fridays.replace("friday", "monday"))
+    expect saved.text_at("threats.0.event") == party
+    expect saved.text_at("threats.0.late_windows.0.window") == "library-1"
+    expect saved.text_at("threats.0.late_windows.0.earliest_return") == "2027-03-08"
   })
 }
 
