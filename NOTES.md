@@ -1,15 +1,7 @@
 # Notes
 
 ## Open questions
-SPEC.md is a short brief, so these were decided without the owner.
-- **May the joiner correct a drying time?** Until the window is collected, yes, since it's only an estimate. After that it can only grow, even if it was mistyped, so 100 for 10 keeps the window away for three more months.
-- **Should the joiner confirm that drying has begun?** For now, drying is counted from the day that the work is expected to end. If the work overruns, the joiner has to say so, or the window can go back wet.
-- **Is drying counted in dates, or in full days?** In dates, so it can be up to a day short by the clock. Paint that goes on at five on Monday counts as a day dry on Tuesday morning. The alternative is to add a day to every repair.
-- **Should an event be refused when a window that's already away can't be back for it?** It's accepted, and the reply names the windows. The manager decides whether to move it.
-- **Can a visit that was recorded by mistake be undone?** No, since that would be a way round the drying time.
-- **Should the manager be sent word of a threat?** For now nothing is sent. They have to read the plan or the events to learn of rot or a missed visit.
 - **Should a change to an event have to give both its `rooms` and its `views`?** For now it needs only one of them, and the list that's left out is cleared. So moving a party in the saloon and on the lawn, and sending only its `rooms`, frees the lawn's windows to go out over it.
-- **Which time zone is the house in?** Days are counted in UTC. Far from it, a visit can count as the day before or after, so in New Zealand a return that's planned for Monday can be refused until midday.
 
 ## Rules that must always hold
 1. No sash is booked out without a fitting panel that's free for its whole absence.
@@ -25,6 +17,8 @@ SPEC.md is a short brief, so these were decided without the owner.
 
 ## Other rules
 - Estimates are in calendar days from collection. A window is ready when its slower sash is dry, and never on the day that it left. Sashes are worked on side by side, so the workshop's load doesn't lengthen an estimate.
+- A drying time can be corrected until the window is collected. After that it can only grow, even if it was mistyped.
+- Drying is counted in dates, from the day that the work is expected to end. It's up to the joiner to report an overrun, and to add a day if the hours matter.
 - A revision's `work_days_left` counts from today, and the sash's drying starts again in full after it, even if it's 0.
 - If either sash's revision is refused, neither is saved. If both break a drying rule, the refusal is the upper's.
 - A window isn't whole on the day that it leaves or the day that it returns, so it has to be back the day before an event. Its panel can go to another window on the visit that returns it.
@@ -34,6 +28,10 @@ SPEC.md is a short brief, so these were decided without the owner.
 - In rule 8, the shared trip is the next one on which another window is due back, and the windows that count are those that would be collected if the dry ones went back now. The question is asked afresh on each usual visiting day.
 - The plan is worked out afresh for each request, so a new event, estimate or revision can move any collection that hasn't happened. A visit that isn't recorded moves to the next visiting day, and an overdue window keeps its panel.
 - A visit is recorded on the day that it happens. It may be on any day, and may differ from the plan if it breaks no rule. Once one is recorded, the plan goes on from tomorrow.
+- A recorded visit can't be undone.
+- Days are counted in UTC, wherever the house is.
+- An event that an away window will miss is accepted, and the reply names the window.
+- Nothing is sent to the manager about a threat. They learn of rot or a missed visit from the plan or the events.
 - A threat's `earliest_return` is the first usual visiting day on which the window is ready. `extra_visit_would_help` means that a trip on some other day would get that window back in time. The event may have other late windows.
 - A retry is known by its `idempotency-key`, for a day. Without one, or later than that, it counts as a new request. If the first reply was over about 1 MB, a retry gets 409 `already_done`, which means that the write was saved.
 - A collection that's refused for an event names the one that starts soonest.

@@ -46,6 +46,10 @@ Both roles can read everything. `GET` works on `/house`, `/windows`, `/windows/:
 | `POST /repairs/:window/revisions` | joiner | After that, a new `work_days_left` or `drying_days` for `upper`, `lower` or both, and a `reason`. If a sash's drying time is 0, a `work_days_left` above 0 needs `drying_days` too, which may be 0, or it gets `drying_needed`. The reply has all the `threats` |
 | `POST /visits` | joiner | The windows `returned` today, by name, and those `collected`. The reply has all the `threats` |
 
+Drying is counted in dates, from the day that the work is expected to end, so there are two things for the joiner to do:
+- If the work overruns, report it in a revision. Otherwise the extra days count as drying, and the sash can go back wet.
+- If the hours matter, add a day to `drying_days`. Paint that goes on at five on Monday counts as a day dry on Tuesday morning.
+
 Dry windows don't wait to share a trip if an event would stop a window from going on that trip, when it could have gone on their return. The plan looks no further ahead than that, so another plan may be shorter, or may find dates for a window that this one leaves unplanned.
 
 Names are 1 to 40 lower-case letters, digits or hyphens. A refusal is a 409 such as `{"error": "not_dry", "message": "library-1 isn't ready until 2027-03-15."}`, and saves nothing. Send an `idempotency-key` header to make a retry safe for a day. NOTES.md has the finer rules and the limits.
