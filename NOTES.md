@@ -25,7 +25,7 @@
 - Windows are taken in the order that their estimates were first entered. One that can't go yet is passed over, and keeps its place.
 - Of the free panels that fit, the one that fits the fewest sizes is used first, unless another way of sharing them lets more of the batch go.
 - A dry window waits for a later one's trip only if that's within `batch_wait_days` of its being ready, and no event needs it meanwhile. A planned visit returns every window that's dry.
-- In rule 8, the shared trip is the next one on which another window is due back, and the windows that count are those that would be collected if the dry ones went back now. The question is asked afresh on each usual visiting day.
+- In rule 8, the shared trip is the next one on which another window is due back, and the windows that count are those that would be collected if the dry ones went back now. The question is asked afresh on each usual visiting day. A window can still lose its gap to one ahead of it in the queue, which takes its panel or its place on that trip.
 - The plan is worked out afresh for each request, so a new event, estimate or revision can move any collection that hasn't happened. A visit that isn't recorded moves to the next visiting day, and an overdue window keeps its panel.
 - A visit is recorded on the day that it happens. It may be on any day, and may differ from the plan if it breaks no rule. Once one is recorded, the plan goes on from tomorrow.
 - A recorded visit can't be undone.
