@@ -82,7 +82,7 @@ Proved of the planner's bookings, which the plan is made from:
 
 Proved of the threats in the plan, the list of events, and the replies to a revision, a visit, and a change to the workshop or a window: for every stored event that isn't over, the windows named are exactly those that are away, that it needs, and that no usual visit can bring back dry in time.
 
-Every route but the health check is proved to need a signed-in caller, and no `GET` is a write.
+Every route but the health check is proved to need a signed-in caller, and no route that only takes `GET` is a write.
 
 Only checked at each save, and not proved:
 - That only the manager changes the house, its windows and its events, and only the joiner changes the rest. The exception is that an estimate goes when its window is removed.
@@ -96,7 +96,7 @@ Only tested:
 - The dates given for a late window, `extra_visit_would_help`, and the reason that a window is unplanned.
 - That a window which the plan collects is among the returns on its `back_on` date, and on no other.
 - That the planner fills each batch in the order of the queue, and doesn't change its mind while it's followed.
-- When dry windows wait to share a trip, and that waiting for the next one costs no window its gap before an event.
+- When dry windows wait to share a trip. That includes not waiting if an event would stop a window on that trip that could have gone now.
 - That each planned visit is accepted when it's recorded. src/seasons.tests follows the plan on drawn houses, through rot, new events and missed visits, and checks the plan and the threats against a plain model.
 - Which token has which role, and that each write refuses the other role. That test finds new routes by itself.
 - Simultaneous requests, crashes and retries.
