@@ -1,7 +1,7 @@
 # Notes
 
 ## Open questions
-- **Should a change to an event have to give both its `rooms` and its `views`?** For now it needs only one of them, and the list that's left out is cleared. So moving a party in the saloon and on the lawn, and sending only its `rooms`, frees the lawn's windows to go out over it.
+None.
 
 ## Rules that must always hold
 1. No sash is booked out without a fitting panel that's free for its whole absence.
@@ -14,9 +14,18 @@
 8. A dry window never waits for a shared trip on which an event would stop a window that could otherwise have gone now.
 9. A sash with no drying time is never given more work unless the joiner says how long it must dry.
 10. A window only leaves a view when the manager sends its views without that one.
+11. No visit is planned, and no window is collected, on a closed day.
+12. A day when the workshop is closed never counts as work, and no change to the calendar costs a sash any of its work or drying.
+13. An event only loses a room or a view when the manager sends that list without it.
 
 ## Other rules
-- Estimates are in calendar days from collection. A window is ready when its slower sash is dry, and never on the day that it left. Sashes are worked on side by side, so the workshop's load doesn't lengthen an estimate.
+- A day is closed if a closure of the workshop or of the house covers it. A visiting day is a usual or an extra day that isn't closed.
+- Work is counted in days when the workshop is open, starting with the day of the collection or revision. It ends on the day after the last of them, or on the starting day if there are none. Closing the house doesn't stop it, and an estimate's `days_needed` ignores closures.
+- Adding or removing a workshop closure leaves each sash that's away with the working days that it had left, counting today. One whose work ends today or earlier isn't touched, and days already lost stay lost.
+- Closures may overlap, and each spans 366 days at most. One can begin today even if a window has been collected today, and that collection stands. Those that begin on the same day are listed in the order that they were entered.
+- An extra visit that a closure covers stays listed, and counts again once its day is reopened. Until then, offering it again gets `closed`.
+- On a closed day, a visit that collects anything gets `closed`, before any other 409. One that only returns windows is accepted.
+- Each sash is worked out separately. A window is ready when its slower sash is dry, and never on the day that it left. Sashes are worked on side by side, so the workshop's load doesn't lengthen an estimate.
 - A drying time can be corrected until the window is collected. After that it can only grow, even if it was mistyped.
 - Drying is counted in dates, from the day that the work is expected to end. It's up to the joiner to report an overrun, and to add a day if the hours matter.
 - A revision's `work_days_left` counts from today, and the sash's drying starts again in full after it, even if it's 0.
@@ -25,18 +34,18 @@
 - Windows are taken in the order that their estimates were first entered. One that can't go yet is passed over, and keeps its place.
 - Of the free panels that fit, the one that fits the fewest sizes is used first, unless another way of sharing them lets more of the batch go.
 - A dry window waits for a later one's trip only if that's within `batch_wait_days` of its being ready, and no event needs it meanwhile. A planned visit returns every window that's dry.
-- In rule 8, the shared trip is the next one on which another window is due back, and the windows that count are those that would be collected if the dry ones went back now. The question is asked afresh on each usual visiting day. A window can still lose its gap to one ahead of it in the queue, which takes its panel or its place on that trip.
+- In rule 8, the shared trip is the next one on which another window is due back, and the windows that count are those that would be collected if the dry ones went back now. The question is asked afresh on each visiting day. A window can still lose its gap to one ahead of it in the queue, which takes its panel or its place on that trip.
 - The plan is worked out afresh for each request, so a new event, estimate or revision can move any collection that hasn't happened. A visit that isn't recorded moves to the next visiting day, and an overdue window keeps its panel.
-- A visit is recorded on the day that it happens. It may be on any day, and may differ from the plan if it breaks no rule. Once one is recorded, the plan goes on from tomorrow.
+- A visit is recorded on the day that it happens. It needn't be on a visiting day, and may differ from the plan if it breaks no rule. Once one is recorded, the plan goes on from tomorrow.
 - A recorded visit can't be undone.
 - Days are counted in UTC, wherever the house is.
 - An event that an away window will miss is accepted, and the reply names the window.
 - Nothing is sent to the manager about a threat. They learn of rot or a missed visit from the plan or the events.
-- A threat's `earliest_return` is the first usual visiting day on which the window is ready. `extra_visit_would_help` means that a trip on some other day would get that window back in time. The event may have other late windows.
+- A threat's `earliest_return` is the first visiting day on which the window is ready. `extra_visit_would_help` means that a trip on some other day, which isn't closed, would get that window back in time. The event may have other late windows.
 - A retry is known by its `idempotency-key`, for a day. Without one, or later than that, it counts as a new request. If the first reply was over about 1 MB, a retry gets 409 `already_done`, which means that the write was saved.
 - A collection that's refused for an event names the one that starts soonest.
 - Events may overlap each other. One that's over can't be booked, and is no longer listed.
 - Removing a window removes its estimate. A window that's away, a panel that's in use, and a room or view that a window or a coming event uses can't be removed.
 - Lowering the workshop's capacity doesn't send anything back early. It only holds up collections.
 - Collections are planned up to ten years ahead. A window that would go later is unplanned, with `no_free_dates`.
-- The limits are 300 rooms, 20 views, 1,000 windows, 50 panels, 1,000 coming events, openings of 10 m, and 365 days of work and 120 of drying in each estimate or revision.
+- The limits are 300 rooms, 20 views, 1,000 windows, 50 panels, 1,000 coming events, 200 coming closures of both kinds together, 200 coming extra visits, openings of 10 m, and 365 days of work and 120 of drying in each estimate or revision.
