@@ -39,7 +39,7 @@ Both roles can read everything. `GET` works on `/house`, `/windows`, `/windows/:
 |-|-|-|
 | `PUT /house` | manager | The names of all the `rooms` and `views` |
 | `PUT`, `DELETE /windows/:id` | manager | Its room, the `views` that it's seen in, and its opening's size. All have to be given, even if `views` is `[]`. The reply to a `PUT` has all the `threats` |
-| `POST /events`, and `PUT`, `DELETE /events/:id` | manager | It needs `rooms`, `views` or both. The reply's `late_windows` can't be back for it |
+| `POST /events`, and `PUT`, `DELETE /events/:id` | manager | It needs `rooms`, `views` or both. A `PUT` has to give both lists, though one may be empty. The reply's `late_windows` can't be back for it |
 | `PUT`, `DELETE /panels/:id` | joiner | The range of openings that it fits |
 | `PUT /workshop` | joiner | At first, `{"capacity": 4, "visit_days": ["monday"], "batch_wait_days": 14}`. A dry window may wait that long to share a trip. The reply has all the `threats` |
 | `PUT`, `DELETE /repairs/:window` | joiner | The estimate for both sashes, until they're collected |
@@ -92,7 +92,7 @@ Only tested:
 - What "fits" and "needs" mean, which weekday a date is, and what day it is now. The proofs take those as given, and trust the store and the server's libraries.
 - That each handler passes on the request, stores what was sent, and sends the reply that was proved. That includes the `late_windows` in the reply about a single event.
 - That no other write can threaten an event without saying so. src/delays.tests draws writes to every route, and fails if the server has one that it doesn't send.
-- That a window only leaves a view when the manager sends its views without that one.
+- That a window only leaves a view when the manager sends its views without that one, and that an event only loses a room or a view when the manager sends that list without it.
 - The dates given for a late window, `extra_visit_would_help`, and the reason that a window is unplanned.
 - That a window which the plan collects is among the returns on its `back_on` date, and on no other.
 - That the planner fills each batch in the order of the queue, and doesn't change its mind while it's followed.

@@ -87,6 +87,15 @@ data SentEvent is Json {
   views: Views = [],
 }
 
+// Neither list has a default here, or a change that left one out would clear it.
+data ChangedEvent is Json {
+  title: Title,
+  first_day: time.Date,
+  last_day: time.Date,
+  rooms: Rooms,
+  views: Views,
+}
+
 fn SentEvent.to_event(self, state: State, today: Day) -> Event {
   (first, last) = (@first_day.day_number(), @last_day.day_number())
   error.check(first <= last, "first_day can't be after last_day")
@@ -111,7 +120,9 @@ fn book(manager: Manager, request: Request, sent: SentEvent) -> Response {
   })
 }
 
-fn change(manager: Manager, request: Request, id: Str, sent: SentEvent) -> Response {
+fn change(manager: Manager, request: Request, id: Str, changed: ChangedEvent) -> Response {
+  ChangedEvent { title, first_day, last_day, rooms, views } = changed
+  sent = SentEvent { title, first_day, last_day, rooms, views }
   database.write(request, manager.caller, (state, tx) => {
     if not state.events.has(id) { fail error.not_found() }
     today = days.of(tx.now)

@@ -1,11 +1,13 @@
 import server/scenarios { day, wait }
 import ./scenes {
-  collect, enter_estimate, event, joiner, manager, refusal, set_up_house, with_server,
+  collect, enter_estimate, enter_for_both_sashes, event, joiner, manager, refusal, set_up_house,
+  set_up_matching_windows, with_server,
 }
+import ./writes { Write, with_fields_missing }
 
 with scenarios
 
-const study = `"rooms":["study"]`
+const study = `"rooms":["study"],"views":[]`
 
 test "events are booked, moved and canceled, and listed by date until they're over" {
   with_server(() => {
@@ -28,8 +30,10 @@ test "events are booked, moved and canceled, and listed by date until they're ov
 }
 
 test "a changed event is stored as it was sent, and holds up the windows that it now needs" {
-  (places, window, panel) =
-    each((`"views":["lawn"]`, "ballroom-1", "large"), (`"rooms":["library"]`, "library-1", "small"))
+  (places, window, panel) = each(
+    (`"rooms":[],"views":["lawn"]`, "ballroom-1", "large"),
+    (`"rooms":["library"],"views":[]`, "library-1", "small"),
+  )
   with_server(() => {
     set_up_house()
     id = manager().post("/events", event("2027-05-01", "2027-05-01", study)).text_at("id")
@@ -63,5 +67,69 @@ test "a room can't be dropped while a coming event needs it" {
     expect refusal(manager().put("/house", `{"rooms":[],"views":[]}`)) == "place_in_use"
     wait(day)
     expect manager().put("/house", `{"rooms":[],"views":[]}`).status() == 200
+  })
+}
+
+test "a change to an event has to give both lists, so moving it can't clear one" {
+  (places, missing) = each(
+    (`"rooms":["saloon"]`, "views"),
+    (`"rooms":["saloon"],"views":null`, "views"),
+    (`"views":["lawn"]`, "rooms"),
+    (`"rooms":null,"views":["lawn"]`, "rooms"),
+  )
+
+  with_server(() => {
+    set_up_matching_windows()
+    expect enter_for_both_sashes("library-1", 7, 7).status() == 200
+    booked = manager()
+      .post("/events", event("2027-03-09", "2027-03-09", `"rooms":["saloon"],"views":["lawn"]`))
+    path = "/events/{booked.text_at("id")}"
+
+    refused = manager().put(path, event("2027-03-10", "2027-03-10", places))
+    expect refused.status() == 400 and refused.text_at("field") == missing
+    expect manager().put(path, event("2027-03-10", "2027-03-10", `"rooms":[],"views":[]`)).status()
+      == 400
+    expect manager().get(path).body == booked.body
+    expect manager().get("/plan").text_at("visits.0.date") == "2027-03-15"
+
+    indoors = event("2027-03-10", "2027-03-10", `"rooms":["saloon"],"views":[]`)
+    expect manager().put(path, indoors).status() == 200
+    expect manager().get("/plan").text_at("visits.0.date") == "2027-03-01"
+  })
+}
+
+// Returns each event's id with each place that it needs, and the name of the list that has it.
+fn places_needed() -> Set<(Text, Text, Text)> {
+  listed = json.decode<EventList>(manager().get("/events").body).events
+  Set.of(listed.flat_map(booked => {
+    booked.rooms.map(room => (booked.id, "rooms", "{room}"))
+      + booked.views.map(view => (booked.id, "views", "{view}"))
+  }))
+}
+
+test "an event only loses a place when it's canceled, or that list is sent without it" (
+  drawn: [Write; 4],
+) {
+  set_time_limit(120s)
+  with_server(() => {
+    set_up_house()
+    for _ in drawn {
+      ball = event("2027-03-01", "2027-03-01", `"rooms":["ballroom"],"views":["lawn"]`)
+      expect manager().post("/events", ball).status() == 201
+    }
+
+    for write in drawn {
+      whole = write.request()
+      for body in with_fields_missing(whole.body) {
+        before = places_needed()
+        _ = writes.Request { ..whole, body }.send()
+        for (id, list, place) in before.difference(places_needed()) {
+          expect whole.name == id and write is :move_event(_, _) | :cancel_event
+          if write is :move_event(_, _) {
+            expect not json.parse(body).at(list).decode<List<Text>>().has(place)
+          }
+        }
+      }
+    }
   })
 }

@@ -92,7 +92,7 @@ fn both_roles(name: Str) -> Customer {
   expect manager().delete("/windows/{name}").status() == 204
   expect joiner().put("/panels/{name}", small_panel).status() == 200
   expect joiner().delete("/panels/{name}").status() == 204
-  ball = event("2027-06-01", "2027-06-01", `"rooms":["ballroom","study"]`)
+  ball = event("2027-06-01", "2027-06-01", `"rooms":["ballroom","study"],"views":[]`)
   id = manager().post("/events", ball).text_at("id")
   expect manager().put("/events/{id}", ball).status() == 200
 

@@ -3,7 +3,7 @@ import ./scenes {
   enter_for_both_sashes, event, joiner, manager, refusal, set_up_house, set_up_matching_windows,
   with_server,
 }
-import ./writes { Write }
+import ./writes { Write, with_fields_missing }
 
 with scenarios
 
@@ -56,22 +56,6 @@ test "a window's views have to be given, so correcting its size can't clear them
     expect manager().put("/windows/library-1", wider.replace("}", `,"views":[]}`)).status() == 200
     expect manager().get("/plan").text_at("visits.0.date") == "2027-03-01"
   })
-}
-
-// Returns the body with each field left out in turn, and with each null, and then as it is.
-fn with_fields_missing(body: Str) -> List<Text> {
-  if body.is_empty() { return [""] }
-  whole = json.decode<Map<Text, json.Tree>>(body)
-  var bodies = List<Text>()
-  for name, _ in whole {
-    var sent = copy whole
-    sent[name] = :null
-    bodies.push(json.encode_deep(sent))
-    _ = sent.swap_remove(name)
-    bodies.push(json.encode_deep(sent))
-  }
-
-  bodies + [body]
 }
 
 // Returns each window's name with each view that it's in.

@@ -36,7 +36,7 @@ pub fn day_event(days_ahead: Int, places: Str) -> Text {
 }
 
 fn room_event(days_ahead: Int, room: Room) -> Text {
-  day_event(days_ahead, "\"rooms\":[\"{room.name}\"]")
+  day_event(days_ahead, "\"rooms\":[\"{room.name}\"],\"views\":[]")
 }
 
 fn soonest_event() -> Text { manager().get("/events").text_at("events.0.id") }
@@ -97,4 +97,20 @@ pub fn Write.request(self) -> Request {
     :take_out(window) => by_joiner("POST /visits", body: collection(window.id, window.panel))
     :bring_back(window) => by_joiner("POST /visits", body: "\{\"returned\":[\"{window.id}\"]}")
   }
+}
+
+// Returns the body with each field left out in turn, and with each null, and then as it is.
+pub fn with_fields_missing(body: Str) -> List<Text> {
+  if body.is_empty() { return [""] }
+  whole = json.decode<Map<Text, json.Tree>>(body)
+  var bodies = List<Text>()
+  for name, _ in whole {
+    var sent = copy whole
+    sent[name] = :null
+    bodies.push(json.encode_deep(sent))
+    _ = sent.swap_remove(name)
+    bodies.push(json.encode_deep(sent))
+  }
+
+  bodies + [body]
 }
