@@ -76,6 +76,8 @@ const examples: List<Write> = [
   :cancel_event,
   :save_panel(:library, false),
   :save_workshop(:tuesday, 0),
+  :offer_visit(1),
+  :withdraw_visit(1),
   :revise(:library, 5),
   :bring_back(:study),
   :remove_panel(:study),

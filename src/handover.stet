@@ -65,12 +65,16 @@ pub spec fn left_as_estimated(before: State, after: State, today: Day) -> Bool {
   }
 }
 
-// No event needs a window that has gone out, until after the first usual visit at which it's dry.
+// No event needs a window that has gone out, until after the first visiting day on which it's dry.
 pub spec fn left_clear_of_events(before: State, after: State, today: Day) -> Bool {
   every id: Name {
     if after.away.row(id) is some(absence) and before.away.row(id) != some(absence) {
       before.windows.row(id) is some(window)
-        and before.spares(window, today, before.workshop.next_visit(absence.ready()))
+        and before.spares(
+          window,
+          today,
+          before.calendar.next_visit(before.workshop, absence.ready()),
+        )
     }
   }
 }
@@ -94,7 +98,7 @@ spec fn can_leave(state: State, id: Name, panel_id: Name, today: Day) -> Bool {
     and state.spares(
       window,
       today,
-      state.workshop.next_visit(today + waiting.estimate.days_needed()),
+      state.calendar.next_visit(state.workshop, today + waiting.estimate.days_needed()),
     )
 }
 
@@ -111,7 +115,7 @@ fn collect(edit state: State, id: Name, panel_id: Name, today: Day) {
       and absence.panel == panel_id
       and absence.begins_with(waiting.estimate, today)
       and state.windows.row(id) is some(window)
-      and state.spares(window, today, state.workshop.next_visit(absence.ready()))
+      and state.spares(window, today, state.calendar.next_visit(state.workshop, absence.ready()))
       and state.away.size() <= state.workshop.capacity
   }
 
@@ -126,7 +130,7 @@ fn collect(edit state: State, id: Name, panel_id: Name, today: Day) {
   }
 
   absence = Absence.begin(waiting.estimate, panel_id, today)
-  back = state.workshop.next_visit(absence.ready())
+  back = state.calendar.next_visit(state.workshop, absence.ready())
   if state.first_clash(window, today, back) is some(event) {
     fail refusals.needed_for_event(id, event.title, back)
   }

@@ -8,6 +8,7 @@ import server/config
 import server/http
 import server/saved_state
 import ./access
+import ./calendar_routes
 import ./events
 import ./panels
 import ./plan
@@ -33,6 +34,7 @@ fn add_routes(edit router: http.Router<Text>) {
   events.add_routes(edit router)
   repairs.add_routes(edit router)
   visits.add_routes(edit router)
+  calendar_routes.add_routes(edit router)
   plan.add_routes(edit router)
   router.health("/healthz", () => true)
 }

@@ -3,8 +3,8 @@ import server/access_test { Customer }
 import server/request_search
 import server/scenarios { Reply, anonymous, as_user, day, power_loss, start, wait }
 import ./scenes {
-  collect, collection, enter_estimate, event, joiner, manager, send_revision, set_up_house,
-  small_panel, with_server,
+  collect, collection, enter_estimate, event, joiner, manager, offer_visit, withdraw_visit,
+  send_revision, set_up_house, small_panel, with_server,
 }
 
 with scenarios
@@ -26,6 +26,8 @@ const joiners_routes = [
   ("DELETE", "/repairs/study-1"),
   ("POST", "/repairs/study-1/revisions"),
   ("POST", "/visits"),
+  ("PUT", "/workshop/extra-visits/2027-03-09"),
+  ("DELETE", "/workshop/extra-visits/2027-03-09"),
 ]
 
 test "neither the manager nor the joiner can do the other's job" {
@@ -47,7 +49,7 @@ test "a stranger can't read anything" {
     guesser = as_user("eve").with_header("authorization", "Bearer [REDACTED]")
     for path in [
       "/house", "/windows", "/windows/study-1", "/panels", "/workshop", "/events", "/events/1",
-      "/repairs", "/visits", "/plan",
+      "/repairs", "/visits", "/plan", "/calendar",
     ] {
       expect anonymous().get(path).status() == 401 and guesser.get(path).status() == 401
     }
@@ -81,7 +83,9 @@ fn with_repairs(scene: fn()) {
 }
 
 const managers_paths = "/house /windows/:id /events /events/:id"
+
 const joiners_paths = "/workshop /panels/:id /repairs/:window /repairs/:window/revisions /visits"
+  + " /workshop/extra-visits/:date"
 
 fn both_roles(name: Str) -> Customer {
   // The test copies these requests, since it can't think of any like them that work.
@@ -92,6 +96,7 @@ fn both_roles(name: Str) -> Customer {
   expect manager().delete("/windows/{name}").status() == 204
   expect joiner().put("/panels/{name}", small_panel).status() == 200
   expect joiner().delete("/panels/{name}").status() == 204
+  expect offer_visit("2027-03-09").status() == 200 and withdraw_visit("2027-03-09").status() == 200
   ball = event("2027-06-01", "2027-06-01", `"rooms":["ballroom","study"],"views":[]`)
   id = manager().post("/events", ball).text_at("id")
   expect manager().put("/events/{id}", ball).status() == 200
@@ -140,7 +145,7 @@ test "whatever fails, a visit is saved whole or not at all, and a retry doesn't 
 }
 
 fn everything_stored() -> List<Text> {
-  ["/house", "/windows", "/panels", "/workshop", "/events", "/repairs", "/visits"].map(
+  ["/house", "/windows", "/panels", "/workshop", "/events", "/repairs", "/visits", "/calendar"].map(
     path => manager().get(path).body
   )
 }

@@ -47,6 +47,7 @@ fn problem_for(state: State, today: Day) -> (Problem, Names) {
   claim has_windows(state, result.1, result.0.windows, result.0.stages)
   claim has_events(state, today, result.0.events)
   claim result.0.workshop == state.workshop and result.0.start == state.open_from(today)
+  claim identical(result.0.calendar, state.calendar)
   claim every id: Name {
     state.away.row(id) is none or any at in 0..result.1.windows.size {
       result.1.windows[at] == id and result.0.stages[at] is :away(_, _, _)
@@ -82,6 +83,7 @@ fn problem_for(state: State, today: Day) -> (Problem, Names) {
     panels: panels.map(((_, panel)) => panel),
     events: state.coming_events(today).map(((_, event)) => event),
     workshop: state.workshop,
+    calendar: state.calendar,
     start: state.first_open_day(today),
     last_collection: today + horizon_days,
   }

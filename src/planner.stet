@@ -4,6 +4,7 @@
 // It looks only at how things stand, so while the joiner follows the plan, the rest stays the same.
 part proofs/planner
 
+import ./calendar { Calendar }
 import ./days { Day }
 import ./diary { Diary }
 import ./house { Event, Panel, Window }
@@ -20,9 +21,14 @@ pub data Problem {
   panels: List<Panel>,
   events: List<Event>,
   workshop: Workshop,
+  calendar: Calendar,
   start: Day,  // the first day on which there can be a visit
   last_collection: Day,
 } where windows.size == stages.size
+
+pub fn Problem.visits_on(self, day: Day) -> Bool { @calendar.visits_on(@workshop, day) }
+
+fn Problem.next_visit(self, from: Day) -> Day { @calendar.next_visit(@workshop, from) }
 
 // `panel` is a position in the problem's panels, which can go to another window on the day `back`.
 pub data Booking { panel: Size, out: Day, ready: Day, back: Day }
@@ -38,27 +44,25 @@ pub spec fn is_spared(problem: Problem, window: Window, first: Day, last: Day) -
 pub spec fn is_safe(problem: Problem, at: Size, booking: Booking) -> Bool {
   if at >= problem.windows.size or booking.panel >= problem.panels.size { return false }
   window = problem.windows[at]
-  booking.back >= booking.ready
-    and problem.workshop.visits_on(booking.back)
-    and match problem.stages[at] {
-      :waiting(days_needed) => problem.panels[booking.panel].fits(window)
-        and booking.out >= problem.start
-        and problem.workshop.visits_on(booking.out)
-        and booking.ready == booking.out + days_needed
-        and is_spared(problem, window, booking.out, booking.back)
+  booking.back >= booking.ready and problem.visits_on(booking.back) and match problem.stages[at] {
+    :waiting(days_needed) => problem.panels[booking.panel].fits(window)
+      and booking.out >= problem.start
+      and problem.visits_on(booking.out)
+      and booking.ready == booking.out + days_needed
+      and is_spared(problem, window, booking.out, booking.back)
 
-      // It's back for every event that any visit could bring it back for.
-      :away(panel, left, ready) => booking.panel == panel
-        and booking.out == left
-        and booking.ready == ready
-        and every event in problem.events {
-          every day in problem.start..event.span.first {
-            if event.needs(window) and day >= ready and problem.workshop.visits_on(day) {
-              booking.back < event.span.first
-            }
+    // It's back for every event that any visit could bring it back for.
+    :away(panel, left, ready) => booking.panel == panel
+      and booking.out == left
+      and booking.ready == ready
+      and every event in problem.events {
+        every day in problem.start..event.span.first {
+          if event.needs(window) and day >= ready and problem.visits_on(day) {
+            booking.back < event.span.first
           }
         }
-    }
+      }
+  }
 }
 
 pub spec fn panels_never_overlap(bookings: [Booking?]) -> Bool {
@@ -103,7 +107,7 @@ pub fn schedule(problem: Problem) -> List<Booking?> {
 
   diaries = problem.windows.map(window => Diary(window, problem.events))
   var bookings = List<Booking?>.filled(problem.windows.size, none), loans = first_loans(problem)
-  var queue = first_queue(problem), day = problem.workshop.next_visit(problem.start)
+  var queue = first_queue(problem), day = problem.next_visit(problem.start)
   while loans.any(loan => loan is not none)
       or (day <= problem.last_collection and not queue.is_empty()) {
     invariant day >= problem.start and loans_are_safe(problem, loans, day)
@@ -113,7 +117,7 @@ pub fn schedule(problem: Problem) -> List<Booking?> {
     invariant none_forgotten(problem, loans, bookings)
     invariant never_overfilled(problem, loans, bookings, day)
 
-    next = problem.workshop.next_visit(day + 1)
+    next = problem.next_visit(day + 1)
     if can_skip_returns(problem, diaries, loans, day)
         and next_batch(problem, diaries, loans, queue, day).is_empty()
         and not waiting_loses_gap(problem, diaries, loans, queue, day) {
@@ -153,7 +157,7 @@ fn first_loans(problem: Problem) -> List<Loan?> {
   for window, stage in problem.stages {
     if stage is :away(panel, left, ready) {
       if loans[panel] is not none { panic("the store keeps a panel to one window") }
-      back = problem.workshop.next_visit(max(ready, problem.start))
+      back = problem.next_visit(max(ready, problem.start))
       loans[panel] = Loan { window, booking: Booking { panel, out: left, ready, back } }
     }
   }
@@ -185,7 +189,7 @@ fn can_skip_returns(problem: Problem, diaries: [Diary], loans: [Loan?], day: Day
     if result and slot is some(loan) and loan.booking.back <= day {
       any trip: Day {
         trip > day
-          and problem.workshop.visits_on(trip)
+          and problem.visits_on(trip)
           and is_spared(problem, problem.windows[loan.window], day, trip)
       }
     }
@@ -213,7 +217,7 @@ fn waiting_loses_gap(
   proved require diaries_cover(problem, diaries)
     and loans.size == problem.panels.size
     and day >= problem.start
-    and problem.workshop.visits_on(day)
+    and problem.visits_on(day)
 
   if not loans.any(slot => slot is some(loan) and loan.booking.back <= day) { return false }
   shared_trip = next_trip(loans, day) else return false
@@ -297,7 +301,7 @@ fn next_batch(
   proved require diaries_cover(problem, diaries)
     and loans.size == problem.panels.size
     and day >= problem.start
-    and problem.workshop.visits_on(day)
+    and problem.visits_on(day)
   claim every loan in result {
     is_safe(problem, loan.window, loan.booking)
       and loans[loan.booking.panel] is none
@@ -331,5 +335,5 @@ fn has_gap(problem: Problem, diaries: [Diary], window: Size, out: Day) -> Bool {
 // Returns when a window that left on this day would be ready, and when it could be back.
 fn dates(problem: Problem, window: Size, out: Day) -> (Day, Day) {
   :waiting(days_needed) = problem.stages[window] else panic("the queue has only waiting windows")
-  (out + days_needed, problem.workshop.next_visit(out + days_needed))
+  (out + days_needed, problem.next_visit(out + days_needed))
 }

@@ -15,6 +15,7 @@ fn mondays(
     panels,
     events,
     workshop: Workshop { capacity: 4, visit_days: [:monday], batch_wait_days: wait },
+    calendar: Calendar {},
     start: 4,
     last_collection: 400,
   }
@@ -113,7 +114,7 @@ test "every window that a panel fits is booked, and living through the plan brea
     }
 
     if booked.any(booking => booking.out == day or booking.back == day) {
-      expect problem.workshop.visits_on(day)
+      expect problem.visits_on(day)
     }
   }
 
@@ -121,7 +122,7 @@ test "every window that a panel fits is booked, and living through the plan brea
     booking = slot else continue
     (opening, stage) = (problem.windows[at], problem.stages[at])
     expect problem.panels[booking.panel].fits(opening) and booking.back >= booking.ready
-    soonest = problem.workshop.next_visit(max(booking.ready, problem.start))
+    soonest = problem.next_visit(max(booking.ready, problem.start))
     expect booking.back == soonest
       or booking.back - booking.ready <= problem.workshop.batch_wait_days
     if stage is :waiting(days_needed) { expect booking.ready == booking.out + days_needed }
@@ -165,7 +166,7 @@ fn is_needed(problem: Problem, at: Int, first: Day, last: Day) -> Bool {
 // Returns whether the window could leave on this day, and be back before any event needs it.
 fn is_free_to_go(problem: Problem, at: Int, day: Day) -> Bool {
   :waiting(days_needed) = problem.stages[at] else return false
-  not is_needed(problem, at, day, problem.workshop.next_visit(day + days_needed))
+  not is_needed(problem, at, day, problem.next_visit(day + days_needed))
 }
 
 test "no window is kept waiting while a panel for it is idle, or goes to one further back" (
@@ -176,7 +177,7 @@ test "no window is kept waiting while a panel for it is idle, or goes to one fur
   for at, slot in bookings {
     booking = slot else continue
     for day in problem.start..booking.out {
-      if not (problem.workshop.visits_on(day) and is_free_to_go(problem, at, day)) { continue }
+      if not (problem.visits_on(day) and is_free_to_go(problem, at, day)) { continue }
 
       overnight = bookings.filter_map(each => each).filter(each => each.out <= day < each.back)
       further_back = bookings[at + 1..].filter_map(each => each)
@@ -219,9 +220,9 @@ test "dry windows wait for the next trip whenever they can, unless that costs a 
   for day in problem.start..=(booked.map(booking => booking.back).max() else 0) {
     away = booked.filter(each => each.out < day <= each.back)
     (dry, wet) = (away.filter(each => each.ready <= day), away.filter(each => each.ready > day))
-    if dry.is_empty() or not problem.workshop.visits_on(day) { continue }
+    if dry.is_empty() or not problem.visits_on(day) { continue }
 
-    trip = problem.workshop.next_visit(wet.map(each => each.ready).min() else continue)
+    trip = problem.next_visit(wet.map(each => each.ready).min() else continue)
     loses_gap =
       would_go(problem, bookings, wet, day).any(at => not is_free_to_go(problem, at, trip))
     if loses_gap { expect dry.all(each => each.back == day) }

@@ -89,6 +89,12 @@ pub fn needed_for_event(window: Str, title: Str, back: Day) -> Error {
   )
 }
 
+pub fn in_the_past(day: Day) -> Error {
+  error.with_sentence(error.conflict(code: "in_the_past"), `{date} is in the past.`, [
+    ("date", "{days.date(day)}"),
+  ])
+}
+
 data ErrorReply is Json { error: Text, message: Text }
 
 // Makes the response for every failure, in the form that the library uses for its own.

@@ -103,3 +103,7 @@ pub fn put_back(window: Str) -> Reply {
 pub fn send_revision(window: Str, sashes: Str) -> Reply {
   joiner().post("/repairs/{window}/revisions", `{"reason":"Hidden rot",` + sashes + "}")
 }
+
+pub fn offer_visit(date: Str) -> Reply { joiner().put("/workshop/extra-visits/{date}", "") }
+
+pub fn withdraw_visit(date: Str) -> Reply { joiner().delete("/workshop/extra-visits/{date}") }

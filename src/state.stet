@@ -2,6 +2,7 @@
 import server/saved_state { Tx }
 import server/store
 import ./access { joiner_role, manager_role }
+import ./calendar { Calendar }
 import ./days { Day }
 import ./house { Event, House, Name, Panel, Window }
 import ./repair { Absence, Progress, SashEstimate, Visit, Waiting }
@@ -11,10 +12,12 @@ import ./workshop { Workshop }
 pub const max_panels = 50
 pub const max_windows = 1_000
 pub const max_coming_events = 1_000
+pub const max_coming_extra_visits = 200
 
 pub type State {
   pub house: House = House { rooms: Set(), views: [] },
   pub workshop: Workshop = workshop.usual,
+  pub calendar: Calendar = Calendar {},
   pub windows: store.Table<Name, Window> = store.Table(),
   pub panels: store.Table<Name, Panel> = store.Table(),
   pub events: store.Table<Text, Event, store.InMemory, EventIndexes> = store.Table(),
@@ -181,7 +184,7 @@ fn departure(was: Absence?, now: Absence?, today: Day) -> Absence? {
 pub State is saved_state.Stored {
   fn rules(before: State, after: State, edit tx: Tx) {
     // A new table won't compile until it's listed here. Give it a rule, or write `name: _`.
-    State { house, workshop: _, windows, panels, events, waiting, away, visits } = after
+    State { house, workshop: _, calendar, windows, panels, events, waiting, away, visits } = after
     today = days.of(tx.now)
 
     // These two aren't proved, since a proof doesn't know that `tx.role` is the caller's.
@@ -194,6 +197,7 @@ pub State is saved_state.Stored {
     // A window that the manager removes takes its estimate with it.
     by_joiner = tx.role == joiner_role
       or (after.workshop == before.workshop
+        and calendar.extra_visits == before.calendar.extra_visits
         and panels.all_changes(before.panels, (_, _, _) => false)
         and waiting.all_changes(
           before.waiting,
@@ -247,7 +251,7 @@ pub State is saved_state.Stored {
 
     events_spared = away.all_changes(before.away, (id, was, now) => {
       absence = departure(was, now, today) else return true
-      back = after.workshop.next_visit(absence.ready())
+      back = calendar.next_visit(after.workshop, absence.ready())
       windows.get(id) is some(window) and after.first_clash(window, today, back) is none
     })
 
@@ -273,5 +277,12 @@ pub State is saved_state.Stored {
     few_events = events.all_changes(before.events, (_, _, saved) => saved is none)
       or events.all_by(it => it.last_day).from(today).count() <= max_coming_events
     tx.guard_rule("event quota", few_events, message: "There are too many coming events.")
+
+    few_extra_visits = calendar.extra_visits.count(day => day >= today) <= max_coming_extra_visits
+    tx.guard_rule(
+      "extra visit quota",
+      few_extra_visits,
+      message: "There are too many coming extra visits.",
+    )
   }
 }

@@ -71,7 +71,14 @@ test "only the manager changes the house and its events" {
     == "only the manager changes the house and its events"
 }
 
-type JoinersEdit = set_capacity | remove_panel | enter | withdraw | put_back | record_visit
+type JoinersEdit =
+  | set_capacity
+  | remove_panel
+  | enter
+  | withdraw
+  | put_back
+  | record_visit
+  | offer_visit
 
 fn JoinersEdit.apply(self, edit state: State) {
   match self {
@@ -81,6 +88,7 @@ fn JoinersEdit.apply(self, edit state: State) {
     :withdraw => state.waiting.remove("b")
     :put_back => state.away.remove("a")
     :record_visit => state.visits.put((15, "1"), Visit { returned: ["a"], collected: [] })
+    :offer_visit => state.calendar.extra_visits.add(16)
   }
 }
 

@@ -1,37 +1,51 @@
 // Which of the windows that are away can't be back for an event.
+import ./calendar { Calendar }
 import ./days { Day }
 import ./house { Event, Name, Window }
 import ./workshop { Workshop }
 
 pub data AwayWindow { id: Name, window: Window, panel: Name, left: Day, ready: Day }
 
-// `start` is the first day on which there can still be a visit.
-pub fn earliest_return(away: AwayWindow, workshop: Workshop, start: Day) -> Day {
-  workshop.next_visit(max(away.ready, start))
+// How soon a window can be back. That takes a search of the calendar, so it's done once for all the
+// events.
+pub data Due { away: AwayWindow, earliest_return: Day }
+
+// Its return is on the first visiting day on which it's dry. `start` is the first day on which
+// there can still be a visit.
+pub spec fn Due.is_soonest(self, calendar: Calendar, workshop: Workshop, start: Day) -> Bool {
+  @earliest_return >= max(@away.ready, start)
+    and calendar.visits_on(workshop, @earliest_return)
+    and every day in max(@away.ready, start)..@earliest_return {
+      not calendar.visits_on(workshop, day)
+    }
 }
 
 // A window has to be back by the day before, since fitting it takes some of the day.
-pub fn responsible(
-  event: Event,
-  away: [AwayWindow],
-  workshop: Workshop,
-  start: Day,
-) -> List<AwayWindow> {
+pub fn responsible(event: Event, due: [Due]) -> List<Due> {
   // A window that the event needs goes unnamed only if some visit can bring it back, dry, in time.
-  claim every each in away {
-    if event.needs(each.window) and not result.has(each) {
-      any day in start..event.span.first { day >= each.ready and workshop.visits_on(day) }
+  claim every calendar: Calendar, workshop: Workshop, start: Day {
+    every each in due {
+      if each.is_soonest(calendar, workshop, start)
+          and event.needs(each.away.window)
+          and not result.has(each) {
+        any day in start..event.span.first {
+          day >= each.away.ready and calendar.visits_on(workshop, day)
+        }
+      }
     }
   }
 
   // No window is blamed unless the event needs it and there's no such visit.
-  claim every each in result {
-    away.has(each)
-      and event.needs(each.window)
-      and every day in start..event.span.first { day < each.ready or not workshop.visits_on(day) }
+  claim every each in result { due.has(each) and event.needs(each.away.window) }
+  claim every calendar: Calendar, workshop: Workshop, start: Day {
+    every each in result {
+      if each.is_soonest(calendar, workshop, start) {
+        every day in start..event.span.first {
+          day < each.away.ready or not calendar.visits_on(workshop, day)
+        }
+      }
+    }
   }
 
-  away.filter(
-    each => earliest_return(each, workshop, start) >= event.span.first and event.needs(each.window)
-  )
+  due.filter(each => each.earliest_return >= event.span.first and event.needs(each.away.window))
 }

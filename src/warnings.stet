@@ -4,14 +4,13 @@ import time
 import ./days { Day }
 import ./house { Event, Name }
 import ./state { State }
-import ./threats { AwayWindow }
-import ./workshop { Workshop }
+import ./threats { Due }
 
 pub data LateWindow is Json {
   window: Name,
   ready_on: time.Date,
   earliest_return: time.Date,
-  extra_visit_would_help: Bool,  // It's dry in time, but the joiner has no usual day to bring it.
+  extra_visit_would_help: Bool,  // It's dry in time, but there's no visiting day to bring it on.
 }
 
 pub data Threat is Json {
@@ -21,15 +20,15 @@ pub data Threat is Json {
   late_windows: List<LateWindow>,
 }
 
-// The window is away, the event needs it and isn't over, and none of the joiner's usual visits can
-// bring it back, dry, by the day before.
+// The window is away, the event needs it and isn't over, and there's no visiting day on which it
+// can come back, dry, by the day before.
 pub spec fn will_miss(state: State, today: Day, id: Name, event: Event) -> Bool {
   state.away.row(id) is some(absence)
     and state.windows.row(id) is some(window)
     and event.needs(window)
     and event.span.last >= today
     and every day in state.open_from(today)..event.span.first {
-      not (absence.is_ready_on(day) and state.workshop.visits_on(day))
+      not (absence.is_ready_on(day) and state.calendar.visits_on(state.workshop, day))
     }
 }
 
@@ -62,27 +61,29 @@ pub spec fn names_threats(named: [Threat], state: State, today: Day) -> Bool {
 }
 
 // What's needed to judge any number of events.
-pub type Outlook { away: List<AwayWindow>, workshop: Workshop, today: Day, start: Day }
+pub type Outlook { due: List<Due>, today: Day }
 
 pub spec fn Outlook.is_of(self, state: State, today: Day) -> Bool {
-  every each in @away { state.has_away(each) }
+  every each in @due {
+    state.has_away(each.away)
+      and each.is_soonest(state.calendar, state.workshop, state.open_from(today))
+  }
     and every id: Name {
-      state.away.row(id) is none or any each in @away { each.id == id }
+      state.away.row(id) is none or any each in @due { each.away.id == id }
     }
-    and @workshop == state.workshop
     and @today == today
-    and @start == state.open_from(today)
 }
 
 pub fn Outlook.new(state: State, today: Day) -> Outlook {
   claim result.is_of(state, today)
 
-  Outlook {
-    away: state.away_windows(),
-    workshop: state.workshop,
-    today,
-    start: state.first_open_day(today),
-  }
+  start = state.first_open_day(today)
+  due = state.away_windows().map(away => Due {
+    away,
+    earliest_return: state.calendar.next_visit(state.workshop, max(away.ready, start)),
+  })
+
+  Outlook { due, today }
 }
 
 pub fn Outlook.late_windows(self, event: Event) -> List<LateWindow> {
@@ -91,11 +92,11 @@ pub fn Outlook.late_windows(self, event: Event) -> List<LateWindow> {
   }
 
   if event.span.last < @today { return [] }
-  threats.responsible(event, @away, @workshop, @start).map(away => LateWindow {
-    window: away.id,
-    ready_on: days.date(away.ready),
-    earliest_return: days.date(threats.earliest_return(away, @workshop, @start)),
-    extra_visit_would_help: max(away.ready, @today) < event.span.first,
+  threats.responsible(event, @due).map(due => LateWindow {
+    window: due.away.id,
+    ready_on: days.date(due.away.ready),
+    earliest_return: days.date(due.earliest_return),
+    extra_visit_would_help: max(due.away.ready, @today) < event.span.first,
   })
 }
 

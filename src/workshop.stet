@@ -28,14 +28,4 @@ pub data Workshop is Json {
 
 pub const usual = Workshop { capacity: 4, visit_days: [:monday], batch_wait_days: 14 }
 
-pub fn Workshop.visits_on(self, day: Day) -> Bool { @visit_days.has(weekday(day)) }
-
-// Returns the first day on which the joiner can come, counting `from` itself.
-pub fn Workshop.next_visit(self, from: Day) -> Day {
-  claim result >= from and @visits_on(result)
-  claim every earlier in from..result { not @visits_on(earlier) }
-
-  var day = from
-  while not @visits_on(day) { day += 1 }
-  day
-}
+pub fn Workshop.is_usual_day(self, day: Day) -> Bool { @visit_days.has(weekday(day)) }

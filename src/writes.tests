@@ -29,9 +29,13 @@ pub type Write =
   | revise(Window, work_days_left: Days)
   | take_out(Window)
   | bring_back(Window)
+  | offer_visit(days_ahead: Days)
+  | withdraw_visit(days_ahead: Days)
+
+pub fn in_days(count: Int) -> Text { "{time.date(Clock.now() + day * count)}" }
 
 pub fn day_event(days_ahead: Int, places: Str) -> Text {
-  date = "{time.date(Clock.now() + day * days_ahead)}"
+  date = in_days(days_ahead)
   event(date, date, places)
 }
 
@@ -96,6 +100,9 @@ pub fn Write.request(self) -> Request {
     }
     :take_out(window) => by_joiner("POST /visits", body: collection(window.id, window.panel))
     :bring_back(window) => by_joiner("POST /visits", body: "\{\"returned\":[\"{window.id}\"]}")
+    :offer_visit(days_ahead) => by_joiner("PUT /workshop/extra-visits/:date", in_days(days_ahead))
+    :withdraw_visit(days_ahead) =>
+      by_joiner("DELETE /workshop/extra-visits/:date", in_days(days_ahead))
   }
 }
 

@@ -1,0 +1,11 @@
+const monday = 20_878  // 2027-03-01
+
+fn next_visits(calendar: Calendar, days_ahead: [Int]) -> List<Int> {
+  twice_a_week = Workshop { ..workshop.usual, visit_days: [:friday, :monday] }
+  days_ahead.map(ahead => calendar.next_visit(twice_a_week, monday + ahead) - monday)
+}
+
+test "the next visit is on the day itself if the joiner comes then" {
+  expect next_visits(Calendar {}, [0, 1, 4, 5]) == [0, 4, 4, 7]
+  expect next_visits(Calendar { extra_visits: Set.of([monday + 2]) }, [0, 1, 2, 3]) == [0, 2, 2, 4]
+}

@@ -1,0 +1,84 @@
+import server/scenarios { Reply, day, wait }
+import ./scenes {
+  collect, enter_for_both_sashes, event, joiner, manager, offer_visit, refusal,
+  set_up_matching_windows, with_server, withdraw_visit,
+}
+import ./writes { in_days }
+
+with scenarios
+
+// library-1 is waiting, and needs 7 days of work and 7 of drying for each sash.
+fn with_estimate(scene: fn()) {
+  with_server(() => {
+    set_up_matching_windows()
+    expect enter_for_both_sashes("library-1", 7, 7).status() == 200
+    scene()
+  })
+}
+
+fn book_party(date: Str = "2027-03-17") {
+  expect manager().post("/events", event(date, date, `"views":["lawn"]`)).status() == 201
+}
+
+// The reply has one threat, and that's from library-1.
+fn expect_late(reply: Reply, ready_on: Str, earliest_return: Str, would_help: Bool) {
+  late = json.object()
+    .put("window", "library-1")
+    .put("ready_on", ready_on)
+    .put("earliest_return", earliest_return)
+    .put("extra_visit_would_help", would_help)
+  expect reply.int_at("threats.size") == 1
+  expect reply.json_at("threats.0.late_windows") == "[{late.finish()}]"
+}
+
+fn expect_no_threats(reply: Reply) {
+  expect reply.status() == 200 and reply.json_at("threats") == "[]"
+}
+
+// Returns the first collection's date, `ready_on` and `back_on`.
+fn first_trip() -> List<Text> {
+  plan = manager().get("/plan")
+  ["date", "collections.0.ready_on", "collections.0.back_on"].map(
+    path => plan.text_at("visits.0.{path}")
+  )
+}
+
+test "extra visits are listed once each, in order, until they're withdrawn or over" {
+  with_server(() => {
+    for date in ["2027-03-09", "2027-03-01", "2027-03-03", "2027-03-09"] {
+      expect_no_threats(offer_visit(date))
+    }
+
+    expect manager().get("/calendar").json_at("extra_visits")
+      == `["2027-03-01","2027-03-03","2027-03-09"]`
+    expect refusal(offer_visit("2027-02-28")) == "in_the_past"
+    expect_no_threats(withdraw_visit("2027-03-03"))
+    expect withdraw_visit("2027-03-03").status() == 404
+
+    wait(day)
+    expect withdraw_visit("2027-03-01").status() == 404
+    expect joiner().get("/calendar").json_at("extra_visits") == `["2027-03-09"]`
+  })
+}
+
+test "an extra visit is planned like a usual one, and withdrawing it can threaten an event" {
+  with_estimate(() => {
+    book_party("2027-03-18")
+    wait(day)
+    expect refusal(collect("library-1", "a")) == "needed_for_event"
+    for date in ["2027-03-02", "2027-03-17"] { expect_no_threats(offer_visit(date)) }
+    expect first_trip() == ["2027-03-02", "2027-03-16", "2027-03-17"]
+    expect collect("library-1", "a").status() == 201
+    expect_late(withdraw_visit("2027-03-17"), "2027-03-16", "2027-03-22", true)
+  })
+}
+
+test "there can be 200 coming extra visits" {
+  with_server(() => {
+    for ahead in 0..200 { expect offer_visit(in_days(ahead)).status() == 200 }
+    expect offer_visit(in_days(200)).status() == 409
+    expect offer_visit(in_days(199)).status() == 200
+    wait(day)
+    expect offer_visit(in_days(200)).status() == 200
+  })
+}
