@@ -1,17 +1,28 @@
 // The days that differ from the joiner's usual week.
+import ./closures { Closures }
 import ./days { Day }
 import ./workshop { Workshop }
 
 // What's over is dropped as it's changed, so it stays small, and can't be asked about the past.
-pub data Calendar { extra_visits: Set<Day> = Set() }
+pub data Calendar { house_closures: Closures = Closures {}, extra_visits: Set<Day> = Set() }
 
 pub fn Calendar.coming_extra_visits(self, today: Day) -> Set<Day> {
   @extra_visits.filter(day => day >= today)
 }
 
+pub fn Calendar.is_closed(self, day: Day) -> Bool { @house_closures.cover(day) }
+
+// Returns the first day that isn't closed, counting `from` itself.
+pub fn Calendar.next_open(self, from: Day) -> Day {
+  claim result >= from and not @is_closed(result)
+  claim every earlier in from..result { @is_closed(earlier) }
+
+  @house_closures.next_open(from)
+}
+
 // Returns whether this is a visiting day.
 pub fn Calendar.visits_on(self, workshop: Workshop, day: Day) -> Bool {
-  workshop.is_usual_day(day) or @extra_visits.has(day)
+  (workshop.is_usual_day(day) or @extra_visits.has(day)) and not @is_closed(day)
 }
 
 // Returns the first day on which the joiner can come, counting `from` itself.
@@ -20,6 +31,6 @@ pub fn Calendar.next_visit(self, workshop: Workshop, from: Day) -> Day {
   claim every earlier in from..result { not @visits_on(workshop, earlier) }
 
   var day = from
-  while not @visits_on(workshop, day) { day += 1 }
+  while not @visits_on(workshop, day) { day = @next_open(day + 1) }
   day
 }

@@ -1,3 +1,5 @@
+import ./samples
+
 const monday = 20_878  // 2027-03-01
 
 fn next_visits(calendar: Calendar, days_ahead: [Int]) -> List<Int> {
@@ -8,4 +10,13 @@ fn next_visits(calendar: Calendar, days_ahead: [Int]) -> List<Int> {
 test "the next visit is on the day itself if the joiner comes then" {
   expect next_visits(Calendar {}, [0, 1, 4, 5]) == [0, 4, 4, 7]
   expect next_visits(Calendar { extra_visits: Set.of([monday + 2]) }, [0, 1, 2, 3]) == [0, 2, 2, 4]
+}
+
+test "a closed day isn't a visiting day, whether it's usual or extra" {
+  calendar = Calendar {
+    house_closures: samples.closures([(monday + 3, monday + 7), (monday, monday + 4)]),
+    extra_visits: Set.of([monday + 2, monday + 9]),
+  }
+
+  expect next_visits(calendar, [0, 8, 10]) == [9, 9, 11]
 }

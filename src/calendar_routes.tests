@@ -1,7 +1,7 @@
 import server/scenarios { Reply, day, wait }
 import ./scenes {
-  collect, enter_for_both_sashes, event, joiner, manager, offer_visit, refusal,
-  set_up_matching_windows, with_server, withdraw_visit,
+  close_house, collect, put_back, reopen, enter_for_both_sashes, event, joiner, manager,
+  offer_visit, refusal, set_up_matching_windows, with_server, withdraw_visit,
 }
 import ./writes { in_days }
 
@@ -80,5 +80,60 @@ test "there can be 200 coming extra visits" {
     expect offer_visit(in_days(199)).status() == 200
     wait(day)
     expect offer_visit(in_days(200)).status() == 200
+  })
+}
+
+test "closing the house holds up a window's return, and an extra visit can make up for it" {
+  with_estimate(() => {
+    book_party()
+    expect collect("library-1", "a").status() == 201
+    expect_late(close_house("2027-03-15", "2027-03-15"), "2027-03-15", "2027-03-22", true)
+    expect refusal(offer_visit("2027-03-15")) == "closed"
+    expect_no_threats(offer_visit("2027-03-16"))
+    plan = manager().get("/plan")
+    expect plan.text_at("visits.0.date") == "2027-03-16"
+    expect plan.text_at("visits.0.returns.0.window") == "library-1"
+
+    second = close_house("2027-03-16", "2027-03-16")
+    expect_late(second, "2027-03-15", "2027-03-22", false)
+    expect refusal(offer_visit("2027-03-16")) == "closed"
+    expect manager().get("/calendar").json_at("extra_visits") == `["2027-03-16"]`
+    expect_no_threats(reopen(second))
+    expect_late(withdraw_visit("2027-03-16"), "2027-03-15", "2027-03-22", true)
+  })
+}
+
+test "on a closed day a window can be returned, but none can be collected" {
+  with_estimate(() => {
+    for window in ["library-1", "study-1"] {
+      expect enter_for_both_sashes(window, 3, 4).status() == 200
+    }
+
+    expect collect("library-1", "a").status() == 201
+    expect close_house("2027-03-08", "2027-03-08").status() == 201
+    wait(day * 7)
+    plan = manager().get("/plan")
+    expect plan.text_at("visits.0.date") == "2027-03-15"
+    expect plan.text_at("visits.0.returns.0.window") == "library-1"
+    expect plan.text_at("visits.0.collections.0.window") == "study-1"
+
+    swap = `{"returned":["library-1"],"collected":[{"window":"study-1","panel":"a"}]}`
+    for sent in [swap, swap.replace("library-1", "saloon-1"), swap.replace("study-1", "attic-1")] {
+      expect refusal(joiner().post("/visits", sent)) == "closed"
+    }
+
+    expect manager().get("/repairs").text_at("away.0.window") == "library-1"
+    expect put_back("library-1").status() == 201
+  })
+}
+
+test "a closure runs forward from today or later, for 366 days at most" {
+  with_server(() => {
+    expect refusal(close_house("2027-02-28", "2027-03-03")) == "in_the_past"
+    expect close_house("2027-03-05", "2027-03-04").status() == 400
+    expect close_house("2027-03-01", "2028-03-01").status() == 400
+    expect close_house("2027-03-01", "2028-02-29").status() == 201
+    expect close_house("9999-12-31", "9999-12-31").status() == 201
+    expect manager().get("/calendar").int_at("closures.size") == 2
   })
 }

@@ -76,6 +76,8 @@ const examples: List<Write> = [
   :cancel_event,
   :save_panel(:library, false),
   :save_workshop(:tuesday, 0),
+  :close_house(0, 1),
+  :reopen_house,
   :offer_visit(1),
   :withdraw_visit(1),
   :revise(:library, 5),

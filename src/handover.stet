@@ -16,6 +16,13 @@ pub fn carry_out(edit state: State, visit: Visit, today: Day) {
   claim if succeeds { left_clear_of_events(old state, state, today) }
   claim if succeeds { left_with_room(old state, state) }
 
+  // On a closed day, no window goes out.
+  claim every id: Name {
+    if succeeds and state.calendar.is_closed(today) {
+      state.away.row(id) is none or state.away.row(id) == (old state).away.row(id)
+    }
+  }
+
   claim every id: Name {
     if succeeds and state.waiting.row(id) is some(waiting) {
       (old state).waiting.row(id) == some(waiting)
@@ -31,6 +38,10 @@ pub fn carry_out(edit state: State, visit: Visit, today: Day) {
     if succeeds {
       state.away.row(id) is none or visit.collected.any(item => item.window == id)
     }
+  }
+
+  if not visit.collected.is_empty() and state.calendar.is_closed(today) {
+    fail refusals.closed(today)
   }
 
   for window in visit.returned { put_back(edit state, window, today) }

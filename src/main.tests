@@ -3,8 +3,8 @@ import server/access_test { Customer }
 import server/request_search
 import server/scenarios { Reply, anonymous, as_user, day, power_loss, start, wait }
 import ./scenes {
-  collect, collection, enter_estimate, event, joiner, manager, offer_visit, withdraw_visit,
-  send_revision, set_up_house, small_panel, with_server,
+  close_house, collect, reopen, collection, enter_estimate, event, joiner, manager, offer_visit,
+  withdraw_visit, send_revision, set_up_house, small_panel, with_server,
 }
 
 with scenarios
@@ -16,6 +16,8 @@ const managers_routes = [
   ("POST", "/events"),
   ("PUT", "/events/1"),
   ("DELETE", "/events/1"),
+  ("POST", "/house/closures"),
+  ("DELETE", "/house/closures/1"),
 ]
 
 const joiners_routes = [
@@ -82,7 +84,7 @@ fn with_repairs(scene: fn()) {
   })
 }
 
-const managers_paths = "/house /windows/:id /events /events/:id"
+const managers_paths = "/house /windows/:id /events /events/:id /house/closures /house/closures/:id"
 
 const joiners_paths = "/workshop /panels/:id /repairs/:window /repairs/:window/revisions /visits"
   + " /workshop/extra-visits/:date"
@@ -97,6 +99,7 @@ fn both_roles(name: Str) -> Customer {
   expect joiner().put("/panels/{name}", small_panel).status() == 200
   expect joiner().delete("/panels/{name}").status() == 204
   expect offer_visit("2027-03-09").status() == 200 and withdraw_visit("2027-03-09").status() == 200
+  expect reopen(close_house("2027-04-01", "2027-04-02")).status() == 200
   ball = event("2027-06-01", "2027-06-01", `"rooms":["ballroom","study"],"views":[]`)
   id = manager().post("/events", ball).text_at("id")
   expect manager().put("/events/{id}", ball).status() == 200

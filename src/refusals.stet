@@ -95,6 +95,12 @@ pub fn in_the_past(day: Day) -> Error {
   ])
 }
 
+pub fn closed(day: Day) -> Error {
+  error.with_sentence(error.conflict(code: "closed"), `A closure covers {date}.`, [
+    ("date", "{days.date(day)}"),
+  ])
+}
+
 data ErrorReply is Json { error: Text, message: Text }
 
 // Makes the response for every failure, in the form that the library uses for its own.

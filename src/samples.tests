@@ -1,4 +1,5 @@
 // Small windows, panels and events. There are so few sizes that they often compete.
+import ./closures { Closure, Closures }
 import ./days { Day, Span }
 import ./house { Event, Extent, Name, Panel, Window }
 
@@ -17,6 +18,17 @@ pub fn panel(one_end: Width, other_end: Width) -> Panel {
 
 pub fn event(first: Day, last: Day, room: Name = "hall") -> Event {
   Event { title: "Wedding", span: Span { first, last }, rooms: Set.of([room]), views: Set() }
+}
+
+// Each has its first and last days.
+pub fn closures(spans: [(Day, Day)]) -> Closures {
+  Closures {
+    all: spans.map(((first, last)) => Closure {
+      id: "",
+      title: "Holiday",
+      span: Span { first, last },
+    }),
+  }
 }
 
 // Tries every way of giving these windows a panel each.

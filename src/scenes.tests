@@ -107,3 +107,18 @@ pub fn send_revision(window: Str, sashes: Str) -> Reply {
 pub fn offer_visit(date: Str) -> Reply { joiner().put("/workshop/extra-visits/{date}", "") }
 
 pub fn withdraw_visit(date: Str) -> Reply { joiner().delete("/workshop/extra-visits/{date}") }
+
+pub fn closure(first_day: Str, last_day: Str) -> Text {
+  json.object()
+    .put("title", "Holiday")
+    .put("first_day", first_day)
+    .put("last_day", last_day)
+    .finish()
+}
+
+pub fn close_house(first_day: Str, last_day: Str) -> Reply {
+  manager().post("/house/closures", closure(first_day, last_day))
+}
+
+// Removes the closure that this reply added.
+pub fn reopen(closed: Reply) -> Reply { manager().delete("/house/closures/{closed.text_at("id")}") }

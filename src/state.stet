@@ -12,6 +12,7 @@ import ./workshop { Workshop }
 pub const max_panels = 50
 pub const max_windows = 1_000
 pub const max_coming_events = 1_000
+pub const max_coming_closures = 200
 pub const max_coming_extra_visits = 200
 
 pub type State {
@@ -190,6 +191,7 @@ pub State is saved_state.Stored {
     // These two aren't proved, since a proof doesn't know that `tx.role` is the caller's.
     by_manager = tx.role == manager_role
       or (house == before.house
+        and calendar.house_closures == before.calendar.house_closures
         and windows.all_changes(before.windows, (_, _, _) => false)
         and events.all_changes(before.events, (_, _, _) => false))
     tx.guard_rule("only the manager changes the house and its events", by_manager)
@@ -258,6 +260,13 @@ pub State is saved_state.Stored {
     kept_events = tx.keeps_rule("no window leaves if an event needs it meanwhile", events_spared)
     proved require kept_events
 
+    left_when_open = away.all_changes(before.away, (_, was, now) => {
+      departure(was, now, today) is none or not calendar.is_closed(today)
+    })
+
+    kept_closed_days = tx.keeps_rule("no window leaves on a closed day", left_when_open)
+    proved require kept_closed_days
+
     has_room = away.size() <= after.workshop.capacity
       or away.all_changes(before.away, (_, was, now) => departure(was, now, today) is none)
     kept_capacity = tx.keeps_rule("no window leaves for a workshop that's full", has_room)
@@ -277,6 +286,10 @@ pub State is saved_state.Stored {
     few_events = events.all_changes(before.events, (_, _, saved) => saved is none)
       or events.all_by(it => it.last_day).from(today).count() <= max_coming_events
     tx.guard_rule("event quota", few_events, message: "There are too many coming events.")
+
+    few_closures =
+      calendar.house_closures.all.count(each => each.span.last >= today) <= max_coming_closures
+    tx.guard_rule("closure quota", few_closures, message: "There are too many coming closures.")
 
     few_extra_visits = calendar.extra_visits.count(day => day >= today) <= max_coming_extra_visits
     tx.guard_rule(

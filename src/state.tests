@@ -10,9 +10,14 @@ const estimate = Estimate { upper: sash_estimate, lower: sash_estimate }
 //
 // The window "a" is away with the panel "p". Its work ends on day 10, and it's dry on day 15. The
 // window "b" is waiting, and "c" has no estimate. An event needs them all on days 18 and 19.
-fn verdict(today: Day, role: Int = joiner_role, make_edit: fn(edit State)) -> Text {
+fn verdict(
+  today: Day,
+  role: Int = joiner_role,
+  calendar: Calendar = Calendar {},
+  make_edit: fn(edit State),
+) -> Text {
   sash = Progress { work_ends: 10, drying_days: 5 }
-  var before = State {}
+  var before = State { calendar }
   before.windows.put("a", samples.window(2))
   before.windows.put("b", samples.window(3))
   before.windows.put("c", samples.window(3))
@@ -49,7 +54,7 @@ fn collecting(today: Day, window: Name, change: fn(edit Absence)) -> Text {
   verdict(today, state => take_out(edit state, window, absence))
 }
 
-type ManagersEdit = add_view | add_window | remove_window | book_event | cancel_event
+type ManagersEdit = add_view | add_window | remove_window | book_event | cancel_event | close_house
 
 fn ManagersEdit.apply(self, edit state: State) {
   match self {
@@ -61,6 +66,7 @@ fn ManagersEdit.apply(self, edit state: State) {
     }
     :book_event => state.events.put("ball", samples.event(30, 30))
     :cancel_event => state.events.remove("wedding")
+    :close_house => state.calendar.house_closures = samples.closures([(30, 30)])
   }
 }
 
@@ -150,6 +156,20 @@ test "no window leaves if an event needs it meanwhile" {
   rule = "no window leaves if an event needs it meanwhile"
   expect collecting(each(4, 20), "b", _ => {}) == "ok"
   expect collecting(each(5, 18, 19), "b", _ => {}) == rule
+}
+
+fn collecting_with_closure(first: Day, last: Day) -> Text {
+  calendar = Calendar { house_closures: samples.closures([(first, last)]) }
+  verdict(
+    1,
+    calendar: calendar,
+    make_edit: state => take_out(edit state, "b", Absence.begin(estimate, "wide", 1)),
+  )
+}
+
+test "no window leaves on a closed day" {
+  expect collecting_with_closure(2, 3) == "ok"
+  expect collecting_with_closure(each(0, 1), 1) == "no window leaves on a closed day"
 }
 
 fn collecting_with_capacity(capacity: workshop.Capacity) -> Text {

@@ -8,7 +8,11 @@ pub data AwayWindow { id: Name, window: Window, panel: Name, left: Day, ready: D
 
 // How soon a window can be back. That takes a search of the calendar, so it's done once for all the
 // events.
-pub data Due { away: AwayWindow, earliest_return: Day }
+pub data Due {
+  away: AwayWindow,
+  earliest_return: Day,
+  earliest_extra_visit: Day,  // if the joiner came on any day that isn't closed
+}
 
 // Its return is on the first visiting day on which it's dry. `start` is the first day on which
 // there can still be a visit.

@@ -10,7 +10,7 @@ pub data LateWindow is Json {
   window: Name,
   ready_on: time.Date,
   earliest_return: time.Date,
-  extra_visit_would_help: Bool,  // It's dry in time, but there's no visiting day to bring it on.
+  extra_visit_would_help: Bool,  // It could be back in time on some day that isn't closed.
 }
 
 pub data Threat is Json {
@@ -81,6 +81,7 @@ pub fn Outlook.new(state: State, today: Day) -> Outlook {
   due = state.away_windows().map(away => Due {
     away,
     earliest_return: state.calendar.next_visit(state.workshop, max(away.ready, start)),
+    earliest_extra_visit: state.calendar.next_open(max(away.ready, today)),
   })
 
   Outlook { due, today }
@@ -96,7 +97,7 @@ pub fn Outlook.late_windows(self, event: Event) -> List<LateWindow> {
     window: due.away.id,
     ready_on: days.date(due.away.ready),
     earliest_return: days.date(due.earliest_return),
-    extra_visit_would_help: max(due.away.ready, @today) < event.span.first,
+    extra_visit_would_help: due.earliest_extra_visit < event.span.first,
   })
 }
 

@@ -2,7 +2,7 @@
 import json
 import time
 import server/scenarios { Reply, TestClient, day, fill_in_path }
-import ./scenes { collection, estimate, event, joiner, large_panel, manager, small_panel }
+import ./scenes { closure, collection, estimate, event, joiner, large_panel, manager, small_panel }
 import ./workshop { Weekday, Workshop }
 
 pub type Room = ballroom | library | study
@@ -29,6 +29,8 @@ pub type Write =
   | revise(Window, work_days_left: Days)
   | take_out(Window)
   | bring_back(Window)
+  | close_house(days_ahead: Days, more_days: Days)
+  | reopen_house
   | offer_visit(days_ahead: Days)
   | withdraw_visit(days_ahead: Days)
 
@@ -44,6 +46,11 @@ fn room_event(days_ahead: Int, room: Room) -> Text {
 }
 
 fn soonest_event() -> Text { manager().get("/events").text_at("events.0.id") }
+
+fn soonest_closure() -> Text {
+  calendar = manager().get("/calendar")
+  if calendar.int_at("closures.size") == 0 { "unknown" } else { calendar.text_at("closures.0.id") }
+}
 
 // `route` is as the server has it, and `name` fills in its parameter.
 pub data Request { client: TestClient, route: Text, name: Text = "", body: Text = "" }
@@ -100,6 +107,11 @@ pub fn Write.request(self) -> Request {
     }
     :take_out(window) => by_joiner("POST /visits", body: collection(window.id, window.panel))
     :bring_back(window) => by_joiner("POST /visits", body: "\{\"returned\":[\"{window.id}\"]}")
+    :close_house(days_ahead, more_days) => by_manager(
+      "POST /house/closures",
+      body: closure(in_days(days_ahead), in_days(days_ahead + more_days)),
+    )
+    :reopen_house => by_manager("DELETE /house/closures/:id", soonest_closure())
     :offer_visit(days_ahead) => by_joiner("PUT /workshop/extra-visits/:date", in_days(days_ahead))
     :withdraw_visit(days_ahead) =>
       by_joiner("DELETE /workshop/extra-visits/:date", in_days(days_ahead))
