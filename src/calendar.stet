@@ -4,20 +4,31 @@ import ./days { Day }
 import ./workshop { Workshop }
 
 // What's over is dropped as it's changed, so it stays small, and can't be asked about the past.
-pub data Calendar { house_closures: Closures = Closures {}, extra_visits: Set<Day> = Set() }
+pub data Calendar {
+  workshop_closures: Closures = Closures {},  // Only these stop the work.
+  house_closures: Closures = Closures {},
+  extra_visits: Set<Day> = Set(),
+}
 
 pub fn Calendar.coming_extra_visits(self, today: Day) -> Set<Day> {
   @extra_visits.filter(day => day >= today)
 }
 
-pub fn Calendar.is_closed(self, day: Day) -> Bool { @house_closures.cover(day) }
+pub fn Calendar.is_closed(self, day: Day) -> Bool {
+  @workshop_closures.cover(day) or @house_closures.cover(day)
+}
 
 // Returns the first day that isn't closed, counting `from` itself.
 pub fn Calendar.next_open(self, from: Day) -> Day {
   claim result >= from and not @is_closed(result)
   claim every earlier in from..result { @is_closed(earlier) }
 
-  @house_closures.next_open(from)
+  var day = from
+  while @is_closed(day) {
+    day = @house_closures.next_open(@workshop_closures.next_open(day))
+  }
+
+  day
 }
 
 // Returns whether this is a visiting day.

@@ -29,3 +29,35 @@ pub fn Closures.next_open(self, from: Day) -> Day {
 
   day
 }
+
+// How many days are open, from `first` up to the day before `end`.
+pub spec fn Closures.open_days(self, first: Day, end: Day) -> Int {
+  claim 0 <= result <= max(end - first, 0)
+
+  if end <= first { 0 } else { @open_days(first, end - 1) + Int(not @cover(end - 1)) }
+}
+
+// Work that began on `start` has had all its open days before `day`.
+pub spec fn Closures.is_done_by(self, start: Day, work_days: Int, day: Day) -> Bool {
+  day >= start and @open_days(start, day) >= work_days
+}
+
+// `end` is the day after the work's last open day, or `start` if there's no work.
+pub spec fn Closures.ends_work(self, start: Day, work_days: Int, end: Day) -> Bool {
+  end >= start
+    and @open_days(start, end) == work_days
+    and not @is_done_by(start, work_days, end - 1)
+}
+
+pub fn Closures.end_of_work(self, start: Day, work_days: Size) -> Day {
+  claim @ends_work(start, work_days, result)
+
+  var end = start
+  for done in 0..work_days {
+    invariant @ends_work(start, done, end)
+
+    end = @next_open(end) + 1
+  }
+
+  end
+}

@@ -70,7 +70,7 @@ pub spec fn left_as_estimated(before: State, after: State, today: Day) -> Bool {
   every id: Name {
     if after.away.row(id) is some(absence) and before.away.row(id) != some(absence) {
       before.waiting.row(id) is some(waiting)
-        and absence.begins_with(waiting.estimate, today)
+        and absence.begins_with(waiting.estimate, before.calendar.workshop_closures, today)
         and after.waiting.row(id) is none
     }
   }
@@ -109,7 +109,10 @@ spec fn can_leave(state: State, id: Name, panel_id: Name, today: Day) -> Bool {
     and state.spares(
       window,
       today,
-      state.calendar.next_visit(state.workshop, today + waiting.estimate.days_needed()),
+      state.calendar.next_visit(
+        state.workshop,
+        waiting.estimate.ready_on(state.calendar.workshop_closures, today),
+      ),
     )
 }
 
@@ -124,7 +127,7 @@ fn collect(edit state: State, id: Name, panel_id: Name, today: Day) {
       and state.waiting.row(id) is none
       and state.away.row(id) is some(absence)
       and absence.panel == panel_id
-      and absence.begins_with(waiting.estimate, today)
+      and absence.begins_with(waiting.estimate, state.calendar.workshop_closures, today)
       and state.windows.row(id) is some(window)
       and state.spares(window, today, state.calendar.next_visit(state.workshop, absence.ready()))
       and state.away.size() <= state.workshop.capacity
@@ -140,7 +143,7 @@ fn collect(edit state: State, id: Name, panel_id: Name, today: Day) {
     fail error.conflict("The workshop is full.", code: "workshop_full")
   }
 
-  absence = Absence.begin(waiting.estimate, panel_id, today)
+  absence = Absence.begin(waiting.estimate, panel_id, state.calendar.workshop_closures, today)
   back = state.calendar.next_visit(state.workshop, absence.ready())
   if state.first_clash(window, today, back) is some(event) {
     fail refusals.needed_for_event(id, event.title, back)

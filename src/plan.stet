@@ -74,7 +74,7 @@ fn problem_for(state: State, today: Day) -> (Problem, Names) {
   for (id, waiting) in state.queue() {
     names.windows.push(id)
     windows.push(state.windows.get(id) else panic("an estimate is removed with its window"))
-    stages.push(:waiting(waiting.estimate.days_needed()))
+    stages.push(:waiting(waiting.estimate))
   }
 
   problem = Problem {
@@ -92,7 +92,7 @@ fn problem_for(state: State, today: Day) -> (Problem, Names) {
 }
 
 // The window is waiting, and goes out with a stored panel that fits it. It stays for its estimate's
-// time, and no stored event needs it before it's back.
+// open days of work and then its drying, and no stored event needs it before it's back.
 spec fn is_safe_collection(state: State, date: time.Date, collection: Collection) -> Bool {
   (out, back) = (date.day_number(), collection.back_on.day_number())
   state.windows.row(collection.window) is some(window)
@@ -100,7 +100,11 @@ spec fn is_safe_collection(state: State, date: time.Date, collection: Collection
     and state.panels.row(collection.panel) is some(panel)
     and panel.fits(window)
     and back >= collection.ready_on.day_number()
-    and collection.ready_on.day_number() == out + waiting.estimate.days_needed()
+    and waiting.estimate.is_first_met_on(
+      state.calendar.workshop_closures,
+      out,
+      collection.ready_on.day_number(),
+    )
     and state.spares(window, out, back)
 }
 

@@ -9,10 +9,10 @@ import ./days { Day }
 import ./diary { Diary }
 import ./house { Event, Panel, Window }
 import ./matching
+import ./repair { Estimate }
 import ./workshop { Workshop }
 
-pub type DaysNeeded = Int where it >= 1
-pub type Stage = waiting(days_needed: DaysNeeded) | away(panel: Size, left: Day, ready: Day)
+pub type Stage = waiting(Estimate) | away(panel: Size, left: Day, ready: Day)
 
 // The windows are in the order of the queue, and each has its stage at the same position.
 pub data Problem {
@@ -45,10 +45,10 @@ pub spec fn is_safe(problem: Problem, at: Size, booking: Booking) -> Bool {
   if at >= problem.windows.size or booking.panel >= problem.panels.size { return false }
   window = problem.windows[at]
   booking.back >= booking.ready and problem.visits_on(booking.back) and match problem.stages[at] {
-    :waiting(days_needed) => problem.panels[booking.panel].fits(window)
+    :waiting(estimate) => problem.panels[booking.panel].fits(window)
       and booking.out >= problem.start
       and problem.visits_on(booking.out)
-      and booking.ready == booking.out + days_needed
+      and estimate.is_first_met_on(problem.calendar.workshop_closures, booking.out, booking.ready)
       and is_spared(problem, window, booking.out, booking.back)
 
     // It's back for every event that any visit could bring it back for.
@@ -334,6 +334,7 @@ fn has_gap(problem: Problem, diaries: [Diary], window: Size, out: Day) -> Bool {
 
 // Returns when a window that left on this day would be ready, and when it could be back.
 fn dates(problem: Problem, window: Size, out: Day) -> (Day, Day) {
-  :waiting(days_needed) = problem.stages[window] else panic("the queue has only waiting windows")
-  (out + days_needed, problem.next_visit(out + days_needed))
+  :waiting(estimate) = problem.stages[window] else panic("the queue has only waiting windows")
+  ready = estimate.ready_on(problem.calendar.workshop_closures, out)
+  (ready, problem.next_visit(ready))
 }

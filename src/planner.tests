@@ -1,4 +1,7 @@
+import arrays
+import ./closures { Closures }
 import ./house { Name }
+import ./repair { SashEstimate, WorkDays }
 import ./samples { can_cover, event, panel, window, Width }
 import ./workshop { BatchWait, Weekday }
 
@@ -21,27 +24,33 @@ fn mondays(
   }
 }
 
+// Only its lower sash needs anything, and that needs no drying.
+fn working(work_days: WorkDays) -> Stage {
+  upper = SashEstimate { work_days: 0, drying_days: 0 }
+  :waiting(Estimate { upper, lower: SashEstimate { ..upper, work_days } })
+}
+
 fn trips(problem: Problem) -> List<(Day, Day)> {
   schedule(problem).filter_map(slot => slot.map(booking => (booking.out, booking.back)))
 }
 
 test "a panel goes to the next window on the visit that frees it" {
   jobs: List<(Window, Stage)> = [
-    (window(1), :waiting(10)),
-    (window(1), :waiting(7)),
-    (window(2), :waiting(7)),
+    (window(1), working(10)),
+    (window(1), working(7)),
+    (window(2), working(7)),
   ]
   expect trips(mondays(jobs, [panel(1, 1)])) == [(4, 18), (18, 25)]
 }
 
 test "a window that an event holds up lets the next one go first" {
-  jobs: List<(Window, Stage)> = [(window(1), :waiting(14)), (window(1, "attic"), :waiting(7))]
+  jobs: List<(Window, Stage)> = [(window(1), working(14)), (window(1, "attic"), working(7))]
   expect trips(mondays(jobs, [panel(1, 1)], [event(19, 19)])) == [(4, 18), (18, 25)]
   expect trips(mondays(jobs, [panel(1, 1)], [event(18, 18)])) == [(25, 39), (4, 11)]
 }
 
 test "a dry window waits to share a trip, unless that's too long or it's needed" {
-  jobs: List<(Window, Stage)> = [(window(1), :waiting(7)), (window(1, "attic"), :waiting(21))]
+  jobs: List<(Window, Stage)> = [(window(1), working(7)), (window(1, "attic"), working(21))]
   panels = [panel(1, 1), panel(1, 1)]
   expect trips(mondays(jobs, panels, wait: 14)) == [(4, 25), (4, 25)]
   expect trips(mondays(jobs, panels, wait: 13)) == [(4, 11), (4, 25)]
@@ -49,25 +58,62 @@ test "a dry window waits to share a trip, unless that's too long or it's needed"
 }
 
 test "an overdue window keeps its panel until the next visit" {
-  jobs: List<(Window, Stage)> = [(window(1), :away(0, -30, -9)), (window(1), :waiting(7))]
+  jobs: List<(Window, Stage)> = [(window(1), :away(0, -30, -9)), (window(1), working(7))]
   expect trips(Problem { ..mondays(jobs, [panel(1, 1)]), start: 5 }) == [(-30, 11), (11, 18)]
+}
+
+test "closing the workshop stops the work, and closing the house only stops the visits" {
+  problem = mondays([(window(1), working(7))], [panel(1, 1)])
+  (midweek, second_monday) = (samples.closures([(6, 6)]), samples.closures([(11, 11)]))
+  expect trips(Problem { ..problem, calendar: Calendar { workshop_closures: midweek } })
+    == [(4, 18)]
+  expect trips(Problem { ..problem, calendar: Calendar { house_closures: midweek } }) == [(4, 11)]
+  expect trips(Problem { ..problem, calendar: Calendar { house_closures: second_monday } })
+    == [(4, 18)]
 }
 
 type Soon = Int where 0 <= it <= 60
 type Length = Int where 1 <= it <= 25
 type Few = Int where 1 <= it <= 4
 
+type Short = Int where 0 <= it <= 13
+
 data Drawn {
-  waiting: List<(Width, Bool, Length)>,
-  panels: [(Width, Width, (Bool, Length)?); 4],  // Each may be in a window already.
+  waiting: List<(Width, Bool, [(Short, Short); 2])>,  // with each sash's work and drying
+  panels: [(Width, Width, (Bool, Length)?); 4],       // Each may be in a window already.
   events: List<(Soon, Few, Bool)>,
   capacity: Few,
   visit_days: [Weekday; 2],
   wait: BatchWait,
+  workshop_closures: List<(Soon, Short)>,
+  house_closures: List<(Soon, Short)>,
+  extra_visits: List<Soon>,
 }
 
 fn room(is_hall: Bool) -> Name {
   if is_hall { "hall" } else { "attic" }
+}
+
+fn a_few_closures(drawn: [(Soon, Short)]) -> Closures {
+  samples.closures(drawn.first_items(3).map(((first, more_days)) => (first, first + more_days)))
+}
+
+// Counts off each sash's work and then its drying, a day at a time.
+fn ready_day(problem: Problem, estimate: Estimate, out: Day) -> Day {
+  var sashes = [estimate.upper, estimate.lower], day = out
+  while day == out or sashes.any(sash => sash.work_days + sash.drying_days > 0) {
+    for edit sash in sashes {
+      if sash.work_days > 0 {
+        if not problem.calendar.workshop_closures.cover(day) { sash.work_days -= 1 }
+      } else if sash.drying_days > 0 {
+        sash.drying_days -= 1
+      }
+    }
+
+    day += 1
+  }
+
+  day
 }
 
 fn Drawn.problem(self) -> Problem {
@@ -78,8 +124,10 @@ fn Drawn.problem(self) -> Problem {
     }
   }
 
-  for (width, is_hall, length) in @waiting.first_items(9) {
-    jobs.push((window(width, room(is_hall)), :waiting(length)))
+  for (width, is_hall, sashes) in @waiting.first_items(9) {
+    [upper, lower] =
+      arrays.map(sashes, ((work_days, drying_days)) => SashEstimate { work_days, drying_days })
+    jobs.push((window(width, room(is_hall)), :waiting(Estimate { upper, lower })))
   }
 
   panels = @panels.map(((one_end, other_end, _)) => panel(one_end, other_end))
@@ -91,6 +139,11 @@ fn Drawn.problem(self) -> Problem {
       capacity: @capacity,
       visit_days: copy @visit_days[..],
       batch_wait_days: @wait,
+    },
+    calendar: Calendar {
+      workshop_closures: a_few_closures(@workshop_closures),
+      house_closures: a_few_closures(@house_closures),
+      extra_visits: Set.of(@extra_visits.map(day => Int(day))),
     },
     last_collection: 2_000,
   }
@@ -125,7 +178,10 @@ test "every window that a panel fits is booked, and living through the plan brea
     soonest = problem.next_visit(max(booking.ready, problem.start))
     expect booking.back == soonest
       or booking.back - booking.ready <= problem.workshop.batch_wait_days
-    if stage is :waiting(days_needed) { expect booking.ready == booking.out + days_needed }
+    if stage is :waiting(estimate) {
+      expect booking.ready == ready_day(problem, estimate, booking.out)
+    }
+
     for each in problem.events {
       if each.rooms.has(opening.room)
           and booking.out <= each.span.last
@@ -165,8 +221,8 @@ fn is_needed(problem: Problem, at: Int, first: Day, last: Day) -> Bool {
 
 // Returns whether the window could leave on this day, and be back before any event needs it.
 fn is_free_to_go(problem: Problem, at: Int, day: Day) -> Bool {
-  :waiting(days_needed) = problem.stages[at] else return false
-  not is_needed(problem, at, day, problem.next_visit(day + days_needed))
+  :waiting(estimate) = problem.stages[at] else return false
+  not is_needed(problem, at, day, problem.next_visit(ready_day(problem, estimate, day)))
 }
 
 test "no window is kept waiting while a panel for it is idle, or goes to one further back" (

@@ -1,9 +1,11 @@
 // A window's repair. It has one record for both sashes, so they can't be in different places.
 import json { Json }
+import ./closures { Closures }
 import ./days { Day }
 import ./house { Name, Title }
 
-// These are calendar days.
+// Work only counts the days when the workshop is open, and drying counts every date. In this
+// module, `closed` is the workshop's closures.
 pub type WorkDays = Int where 0 <= it <= 365
 pub type DryingDays = Int where 0 <= it <= 120
 
@@ -13,13 +15,33 @@ pub data SashEstimate { work_days: WorkDays, drying_days: DryingDays }
 pub data Estimate is Json { upper: SashEstimate, lower: SashEstimate }
 
 // Returns how long the window has to be away, which is until its slower sash is dry, and at least
-// overnight.
+// overnight. That's if the workshop doesn't close.
 pub fn Estimate.days_needed(self) -> Int {
   claim result >= 1
   claim result >= @upper.work_days + @upper.drying_days
   claim result >= @lower.work_days + @lower.drying_days
 
   max(1, max(@upper.work_days + @upper.drying_days, @lower.work_days + @lower.drying_days))
+}
+
+// If the window left on `out`, each sash has had its work and then its drying by `day`.
+pub spec fn Estimate.is_met_by(self, closed: Closures, out: Day, day: Day) -> Bool {
+  day > out
+    and closed.is_done_by(out, @upper.work_days, day - @upper.drying_days)
+    and closed.is_done_by(out, @lower.work_days, day - @lower.drying_days)
+}
+
+pub spec fn Estimate.is_first_met_on(self, closed: Closures, out: Day, day: Day) -> Bool {
+  @is_met_by(closed, out, day) and not @is_met_by(closed, out, day - 1)
+}
+
+// Returns the first day on which a window that left on `out` could go back.
+pub fn Estimate.ready_on(self, closed: Closures, out: Day) -> Day {
+  claim @is_first_met_on(closed, out, result)
+
+  upper = closed.end_of_work(out, @upper.work_days) + @upper.drying_days
+  lower = closed.end_of_work(out, @lower.work_days) + @lower.drying_days
+  max(out + 1, max(upper, lower))
 }
 
 // A window that's waiting to be collected. The queue is in the order of `ticket`.
@@ -37,7 +59,7 @@ pub type DryingError = shortened | needed
 
 // More work is counted from today, and the drying starts again after it, so days that the sash has
 // already spent drying don't count.
-pub fn Progress.revised(self, revision: Revision, today: Day) -> Progress {
+pub fn Progress.revised(self, revision: Revision, closed: Closures, today: Day) -> Progress {
   claim match revision.drying_days {
     some(asked) => if asked < @drying_days { fails DryingError.shortened } else { succeeds }
     none => if @drying_days == 0 and revision.work_days_left is some(left) and left > 0 {
@@ -65,7 +87,12 @@ pub fn Progress.revised(self, revision: Revision, today: Day) -> Progress {
     fail DryingError.needed
   }
 
-  work_ends = if revision.work_days_left is some(left) { today + left } else { @work_ends }
+  work_ends = if revision.work_days_left is some(left) {
+    closed.end_of_work(today, left)
+  } else {
+    @work_ends
+  }
+
   Progress { work_ends, drying_days }
 }
 
@@ -81,27 +108,33 @@ pub data Absence {
 
 // The sashes left today, each with its own work and drying. Those are kept apart, since a revision
 // may cut the work short.
-pub spec fn Absence.begins_with(self, estimate: Estimate, today: Day) -> Bool {
+pub spec fn Absence.begins_with(self, estimate: Estimate, closed: Closures, today: Day) -> Bool {
   @left == today
-    and @upper.work_ends == today + estimate.upper.work_days
+    and closed.ends_work(today, estimate.upper.work_days, @upper.work_ends)
     and @upper.drying_days == estimate.upper.drying_days
-    and @lower.work_ends == today + estimate.lower.work_days
+    and closed.ends_work(today, estimate.lower.work_days, @lower.work_ends)
     and @lower.drying_days == estimate.lower.drying_days
 }
 
-pub fn Absence.begin(estimate: Estimate, panel: Name, today: Day) -> Absence {
-  claim result.panel == panel and result.begins_with(estimate, today)
+pub fn Absence.begin(estimate: Estimate, panel: Name, closed: Closures, today: Day) -> Absence {
+  claim result.panel == panel and result.begins_with(estimate, closed, today)
 
   // The planner counts on this.
-  claim result.is_ready_on(today + estimate.days_needed())
-    and not result.is_ready_on(today + estimate.days_needed() - 1)
+  claim result.is_ready_on(estimate.ready_on(closed, today))
+    and not result.is_ready_on(estimate.ready_on(closed, today) - 1)
 
   Estimate { upper, lower } = estimate
   Absence {
     panel,
     left: today,
-    upper: Progress { work_ends: today + upper.work_days, drying_days: upper.drying_days },
-    lower: Progress { work_ends: today + lower.work_days, drying_days: lower.drying_days },
+    upper: Progress {
+      work_ends: closed.end_of_work(today, upper.work_days),
+      drying_days: upper.drying_days,
+    },
+    lower: Progress {
+      work_ends: closed.end_of_work(today, lower.work_days),
+      drying_days: lower.drying_days,
+    },
   }
 }
 

@@ -6,6 +6,7 @@ import time
 import server/http { Request, Response, SignedIn }
 import server/verbs { Verbs }
 import ./access { Joiner }
+import ./closures { Closures }
 import ./days { Day }
 import ./house { Name, Title }
 import ./refusals
@@ -110,8 +111,14 @@ data SentRevision is Json {
 
 data Revised is Json { repair: format.Flat<AwayReply>, threats: List<Threat> }
 
-fn revise_sash(name: Str, was: Progress, revision: Revision, today: Day) -> Progress {
-  was.revised(revision, today) catch e {
+fn revise_sash(
+  name: Str,
+  was: Progress,
+  revision: Revision,
+  closed: Closures,
+  today: Day,
+) -> Progress {
+  was.revised(revision, closed, today) catch e {
     match e {
       :shortened => fail refusals.drying_shortened(name, was.drying_days)
       :needed => fail refusals.drying_needed(name)
@@ -120,10 +127,17 @@ fn revise_sash(name: Str, was: Progress, revision: Revision, today: Day) -> Prog
 }
 
 // A sash has taken up its revision, and what that leaves out is as it was.
-spec fn is_revised(was: Progress, now: Progress, revision: Revision, today: Day) -> Bool {
-  now.drying_days == (revision.drying_days else was.drying_days)
-    and now.work_ends
-      == if revision.work_days_left is some(left) { today + left } else { was.work_ends }
+spec fn is_revised(
+  was: Progress,
+  now: Progress,
+  revision: Revision,
+  closed: Closures,
+  today: Day,
+) -> Bool {
+  now.drying_days == (revision.drying_days else was.drying_days) and match revision.work_days_left {
+    some(left) => closed.ends_work(today, left, now.work_ends)
+    none => now.work_ends == was.work_ends
+  }
 }
 
 // A sash has been given work to come, and can go back as soon as that ends.
@@ -135,8 +149,8 @@ fn save_revision(edit state: State, window: Name, sent: SentRevision, today: Day
   claim if succeeds {
     (old state).away.row(window) is some(was)
       and state.away.row(window) is some(now)
-      and is_revised(was.upper, now.upper, sent.upper, today)
-      and is_revised(was.lower, now.lower, sent.lower, today)
+      and is_revised(was.upper, now.upper, sent.upper, state.calendar.workshop_closures, today)
+      and is_revised(was.lower, now.lower, sent.lower, state.calendar.workshop_closures, today)
   }
 
   // A sash only gets more work and no drying if the joiner says that it needs none.
@@ -153,8 +167,8 @@ fn save_revision(edit state: State, window: Name, sent: SentRevision, today: Day
 
   if not state.windows.has(window) { fail error.not_found() }
   was = state.away.get(window) else fail refusals.not_away(window)
-  upper = revise_sash("upper", was.upper, sent.upper, today)
-  lower = revise_sash("lower", was.lower, sent.lower, today)
+  upper = revise_sash("upper", was.upper, sent.upper, state.calendar.workshop_closures, today)
+  lower = revise_sash("lower", was.lower, sent.lower, state.calendar.workshop_closures, today)
   absence = Absence { ..was, upper, lower, reason: sent.reason }
   state.away.put(window, absence)
   Revised {

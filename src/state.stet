@@ -199,6 +199,7 @@ pub State is saved_state.Stored {
     // A window that the manager removes takes its estimate with it.
     by_joiner = tx.role == joiner_role
       or (after.workshop == before.workshop
+        and calendar.workshop_closures == before.calendar.workshop_closures
         and calendar.extra_visits == before.calendar.extra_visits
         and panels.all_changes(before.panels, (_, _, _) => false)
         and waiting.all_changes(

@@ -1,5 +1,6 @@
 // These tests break each rule in `State.rules` on purpose. The routes never do, so nothing else
 // would notice if a rule were weakened.
+import ./closures { Closures }
 import ./repair { Collection, Estimate }
 import ./samples
 
@@ -43,13 +44,15 @@ fn revising(today: Day, change: fn(edit Absence)) -> Text {
   verdict(today, state => { _ = state.away.update("a", change) })
 }
 
+fn begun_on(today: Day) -> Absence { Absence.begin(estimate, "wide", Closures {}, today) }
+
 fn take_out(edit state: State, window: Name, absence: Absence) {
   state.waiting.remove(window)
   state.away.put(window, absence)
 }
 
 fn collecting(today: Day, window: Name, change: fn(edit Absence)) -> Text {
-  var absence = Absence.begin(estimate, "wide", today)
+  var absence = begun_on(today)
   change(edit absence)
   verdict(today, state => take_out(edit state, window, absence))
 }
@@ -148,7 +151,7 @@ test "a window that's away isn't waiting too" {
   waiting = Waiting { ticket: "2", estimate }
   expect verdict(1, state => state.waiting.put("c", waiting)) == "ok"
   expect verdict(1, state => state.waiting.put("a", waiting)) == rule
-  expect verdict(1, state => state.away.put("b", Absence.begin(estimate, "wide", 1))) == rule
+  expect verdict(1, state => state.away.put("b", begun_on(1))) == rule
 }
 
 // Days 11 and 18 are Mondays, when the joiner comes.
@@ -160,11 +163,7 @@ test "no window leaves if an event needs it meanwhile" {
 
 fn collecting_with_closure(first: Day, last: Day) -> Text {
   calendar = Calendar { house_closures: samples.closures([(first, last)]) }
-  verdict(
-    1,
-    calendar: calendar,
-    make_edit: state => take_out(edit state, "b", Absence.begin(estimate, "wide", 1)),
-  )
+  verdict(1, calendar: calendar, make_edit: state => take_out(edit state, "b", begun_on(1)))
 }
 
 test "no window leaves on a closed day" {
@@ -175,7 +174,7 @@ test "no window leaves on a closed day" {
 fn collecting_with_capacity(capacity: workshop.Capacity) -> Text {
   verdict(1, state => {
     state.workshop.capacity = capacity
-    take_out(edit state, "b", Absence.begin(estimate, "wide", 1))
+    take_out(edit state, "b", begun_on(1))
   })
 }
 

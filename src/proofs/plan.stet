@@ -15,8 +15,7 @@ spec fn has_windows(state: State, names: Names, windows: [Window], stages: [Stag
     and stages.size == windows.size
     and every at, id in names.windows {
       state.windows.row(id) == some(windows[at]) and match stages[at] {
-        :waiting(days_needed) =>
-          state.waiting.row(id) is some(waiting) and days_needed == waiting.estimate.days_needed()
+        :waiting(estimate) => state.waiting.row(id)?.estimate == estimate
         :away(panel, left, ready) => state.away.row(id) is some(absence)
           and names.panels.get(panel) == some(absence.panel)
           and left == absence.left
