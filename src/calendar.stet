@@ -14,6 +14,11 @@ pub fn Calendar.coming_extra_visits(self, today: Day) -> Set<Day> {
   @extra_visits.filter(day => day >= today)
 }
 
+pub fn Calendar.count_coming_closures(self, today: Day) -> Int {
+  @workshop_closures.all.count(each => each.span.last >= today)
+    + @house_closures.all.count(each => each.span.last >= today)
+}
+
 pub fn Calendar.is_closed(self, day: Day) -> Bool {
   @workshop_closures.cover(day) or @house_closures.cover(day)
 }

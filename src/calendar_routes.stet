@@ -8,7 +8,7 @@ import server/verbs { Verbs }
 import ./access { Joiner, Manager }
 import ./closures { Closure, Closures }
 import ./days { Day, Span }
-import ./house { Title }
+import ./house { Name, Title }
 import ./refusals
 import ./state { database, State }
 import ./warnings { Threat }
@@ -17,13 +17,15 @@ const max_closure_days = 366
 
 pub fn add_routes(edit router: http.Router<Text>) {
   router.read("GET /calendar", show)
+  router.write("POST /workshop/closures", add_workshop_closure)
+  router.write("DELETE /workshop/closures/:id", remove_workshop_closure)
   router.write("POST /house/closures", add_house_closure)
   router.write("DELETE /house/closures/:id", remove_house_closure)
   router.write("PUT /workshop/extra-visits/:date", offer)
   router.write("DELETE /workshop/extra-visits/:date", withdraw)
 }
 
-type Place = house
+type Place = workshop | house
 
 data ClosureReply is Json {
   id: Text,
@@ -48,7 +50,9 @@ fn describe(closure: Closure, closes: Place) -> ClosureReply {
 fn show(_: SignedIn<Text>, request: Request) -> CalendarReply {
   today = days.of(Clock.now())
   database.read(request, state => {
-    closures = state.calendar.house_closures.coming(today).map(each => describe(each, :house))
+    closures = Place.all.flat_map(
+      place => closures_of(state, place).coming(today).map(each => describe(each, place))
+    )
     extra_visits = state.calendar.coming_extra_visits(today).keys().sorted()
     CalendarReply {
       closures: closures.sorted_by(each => (each.first_day, each.id[..])),
@@ -70,13 +74,64 @@ fn SentClosure.to_closure(self, id: Text, today: Day) -> Closure {
   Closure { id, title: @title, span: Span { first, last } }
 }
 
+fn closures_of(state: State, place: Place) -> read Closures {
+  match place {
+    :workshop => state.calendar.workshop_closures
+    :house => state.calendar.house_closures
+  }
+}
+
+// The same windows are away, on the same terms, but their work has moved with the workshop's days.
+spec fn work_has_moved(before: State, after: State, today: Day) -> Bool {
+  (was_closed, is_closed) = (before.calendar.workshop_closures, after.calendar.workshop_closures)
+  every id: Name {
+    match (before.away.row(id), after.away.row(id)) {
+      (some(was), some(now)) => now.panel == was.panel
+        and now.left == was.left
+        and now.upper.is_moved_from(was.upper, was_closed, is_closed, today)
+        and now.lower.is_moved_from(was.lower, was_closed, is_closed, today)
+      (none, none) => true
+      else => false
+    }
+  }
+}
+
+fn set_closures(edit state: State, place: Place, closed: Closures, today: Day) {
+  claim closures_of(state, place) == closed
+  claim match place {
+    :workshop => work_has_moved(old state, state, today)
+    :house => identical(state.away, (old state).away)
+  }
+
+  match place {
+    :workshop => {
+      for (id, absence) in state.away.all().to_list() {
+        state.away.put(id, absence.moved(state.calendar.workshop_closures, closed, today))
+      }
+
+      state.calendar.workshop_closures = closed
+    }
+    :house => state.calendar.house_closures = closed
+  }
+}
+
 fn add_closure(edit state: State, place: Place, closure: Closure, today: Day) -> Closed {
-  claim every day in closure.span.first..=closure.span.last { state.calendar.is_closed(day) }
+  claim every day in closure.span.first..=closure.span.last { closures_of(state, place).cover(day) }
   claim warnings.names_threats(result.threats, state, today)
 
-  coming = state.calendar.house_closures.coming(today)
-  state.calendar.house_closures = Closures { all: coming + [closure] }
+  coming = closures_of(state, place).coming(today)
+  set_closures(edit state, place, Closures { all: coming + [closure] }, today)
   Closed { closure: format.Flat(describe(closure, place)), threats: warnings.all(state, today) }
+}
+
+fn add_workshop_closure(joiner: Joiner, request: Request, sent: SentClosure) -> Response {
+  database.write(request, joiner.caller, (state, tx) => {
+    today = days.of(tx.now)
+    http.json_of(
+      201,
+      add_closure(edit state, :workshop, sent.to_closure(tx.new_id(), today), today),
+    )
+  })
 }
 
 fn add_house_closure(manager: Manager, request: Request, sent: SentClosure) -> Response {
@@ -86,18 +141,24 @@ fn add_house_closure(manager: Manager, request: Request, sent: SentClosure) -> R
   })
 }
 
-fn remove_closure(edit state: State, id: Str, today: Day) -> Changed {
+fn remove_closure(edit state: State, place: Place, id: Str, today: Day) -> Changed {
   claim if succeeds { warnings.names_threats(result.threats, state, today) }
 
-  coming = state.calendar.house_closures.coming(today)
+  coming = closures_of(state, place).coming(today)
   if not coming.any(each => each.id == id) { fail error.not_found() }
-  state.calendar.house_closures = Closures { all: coming.filter(each => each.id != id) }
+  set_closures(edit state, place, Closures { all: coming.filter(each => each.id != id) }, today)
   Changed { threats: warnings.all(state, today) }
+}
+
+fn remove_workshop_closure(joiner: Joiner, request: Request, id: Str) -> Response {
+  database.write(request, joiner.caller, (state, tx) => {
+    http.json_of(200, remove_closure(edit state, :workshop, id, days.of(tx.now)))
+  })
 }
 
 fn remove_house_closure(manager: Manager, request: Request, id: Str) -> Response {
   database.write(request, manager.caller, (state, tx) => {
-    http.json_of(200, remove_closure(edit state, id, days.of(tx.now)))
+    http.json_of(200, remove_closure(edit state, :house, id, days.of(tx.now)))
   })
 }
 

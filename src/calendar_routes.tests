@@ -1,7 +1,9 @@
-import server/scenarios { Reply, day, wait }
+import tasks
+import server/scenarios { Reply, day, kill, start, wait }
 import ./scenes {
-  close_house, collect, put_back, reopen, enter_for_both_sashes, event, joiner, manager,
-  offer_visit, refusal, set_up_matching_windows, with_server, withdraw_visit,
+  close_house, close_workshop, send_revision, collect, put_back, reopen, enter_for_both_sashes,
+  event, joiner, manager, offer_visit, refusal, set_up_matching_windows, with_server,
+  withdraw_visit,
 }
 import ./writes { in_days }
 
@@ -135,5 +137,164 @@ test "a closure runs forward from today or later, for 366 days at most" {
     expect close_house("2027-03-01", "2028-02-29").status() == 201
     expect close_house("9999-12-31", "9999-12-31").status() == 201
     expect manager().get("/calendar").int_at("closures.size") == 2
+  })
+}
+
+test "the plan stops work while the workshop is closed, but not drying, nor for the house" {
+  (is_workshop, first_day, last_day, back_on) = each(
+    (true, "2027-03-04", "2027-03-10", "2027-03-22"),
+    (false, "2027-03-04", "2027-03-10", "2027-03-15"),
+    (true, "2027-03-08", "2027-03-14", "2027-03-15"),
+  )
+
+  with_estimate(() => {
+    closed = if is_workshop {
+      close_workshop(first_day, last_day)
+    } else {
+      close_house(first_day, last_day)
+    }
+
+    expect closed.status() == 201
+    expect first_trip() == ["2027-03-01", back_on, back_on]
+  })
+}
+
+test "a closure can change which sash is slower, and leaves days_needed as it was" {
+  with_estimate(() => {
+    expect close_workshop("2027-03-04", "2027-03-10").status() == 201
+    uneven = `{"upper":{"work_days":3,"drying_days":14},"lower":{"work_days":10,"drying_days":2}}`
+    expect joiner().put("/repairs/library-1", uneven).int_at("days_needed") == 17
+    expect first_trip() == ["2027-03-01", "2027-03-20", "2027-03-22"]
+    expect collect("library-1", "a").status() == 201
+    expect progress() == ["2027-03-04", "2027-03-18", "2027-03-20"]
+  })
+}
+
+// Returns when the work ends on each of library-1's sashes, and when it's ready.
+fn progress() -> List<Text> {
+  repairs = manager().get("/repairs")
+  ["upper.work_ends", "lower.work_ends", "ready_on"].map(path => repairs.text_at("away.0.{path}"))
+}
+
+test "closures move the work on a window that's away, and a day that two cover is lost once" {
+  with_estimate(() => {
+    book_party()
+    expect collect("library-1", "a").status() == 201
+    wait(day * 2)
+    first = close_workshop("2027-03-05", "2027-03-06")
+    expect_late(first, "2027-03-17", "2027-03-22", false)
+    expect progress() == ["2027-03-10", "2027-03-10", "2027-03-17"]
+
+    second = close_workshop("2027-03-06", "2027-03-07")
+    expect_late(second, "2027-03-18", "2027-03-22", false)
+    expect_late(reopen(first), "2027-03-17", "2027-03-22", false)
+    expect_no_threats(reopen(second))
+    expect progress() == ["2027-03-08", "2027-03-08", "2027-03-15"]
+  })
+}
+
+// library-1 left on March 1, and the workshop is closed from the 3rd to the 12th. It's now the 6th.
+fn during_closure(scene: fn(Reply)) {
+  with_estimate(() => {
+    expect collect("library-1", "a").status() == 201
+    closed = close_workshop("2027-03-03", "2027-03-12")
+    expect progress() == ["2027-03-18", "2027-03-18", "2027-03-25"]
+    wait(day * 5)
+    kill()
+    start([])
+    scene(closed)
+  })
+}
+
+test "reopening early doesn't give back the days that were lost" {
+  during_closure(closed => {
+    expect_no_threats(reopen(closed))
+    expect progress() == ["2027-03-11", "2027-03-11", "2027-03-18"]
+  })
+}
+
+test "a revision during a closure counts from the day that the workshop opens" {
+  during_closure(closed => {
+    expect send_revision("library-1", `"upper":{"work_days_left":8}`).text_at("ready_on")
+      == "2027-03-28"
+    expect_no_threats(reopen(closed))
+    expect progress() == ["2027-03-14", "2027-03-11", "2027-03-21"]
+  })
+}
+
+test "a closure from today moves work that has today left, and not work that ends today" {
+  (days_on, work_ends, ready_on) = each(
+    (6, "2027-03-11", "2027-03-18"),
+    (7, "2027-03-08", "2027-03-15"),
+    (8, "2027-03-08", "2027-03-15"),
+  )
+  with_estimate(() => {
+    expect collect("library-1", "a").status() == 201
+    wait(day * days_on)
+    expect close_workshop(in_days(0), in_days(2)).status() == 201
+    expect progress() == [work_ends, work_ends, ready_on]
+  })
+}
+
+test "a closure can keep a window in place for an event, until an extra visit is offered" {
+  with_estimate(() => {
+    book_party()
+    expect close_workshop("2027-03-05", "2027-03-05").status() == 201
+    expect first_trip()[0] == "2027-03-22"
+    expect refusal(collect("library-1", "a")) == "needed_for_event"
+    expect_no_threats(offer_visit("2027-03-16"))
+    expect first_trip() == ["2027-03-01", "2027-03-16", "2027-03-16"]
+    expect collect("library-1", "a").status() == 201
+  })
+}
+
+test "closures are listed by first day until they're over, and only their owner removes them" {
+  with_server(() => {
+    later = close_workshop("2027-03-02", "2027-03-09")
+    sooner = close_house("2027-03-01", "2027-03-01")
+    id = later.text_at("id")
+    listed = `{"id":"`
+      + id
+      + `","title":"Holiday","first_day":"2027-03-02","last_day":"2027-03-09","closes":"workshop"`
+    expect later.body == listed + `,"threats":[]}`
+    expect manager().delete("/house/closures/{id}").status() == 404
+    expect joiner().delete("/workshop/closures/{sooner.text_at("id")}").status() == 404
+    expect joiner().get("/calendar").text_at("closures.0.closes") == "house"
+
+    wait(day)
+    expect reopen(sooner).status() == 404
+    expect manager().get("/calendar").json_at("closures") == "[" + listed + "}]"
+    expect refusal(offer_visit("2027-03-09")) == "closed"
+    expect_no_threats(reopen(later))
+    expect reopen(later).status() == 404
+  })
+}
+
+test "there can be 200 coming closures, of both kinds together" {
+  with_server(() => {
+    for ahead in 0..100 {
+      date = in_days(ahead)
+      expect close_house(date, date).status() == 201 and close_workshop(date, date).status() == 201
+    }
+
+    expect close_house(in_days(1), in_days(1)).status() == 409
+    expect close_workshop(in_days(1), in_days(1)).status() == 409
+    wait(day)
+    for status in [201, 201, 409] {
+      expect close_house(in_days(1), in_days(1)).status() == status
+    }
+  })
+}
+
+test "when closures race a collection, the window gets all its work whichever is first" {
+  with_estimate(() => {
+    statuses = simulate(only: [], () => tasks.map_index(3, i => match i {
+      0 => collect("library-1", "a").status()
+      1 => close_workshop("2027-03-05", "2027-03-06").status()
+      else => close_workshop("2027-03-06", "2027-03-07").status()
+    }))
+
+    expect statuses == [201, 201, 201]
+    expect progress() == ["2027-03-11", "2027-03-11", "2027-03-18"]
   })
 }

@@ -37,6 +37,18 @@ pub spec fn Closures.open_days(self, first: Day, end: Day) -> Int {
   if end <= first { 0 } else { @open_days(first, end - 1) + Int(not @cover(end - 1)) }
 }
 
+pub fn Closures.count_open(self, first: Day, end: Day) -> Size {
+  claim result == @open_days(first, end)
+
+  var count = 0, day = @next_open(first)
+  while day < end {
+    count += 1
+    day = @next_open(day + 1)
+  }
+
+  count
+}
+
 // Work that began on `start` has had all its open days before `day`.
 pub spec fn Closures.is_done_by(self, start: Day, work_days: Int, day: Day) -> Bool {
   day >= start and @open_days(start, day) >= work_days

@@ -81,6 +81,8 @@ const examples: List<Write> = [
   :offer_visit(1),
   :withdraw_visit(1),
   :revise(:library, 5),
+  :close_workshop(0, 1),
+  :reopen_workshop,
   :bring_back(:study),
   :remove_panel(:study),
   :enter(:study, 1),

@@ -3,8 +3,8 @@ import server/access_test { Customer }
 import server/request_search
 import server/scenarios { Reply, anonymous, as_user, day, power_loss, start, wait }
 import ./scenes {
-  close_house, collect, reopen, collection, enter_estimate, event, joiner, manager, offer_visit,
-  withdraw_visit, send_revision, set_up_house, small_panel, with_server,
+  close_house, close_workshop, closure, collect, reopen, collection, enter_estimate, event, joiner,
+  manager, offer_visit, withdraw_visit, send_revision, set_up_house, small_panel, with_server,
 }
 
 with scenarios
@@ -28,6 +28,8 @@ const joiners_routes = [
   ("DELETE", "/repairs/study-1"),
   ("POST", "/repairs/study-1/revisions"),
   ("POST", "/visits"),
+  ("POST", "/workshop/closures"),
+  ("DELETE", "/workshop/closures/1"),
   ("PUT", "/workshop/extra-visits/2027-03-09"),
   ("DELETE", "/workshop/extra-visits/2027-03-09"),
 ]
@@ -87,7 +89,7 @@ fn with_repairs(scene: fn()) {
 const managers_paths = "/house /windows/:id /events /events/:id /house/closures /house/closures/:id"
 
 const joiners_paths = "/workshop /panels/:id /repairs/:window /repairs/:window/revisions /visits"
-  + " /workshop/extra-visits/:date"
+  + " /workshop/closures /workshop/closures/:id /workshop/extra-visits/:date"
 
 fn both_roles(name: Str) -> Customer {
   // The test copies these requests, since it can't think of any like them that work.
@@ -100,6 +102,7 @@ fn both_roles(name: Str) -> Customer {
   expect joiner().delete("/panels/{name}").status() == 204
   expect offer_visit("2027-03-09").status() == 200 and withdraw_visit("2027-03-09").status() == 200
   expect reopen(close_house("2027-04-01", "2027-04-02")).status() == 200
+  expect reopen(close_workshop("2027-04-01", "2027-04-02")).status() == 200
   ball = event("2027-06-01", "2027-06-01", `"rooms":["ballroom","study"],"views":[]`)
   id = manager().post("/events", ball).text_at("id")
   expect manager().put("/events/{id}", ball).status() == 200
@@ -158,6 +161,8 @@ test "a write outlasts a power cut, and isn't done again by a retry the next mor
     (true, "/events", event("2027-06-01", "2027-06-01", `"rooms":["study"]`)),
     (false, "/repairs/library-1/revisions", `{"reason":"Rot","lower":{"work_days_left":9}}`),
     (false, "/visits", collection("study-1", "large")),
+    (false, "/workshop/closures", closure("2027-03-02", "2027-03-04")),
+    (true, "/house/closures", closure("2027-03-02", "2027-03-04")),
   )
 
   with_repairs(() => {

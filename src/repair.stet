@@ -52,6 +52,30 @@ pub data Progress { work_ends: Day, drying_days: DryingDays }
 
 pub fn Progress.dry_on(self) -> Day { @work_ends + @drying_days }
 
+// Returns the sash as it stands once the workshop's closures have changed from `before` to `after`.
+fn Progress.moved(self, before: Closures, after: Closures, today: Day) -> Progress {
+  claim result.is_moved_from(self, before, after, today)
+
+  if @work_ends <= today { return self }
+  Progress { ..self, work_ends: after.end_of_work(today, before.count_open(today, @work_ends)) }
+}
+
+// It has all the drying that it had, and as many open days of work, counting today.
+pub spec fn Progress.is_moved_from(
+  self,
+  was: Progress,
+  before: Closures,
+  after: Closures,
+  today: Day,
+) -> Bool {
+  @drying_days == was.drying_days
+    and if was.work_ends <= today {
+      @work_ends == was.work_ends
+    } else {
+      after.ends_work(today, before.open_days(today, was.work_ends), @work_ends)
+    }
+}
+
 // What the joiner has learned about a sash since it was collected. What's left out stays as it was.
 pub data Revision { work_days_left: WorkDays? = none, drying_days: DryingDays? = none }
 
@@ -150,6 +174,14 @@ pub fn Absence.ready(self) -> Day {
   claim @is_ready_on(result) and not @is_ready_on(result - 1)
 
   max(@left + 1, max(@upper.dry_on(), @lower.dry_on()))
+}
+
+pub fn Absence.moved(self, before: Closures, after: Closures, today: Day) -> Absence {
+  Absence {
+    ..self,
+    upper: @upper.moved(before, after, today),
+    lower: @lower.moved(before, after, today),
+  }
 }
 
 pub data Collection { window: Name, panel: Name }

@@ -120,5 +120,12 @@ pub fn close_house(first_day: Str, last_day: Str) -> Reply {
   manager().post("/house/closures", closure(first_day, last_day))
 }
 
-// Removes the closure that this reply added.
-pub fn reopen(closed: Reply) -> Reply { manager().delete("/house/closures/{closed.text_at("id")}") }
+pub fn close_workshop(first_day: Str, last_day: Str) -> Reply {
+  joiner().post("/workshop/closures", closure(first_day, last_day))
+}
+
+// Has its owner remove the closure that this reply added.
+pub fn reopen(closed: Reply) -> Reply {
+  (place, id) = (closed.text_at("closes"), closed.text_at("id"))
+  (if place == "house" { manager() } else { joiner() }).delete("/{place}/closures/{id}")
+}

@@ -3,6 +3,7 @@ import server/saved_state { Tx }
 import server/store
 import ./access { joiner_role, manager_role }
 import ./calendar { Calendar }
+import ./closures { Closures }
 import ./days { Day }
 import ./house { Event, House, Name, Panel, Window }
 import ./repair { Absence, Progress, SashEstimate, Visit, Waiting }
@@ -174,6 +175,11 @@ fn gets_drying(estimate: SashEstimate, sash: Progress, today: Day) -> Bool {
   sash.drying_days >= estimate.drying_days and sash.work_ends >= today
 }
 
+// The sash has as many open days of work left, now that the workshop's closures have changed.
+fn keeps_work(was: Progress, before: Closures, now: Progress, after: Closures, today: Day) -> Bool {
+  after.count_open(today, now.work_ends) == before.count_open(today, was.work_ends)
+}
+
 // Returns the absence that a change to a window's row begins, if it does. A window that has dried
 // may go out again, for a new repair.
 fn departure(was: Absence?, now: Absence?, today: Day) -> Absence? {
@@ -244,6 +250,16 @@ pub State is saved_state.Stored {
     kept_drying = tx.keeps_rule("drying time is never shortened", drying_kept)
     proved require kept_drying
 
+    (was_closed, is_closed) = (before.calendar.workshop_closures, calendar.workshop_closures)
+    work_kept = is_closed == was_closed or before.away.all().to_list().all(((id, was)) => {
+      away.get(id) is some(now)
+        and keeps_work(was.upper, was_closed, now.upper, is_closed, today)
+        and keeps_work(was.lower, was_closed, now.lower, is_closed, today)
+    })
+
+    kept_work = tx.keeps_rule("a change of closures leaves each sash its work", work_kept)
+    proved require kept_work
+
     estimate_used_up = away.all_changes(before.away, (id, was, now) => {
       departure(was, now, today) is none or not waiting.has(id)
     }) and waiting.all_changes(before.waiting, (id, _, now) => now is none or not away.has(id))
@@ -288,8 +304,8 @@ pub State is saved_state.Stored {
       or events.all_by(it => it.last_day).from(today).count() <= max_coming_events
     tx.guard_rule("event quota", few_events, message: "There are too many coming events.")
 
-    few_closures =
-      calendar.house_closures.all.count(each => each.span.last >= today) <= max_coming_closures
+    few_closures = calendar.count_coming_closures(today)
+      <= max(max_coming_closures, before.calendar.count_coming_closures(today))
     tx.guard_rule("closure quota", few_closures, message: "There are too many coming closures.")
 
     few_extra_visits = calendar.extra_visits.count(day => day >= today) <= max_coming_extra_visits

@@ -1,6 +1,5 @@
 // These tests break each rule in `State.rules` on purpose. The routes never do, so nothing else
 // would notice if a rule were weakened.
-import ./closures { Closures }
 import ./repair { Collection, Estimate }
 import ./samples
 
@@ -88,6 +87,7 @@ type JoinersEdit =
   | put_back
   | record_visit
   | offer_visit
+  | close_workshop
 
 fn JoinersEdit.apply(self, edit state: State) {
   match self {
@@ -98,6 +98,7 @@ fn JoinersEdit.apply(self, edit state: State) {
     :put_back => state.away.remove("a")
     :record_visit => state.visits.put((15, "1"), Visit { returned: ["a"], collected: [] })
     :offer_visit => state.calendar.extra_visits.add(16)
+    :close_workshop => state.calendar.workshop_closures = samples.closures([(30, 30)])
   }
 }
 
@@ -144,6 +145,23 @@ test "a sash leaves with its estimate's drying time" {
 
   // Nor can a dry window be sent out again with no estimate.
   expect revising(15, absence => absence.left = 15) == rule
+}
+
+// The workshop is closed on days 8 and 9, and the work on each sash is moved to end on these days.
+fn closing(upper_ends: Day, lower_ends: Day) -> Text {
+  verdict(7, state => {
+    state.calendar.workshop_closures = samples.closures([(8, 9)])
+    _ = state.away.update("a", absence => {
+      absence.upper.work_ends = upper_ends
+      absence.lower.work_ends = lower_ends
+    })
+  })
+}
+
+test "a change of closures leaves each sash its work" {
+  rule = "a change of closures leaves each sash its work"
+  expect closing(12, 12) == "ok"
+  expect closing(each(10, 11), 12) == rule and closing(12, 11) == rule and closing(10, 10) == rule
 }
 
 test "a window that's away isn't waiting too" {

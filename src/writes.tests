@@ -29,6 +29,8 @@ pub type Write =
   | revise(Window, work_days_left: Days)
   | take_out(Window)
   | bring_back(Window)
+  | close_workshop(days_ahead: Days, more_days: Days)
+  | reopen_workshop
   | close_house(days_ahead: Days, more_days: Days)
   | reopen_house
   | offer_visit(days_ahead: Days)
@@ -107,6 +109,11 @@ pub fn Write.request(self) -> Request {
     }
     :take_out(window) => by_joiner("POST /visits", body: collection(window.id, window.panel))
     :bring_back(window) => by_joiner("POST /visits", body: "\{\"returned\":[\"{window.id}\"]}")
+    :close_workshop(days_ahead, more_days) => by_joiner(
+      "POST /workshop/closures",
+      body: closure(in_days(days_ahead), in_days(days_ahead + more_days)),
+    )
+    :reopen_workshop => by_joiner("DELETE /workshop/closures/:id", soonest_closure())
     :close_house(days_ahead, more_days) => by_manager(
       "POST /house/closures",
       body: closure(in_days(days_ahead), in_days(days_ahead + more_days)),
