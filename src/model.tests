@@ -15,11 +15,18 @@ pub data Opening { width: Width, room: Room, faces_lawn: Bool }
 // An event with no room needs the lawn.
 pub data Event { id: Text, first: Int, last: Int, room: Room? }
 
-pub data Sash { work_ends: Int, drying_days: Int }
+// Removing one only cuts it short, so the model never has to move a sash's work.
+pub data Closure { id: Text, is_workshop: Bool, first: Int, last: Int }
+
+// Its work is counted from the day of its collection or its latest revision.
+pub data Sash { since: Int, work_days: Int, drying_days: Int }
 pub data Away { panel: Text, left: Int, sashes: [Sash; 2] }
 
-pub fn Away.is_dry_on(self, day: Int) -> Bool {
-  day > @left and @sashes.all(sash => day - sash.work_ends >= sash.drying_days)
+pub data LateWindow {
+  window: Text,
+  ready_on: time.Date,
+  earliest_return: time.Date,
+  extra_visit_would_help: Bool,
 }
 
 // A visit, as the plan gives it.
@@ -32,6 +39,8 @@ pub data Model {
   capacity: Int,
   weekdays: List<Int>,  // Monday is 1.
   last_visit: Int? = none,
+  closures: List<Closure> = [],
+  extra_visits: Set<Int> = Set(),
   windows: Map<Text, Opening> = Map(),
   panels: Map<Text, (Width, Width)> = Map(),  // the least and greatest widths that each fits
   events: List<Event> = [],
@@ -50,8 +59,56 @@ pub fn Model.needs(self, event: Event, window: Str) -> Bool {
     and if event.room is some(room) { room == opening.room } else { opening.faces_lawn }
 }
 
+pub fn Model.is_closed(self, day: Int) -> Bool {
+  @closures.any(each => each.first <= day <= each.last)
+}
+
 fn Model.can_visit(self, day: Int) -> Bool {
-  day >= @today and @last_visit != day and @weekdays.has(time.Date.from_day_number(day).weekday())
+  is_offered = @weekdays.has(time.Date.from_day_number(day).weekday()) or @extra_visits.has(day)
+  day >= @today and @last_visit != day and is_offered and not @is_closed(day)
+}
+
+// Lives through the days before this one. Each goes to the sash's work, or else to its drying.
+fn Model.is_finished(self, sash: Sash, day: Int) -> Bool {
+  var worked = 0, dried = 0
+  for each in sash.since..day {
+    if worked == sash.work_days {
+      dried += 1
+    } else if not @closures.any(
+      closure => closure.is_workshop and closure.first <= each <= closure.last
+    ) {
+      worked += 1
+    }
+  }
+
+  day >= sash.since and worked == sash.work_days and dried >= sash.drying_days
+}
+
+fn Model.is_dry_on(self, away: Away, day: Int) -> Bool {
+  day > away.left and away.sashes.all(sash => @is_finished(sash, day))
+}
+
+pub fn Model.ready_on(self, window: Str) -> time.Date {
+  var day = @away[window].left
+  while not @is_dry_on(@away[window], day) { day += 1 }
+  time.Date.from_day_number(day)
+}
+
+// Returns what a threat to the event should say of this window.
+pub fn Model.late_window(self, event: Event, window: Text) -> LateWindow {
+  ready_on = @ready_on(window)
+  var back = max(ready_on.day_number(), @today), would_help = false
+  for day in back..event.first {
+    if not @is_closed(day) { would_help = true }
+  }
+
+  while not @can_visit(back) { back += 1 }
+  LateWindow {
+    window,
+    ready_on,
+    earliest_return: time.Date.from_day_number(back),
+    extra_visit_would_help: would_help,
+  }
 }
 
 // Returns each event's id with each window that can't be back for it.
@@ -61,7 +118,7 @@ pub fn Model.threats(self) -> Set<(Text, Text)> {
     for window, away in @away {
       var is_in_time = false
       for day in @today..event.first {
-        if @can_visit(day) and away.is_dry_on(day) { is_in_time = true }
+        if @can_visit(day) and @is_dry_on(away, day) { is_in_time = true }
       }
 
       if @needs(event, window) and not is_in_time { found.add((event.id, window)) }
@@ -80,11 +137,11 @@ pub fn Model.make(edit self, visit: Visit) {
   for each in visit.returns {
     expect @away.swap_remove(each.window) is some(away)
       and away.panel == each.panel
-      and away.is_dry_on(day)
+      and @is_dry_on(away, day)
   }
 
   // A planned visit leaves no dry window behind.
-  expect @away.all((_, away) => not away.is_dry_on(day))
+  expect @away.all((_, away) => not @is_dry_on(away, day))
 
   for each in visit.collections { @collect(each) }
 }
@@ -97,10 +154,10 @@ fn Model.collect(edit self, collection: Collection) {
 
   Estimate { upper, lower } = @waiting.swap_remove(window) else panic("it's waiting")
   away = Away { panel, left: @today, sashes: [@begin(upper), @begin(lower)] }
-  expect away.is_dry_on(ready_on.day_number()) and not away.is_dry_on(ready_on.day_number() - 1)
+  expect @is_dry_on(away, ready_on.day_number()) and not @is_dry_on(away, ready_on.day_number() - 1)
   @away[window] = away
 }
 
 fn Model.begin(self, estimate: SashEstimate) -> Sash {
-  Sash { work_ends: @today + estimate.work_days, drying_days: estimate.drying_days }
+  Sash { since: @today, work_days: estimate.work_days, drying_days: estimate.drying_days }
 }

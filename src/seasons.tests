@@ -1,10 +1,15 @@
 // Lives through a season of repairs on a drawn house. The joiner follows the served plan while rot,
-// events and missed visits turn up, and each reply is checked against the model.
+// events, closures and missed visits turn up, and each reply is checked against the model.
 import json { Json }
 import time
-import server/scenarios { day, kill, start, wait }
-import ./model { Days, Estimate, Event, Model, Opening, Return, Room, Sash, Visit, Width }
-import ./scenes { event, joiner, manager, send_revision, with_server }
+import server/scenarios { Reply, day, kill, start, wait }
+import ./model {
+  Closure, Days, Estimate, Event, LateWindow, Model, Opening, Return, Room, Sash, Visit, Width,
+}
+import ./scenes {
+  close_house, close_workshop, offer_visit, refusal, withdraw_visit, event, joiner, manager,
+  send_revision, with_server,
+}
 import ./workshop { Weekday }
 
 with scenarios
@@ -25,7 +30,13 @@ type Surprise =
   | new_workshop(Workshop)
   | crash
 
-data LateWindow { window: Text }
+type CalendarChange =
+  | nothing
+  | close(is_workshop: Bool, days_ahead: Days, extra_days: Days)
+  | reopen(closure: Which)
+  | offer(days_ahead: Days)
+  | withdraw(extra_visit: Which)
+
 data Threat is Json { event: Text, late_windows: List<LateWindow> }
 data Unplanned { window: Text, reason: Text }
 data Plan is Json { threats: List<Threat>, unplanned: List<Unplanned>, visits: List<Visit> }
@@ -91,7 +102,8 @@ fn find_rot(edit model: Model, window: Str, is_upper: Bool, work_days_left: Int,
   edit away = model.away.get(window) else panic("it's away")
   edit sash = away.sashes[if is_upper { 0 } else { 1 }]
   sash = Sash {
-    work_ends: model.today + work_days_left,
+    since: model.today,
+    work_days: work_days_left,
     drying_days: sash.drying_days + more_drying,
   }
 
@@ -136,6 +148,63 @@ fn Surprise.happen(self, edit model: Model) {
   }
 }
 
+fn CalendarChange.happen(self, edit model: Model) {
+  reply = match self {
+    :nothing => return
+    :close(is_workshop, days_ahead, extra_days) => {
+      (first, last) = (model.today + days_ahead, model.today + days_ahead + extra_days)
+      closed = if is_workshop {
+        close_workshop(date(first), date(last))
+      } else {
+        close_house(date(first), date(last))
+      }
+
+      model.closures.push(Closure { id: closed.text_at("id"), is_workshop, first, last })
+      closed
+    }
+    :reopen(which) => {
+      if model.closures.is_empty() { return }
+      today = model.today
+      edit closure = model.closures[which % model.closures.size]
+      (owner, place) = if closure.is_workshop {
+        (joiner(), "workshop")
+      } else {
+        (manager(), "house")
+      }
+
+      reopened = owner.delete("/{place}/closures/{closure.id}")
+      if closure.last < today { return expect_status(reopened, 404) }
+      closure.last = today - 1
+      reopened
+    }
+    :offer(days_ahead) => {
+      offered = offer_visit(date(model.today + days_ahead))
+      if model.is_closed(model.today + days_ahead) {
+        expect refusal(offered) == "closed"
+        return
+      }
+
+      model.extra_visits.add(model.today + days_ahead)
+      offered
+    }
+    :withdraw(which) => {
+      if model.extra_visits.is_empty() { return }
+      offered = model.extra_visits.keys()[which % model.extra_visits.size]
+      withdrawn = withdraw_visit(date(offered))
+      if offered < model.today { return expect_status(withdrawn, 404) }
+      model.extra_visits.retain(each => each != offered)
+      withdrawn
+    }
+  }
+
+  expect threats_in(reply.body) == model.threats()
+}
+
+fn expect_status(reply: Reply, status: Int) { expect reply.status() == status }
+
+data AwayReply { window: Text, ready_on: time.Date }
+data Repairs is Json { away: List<AwayReply> }
+
 // Returns the served plan, once the model has lived through all of it.
 fn checked_plan(model: Model) -> Plan {
   var plan = json.decode<Plan>(manager().get("/plan").body)
@@ -147,6 +216,15 @@ fn checked_plan(model: Model) -> Plan {
   events = json.decode<EventList>(manager().get("/events").body).events
   expect pairs(events.map(each => Threat { event: each.id, late_windows: each.late_windows }))
     == model.threats()
+
+  for each in model.events {
+    threat = plan.threats.first_where(threat => threat.event == each.id) else continue
+    for late in threat.late_windows { expect late == model.late_window(each, late.window) }
+  }
+
+  for each in json.decode<Repairs>(manager().get("/repairs").body).away {
+    expect each.ready_on == model.ready_on(each.window)
+  }
 
   var future = model
   for visit in plan.visits {
@@ -206,15 +284,17 @@ fn follow_plan(edit model: Model) -> Bool {
 
 test "every planned visit is accepted, and every late window is named, whatever turns up" (
   house: House,
-  surprises: [(Surprise, Surprise); 5],
+  surprises: [(CalendarChange, Surprise, CalendarChange, Surprise); 5],
 ) {
   set_time_limit(120s)
   with_server(() => {
     var model = set_up(house)
-    for (first, second) in surprises {
+    for (first, second, third, fourth) in surprises {
       _ = follow_plan(edit model)
       first.happen(edit model)
       second.happen(edit model)
+      third.happen(edit model)
+      fourth.happen(edit model)
     }
 
     while follow_plan(edit model) {}
