@@ -4,7 +4,7 @@ part proofs/plan
 
 import json { Json }
 import time
-import server/http { Request, SignedIn }
+import server/http { Request, Response, SignedIn }
 import server/verbs { Verbs }
 import ./days { Day }
 import ./house { Event, Name, Panel, Window }
@@ -34,9 +34,11 @@ data Plan is Json {
   visits: List<Visit>,
 }
 
-fn show(_: SignedIn<Text>, request: Request) -> Plan {
+fn show(_: SignedIn<Text>, request: Request) -> Response {
   today = days.of(Clock.now())
-  database.read(request, state => plan_for(state, today))
+
+  // Only the read may run past the limit, and writing out a large plan takes a while too.
+  database.read(request, state => http.json_of(200, plan_for(state, today)))
 }
 
 // The planner knows windows and panels by position, and these are their names.

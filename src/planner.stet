@@ -10,6 +10,7 @@ import ./diary { Diary }
 import ./house { Event, Panel, Window }
 import ./matching
 import ./repair { Estimate }
+import ./timetable { Timetable }
 import ./workshop { Workshop }
 
 pub type Stage = waiting(Estimate) | away(panel: Size, left: Day, ready: Day)
@@ -106,6 +107,10 @@ pub fn schedule(problem: Problem) -> List<Booking?> {
   }
 
   diaries = problem.windows.map(window => Diary(window, problem.events))
+
+  // A window's gap may be asked about for a shared trip that's after the last collection.
+  last_asked = problem.last_collection + problem.workshop.batch_wait_days
+  timetable = Timetable(problem.calendar, problem.workshop, problem.start, last_asked)
   var bookings = List<Booking?>.filled(problem.windows.size, none), loans = first_loans(problem)
   var queue = first_queue(problem), day = problem.next_visit(problem.start)
   while loans.any(loan => loan is not none)
@@ -119,12 +124,12 @@ pub fn schedule(problem: Problem) -> List<Booking?> {
 
     next = problem.next_visit(day + 1)
     if can_skip_returns(problem, diaries, loans, day)
-        and next_batch(problem, diaries, loans, queue, day).is_empty()
-        and not waiting_loses_gap(problem, diaries, loans, queue, day) {
+        and next_batch(problem, diaries, timetable, loans, queue, day).is_empty()
+        and not waiting_loses_gap(problem, diaries, timetable, loans, queue, day) {
       postpone_returns(edit loans, day, next)
     } else {
       return_batch(problem, edit loans, edit bookings, day)
-      batch = next_batch(problem, diaries, loans, queue, day)
+      batch = next_batch(problem, diaries, timetable, loans, queue, day)
 
       // Every finished booking has ended, so tonight's load is just the loans, batch included.
       prove never_overfilled(problem, loans, bookings, day)
@@ -210,11 +215,13 @@ fn can_skip_returns(problem: Problem, diaries: [Diary], loans: [Loan?], day: Day
 fn waiting_loses_gap(
   problem: Problem,
   diaries: [Diary],
+  timetable: Timetable,
   loans: [Loan?],
   queue: [Size],
   day: Day,
 ) -> Bool {
   proved require diaries_cover(problem, diaries)
+    and is_timetable_of(problem, timetable)
     and loans.size == problem.panels.size
     and day >= problem.start
     and problem.visits_on(day)
@@ -223,8 +230,8 @@ fn waiting_loses_gap(
   shared_trip = next_trip(loans, day) else return false
   still_wet =
     loans.map(slot => if slot is some(loan) and loan.booking.back > day { slot } else { none })
-  next_batch(problem, diaries, still_wet, queue, day)
-    .any(loan => not has_gap(problem, diaries, loan.window, shared_trip))
+  next_batch(problem, diaries, timetable, still_wet, queue, day)
+    .any(loan => not has_gap(problem, diaries, timetable, loan.window, shared_trip))
 }
 
 fn postpone_returns(edit loans: List<Loan?>, day: Day, next: Day) {
@@ -294,11 +301,13 @@ fn collect_batch(edit loans: List<Loan?>, edit queue: List<Size>, batch: [Loan])
 fn next_batch(
   problem: Problem,
   diaries: [Diary],
+  timetable: Timetable,
   loans: [Loan?],
   queue: [Size],
   day: Day,
 ) -> List<Loan> {
   proved require diaries_cover(problem, diaries)
+    and is_timetable_of(problem, timetable)
     and loans.size == problem.panels.size
     and day >= problem.start
     and problem.visits_on(day)
@@ -316,11 +325,11 @@ fn next_batch(
   room = problem.workshop.capacity - is_free.count(each => not each)
   if day > problem.last_collection or room <= 0 or not is_free.has(true) { return [] }
 
-  candidates = queue.filter(window => has_gap(problem, diaries, window, day))
+  candidates = queue.filter(window => has_gap(problem, diaries, timetable, window, day))
   var batch = List<Loan>()
   for panel, holder in matching.assign(problem.windows, candidates, problem.panels, is_free, room) {
     window = holder else continue
-    (ready, back) = dates(problem, window, day)
+    (ready, back) = dates(problem, timetable, window, day)
     batch.push(Loan { window, booking: Booking { panel, out: day, ready, back } })
   }
 
@@ -328,13 +337,18 @@ fn next_batch(
 }
 
 // Returns whether a window that left on this day could be back before an event needs it.
-fn has_gap(problem: Problem, diaries: [Diary], window: Size, out: Day) -> Bool {
-  diaries[window].is_clear(out, dates(problem, window, out).1)
+fn has_gap(
+  problem: Problem,
+  diaries: [Diary],
+  timetable: Timetable,
+  window: Size,
+  out: Day,
+) -> Bool {
+  diaries[window].is_clear(out, dates(problem, timetable, window, out).1)
 }
 
 // Returns when a window that left on this day would be ready, and when it could be back.
-fn dates(problem: Problem, window: Size, out: Day) -> (Day, Day) {
+fn dates(problem: Problem, timetable: Timetable, window: Size, out: Day) -> (Day, Day) {
   :waiting(estimate) = problem.stages[window] else panic("the queue has only waiting windows")
-  ready = estimate.ready_on(problem.calendar.workshop_closures, out)
-  (ready, problem.next_visit(ready))
+  timetable.dates(estimate, out)
 }

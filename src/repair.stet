@@ -4,10 +4,13 @@ import ./closures { Closures }
 import ./days { Day }
 import ./house { Name, Title }
 
+pub const max_work_days = 365
+pub const max_drying_days = 120
+
 // Work only counts the days when the workshop is open, and drying counts every date. In this
 // module, `closed` is the workshop's closures.
-pub type WorkDays = Int where 0 <= it <= 365
-pub type DryingDays = Int where 0 <= it <= 120
+pub type WorkDays = Int where 0 <= it <= max_work_days
+pub type DryingDays = Int where 0 <= it <= max_drying_days
 
 pub data SashEstimate { work_days: WorkDays, drying_days: DryingDays }
 

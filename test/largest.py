@@ -43,6 +43,12 @@ WEEK = "monday tuesday wednesday thursday friday saturday sunday".split()
 WORKSHOP = {"capacity": 50, "visit_days": WEEK, "batch_wait_days": 60}
 PANEL = {"width_mm": {"min": 1, "max": 10_000}, "height_mm": {"min": 1, "max": 10_000}}
 WINDOW = {"room": ROOMS[-1], "views": VIEWS, "width_mm": 900, "height_mm": 1500}
+OWNERS = {"workshop": "joiner", "house": "manager"}
+
+# Each list has 200 closures, and leaves the first two days open.
+LONGEST = [("workshop", 2 + 366 * n, 367 + 366 * n) for n in range(200)]
+SCATTERED = [("workshop", 2 + 2 * n, 2 + 2 * n) for n in range(200)]
+MIXED = [(["house", "workshop"][n % 2], 2 + 18 * n, 10 + 18 * n) for n in range(200)]
 
 
 def estimate(work_days, drying_days):
@@ -52,8 +58,36 @@ def estimate(work_days, drying_days):
 
 def event(days_ahead):
     """It names as many places as it can, and needs a window only by the last that's looked at."""
-    date = str(TODAY + datetime.timedelta(days_ahead))
-    return {"title": "é" * 200, "first_day": date, "last_day": date, "rooms": ROOMS[:-1], "views": VIEWS[-1:]}
+    day = date(days_ahead)
+    return {"title": "é" * 200, "first_day": day, "last_day": day, "rooms": ROOMS[:-1], "views": VIEWS[-1:]}
+
+
+def date(days_ahead):
+    return str(TODAY + datetime.timedelta(days_ahead))
+
+
+def close(place, first, last, status=201):
+    closure = {"title": "é" * 200, "first_day": date(first), "last_day": date(last)}
+    return call(OWNERS[place], "POST", f"/{place}/closures", closure, status)
+
+
+def reopen(closure):
+    return call(OWNERS[closure["closes"]], "DELETE", f"/{closure['closes']}/closures/{closure['id']}")
+
+
+def close_all(closures):
+    """Adds the latest first, since that's the slowest order to search."""
+    added = [{"id": close(*closure)["id"], "closes": closure[0]} for closure in reversed(closures)]
+    assert len(call("manager", "GET", "/calendar")["closures"]) == 200
+    close("house", 1, 1, 409)
+    return added
+
+
+def with_full_calendar(closures, action):
+    added = close_all(closures)
+    action()
+    for closure in added:
+        reopen(closure)
 
 
 def fill():
@@ -65,6 +99,22 @@ def fill():
         call("manager", "PUT", f"/windows/{window}", WINDOW)
         call("joiner", "PUT", f"/repairs/{window}", estimate(365, 120))
     call("manager", "PUT", "/windows/one-too-many", WINDOW, 409)
+    for days_ahead in range(200):
+        call("joiner", "PUT", f"/workshop/extra-visits/{date(1 + 18 * days_ahead)}")
+    call("joiner", "PUT", f"/workshop/extra-visits/{date(2)}", status=409)
+
+
+def book_events():
+    for days_ahead in [2 + n % 400 for n in range(500)] + [500 + 7 * n for n in range(500)]:
+        call("manager", "POST", "/events", event(days_ahead), 201)
+
+
+def check_plan():
+    plan = call("manager", "GET", "/plan")
+    closures = call("manager", "GET", "/calendar")["closures"]
+    assert plan["visits"]
+    for visit in plan["visits"]:
+        assert not any(each["first_day"] <= visit["date"] <= each["last_day"] for each in closures)
 
 
 def check():
@@ -81,6 +131,8 @@ def check():
     for at, window in enumerate(WINDOWS[:130]):
         call("joiner", "PUT", f"/repairs/{window}", estimate(60 if at % 2 else 1, 0))
     assert len(call("manager", "GET", "/plan")["unplanned"]) == 878
+    for closures in [LONGEST, SCATTERED, MIXED]:
+        with_full_calendar(closures, check_plan)
     for window in WINDOWS[:130]:
         call("joiner", "PUT", f"/repairs/{window}", estimate(365, 120))
     for panel in PANELS[1:]:
@@ -89,14 +141,13 @@ def check():
     # Every window of the batch has to be checked against every event, though none needs it.
     harmless = [call("manager", "POST", "/events", event(400) | {"views": []}, 201) for _ in range(1000)]
     batch = [{"window": window, "panel": panel} for window, panel in zip(WINDOWS, PANELS[:49])]
-    call("joiner", "POST", "/visits", {"collected": batch}, 201)
+    with_full_calendar(SCATTERED, lambda: call("joiner", "POST", "/visits", {"collected": batch}, 201))
     for booked in harmless:
         call("manager", "DELETE", f"/events/{booked['id']}", status=204)
 
     # Half of the events are threatened by every window that's away, and the rest leave no gap for
     # the others, so the planner has to try every window on every day of its ten years.
-    for days_ahead in [2 + n % 400 for n in range(500)] + [500 + 7 * n for n in range(500)]:
-        call("manager", "POST", "/events", event(days_ahead), 201)
+    book_events()
     call("manager", "POST", "/events", event(9), 409)
     rot = {"lower": {"work_days_left": 365}, "reason": "Rot"}
     threats = call("joiner", "POST", f"/repairs/{WINDOWS[0]}/revisions", rot)["threats"]
@@ -105,16 +156,31 @@ def check():
     assert call("joiner", "PUT", "/workshop", WORKSHOP)["threats"] == threats
     assert call("manager", "PUT", f"/windows/{WINDOWS[0]}", WINDOW)["threats"] == threats
 
+    assert call("joiner", "DELETE", f"/workshop/extra-visits/{date(1)}")["threats"] == threats
+    assert call("joiner", "PUT", f"/workshop/extra-visits/{date(1)}")["threats"] == threats
+
     call("manager", "PUT", "/house", HOUSE)
     assert len(call("manager", "GET", "/plan")["unplanned"]) == 951
     assert len(call("joiner", "GET", "/events")["events"]) == 1000
     assert len(call("joiner", "GET", "/windows")["windows"]) == 1000
-    repairs = call("manager", "GET", "/repairs")
+
+    # Every window that's away is then 200 years late, for every event. The events are booked again
+    # afterward, or each of the closures would get a reply of 7 MB.
+    for booked in call("manager", "GET", "/events")["events"]:
+        call("manager", "DELETE", f"/events/{booked['id']}", status=204)
+    added = close_all(LONGEST)
+    book_events()
+    check_plan()
+    assert len(call("joiner", "GET", "/events")["events"]) == 1000
+    assert len(call("joiner", "POST", f"/repairs/{WINDOWS[0]}/revisions", rot)["threats"]) == 1000
+    assert len(reopen(added[0])["threats"]) == 1000
+    assert len(reopen(close("house", 0, 365))["threats"]) == 1000
+    repairs, calendar = call("manager", "GET", "/repairs"), call("manager", "GET", "/calendar")
 
     server.kill()
     server.wait()
     start()
-    assert call("manager", "GET", "/repairs") == repairs
+    assert call("manager", "GET", "/repairs") == repairs and call("manager", "GET", "/calendar") == calendar
     server.terminate()
     assert server.wait(30) == 0
 

@@ -9,6 +9,10 @@ spec fn diaries_cover(problem: Problem, diaries: [Diary]) -> Bool {
   }
 }
 
+spec fn is_timetable_of(problem: Problem, timetable: Timetable) -> Bool {
+  identical(timetable.calendar, problem.calendar) and timetable.workshop == problem.workshop
+}
+
 // Each loan is safe as it stands, and isn't due back before `day`.
 spec fn loans_are_safe(problem: Problem, loans: [Loan?], day: Day) -> Bool {
   loans.size == problem.panels.size and every panel, slot in loans {
