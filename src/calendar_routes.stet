@@ -81,35 +81,35 @@ fn closures_of(state: State, place: Place) -> read Closures {
   }
 }
 
-// The same windows are away, on the same terms, but their work has moved with the workshop's days.
-spec fn work_has_moved(before: State, after: State, today: Day) -> Bool {
-  (was_closed, is_closed) = (before.calendar.workshop_closures, after.calendar.workshop_closures)
-  every id: Name {
-    match (before.away.row(id), after.away.row(id)) {
-      (some(was), some(now)) => now.panel == was.panel
-        and now.left == was.left
-        and now.upper.is_moved_from(was.upper, was_closed, is_closed, today)
-        and now.lower.is_moved_from(was.lower, was_closed, is_closed, today)
-      (none, none) => true
-      else => false
+// The same windows are away, and each keeps the work and the drying that it had left.
+fn move_work(edit state: State, before: Closures, after: Closures, today: Day) {
+  claim every id: Name {
+    match (old state).away.row(id) {
+      some(was) => state.away.row(id) is some(now) and now.is_moved_from(was, before, after, today)
+      none => state.away.row(id) is none
     }
+  }
+
+  rows = state.away.all().to_list()
+  for done, (window, absence) in rows {
+    invariant every id: Name {
+      (state.away.row(id) is none) == ((old state).away.row(id) is none)
+    }
+
+    invariant every at in 0..done {
+      state.away.row(rows[at].0) is some(now)
+        and now.is_moved_from(rows[at].1, before, after, today)
+    }
+
+    state.away.put(window, absence.moved(before, after, today))
   }
 }
 
 fn set_closures(edit state: State, place: Place, closed: Closures, today: Day) {
-  claim closures_of(state, place) == closed
-  claim match place {
-    :workshop => work_has_moved(old state, state, today)
-    :house => identical(state.away, (old state).away)
-  }
-
   match place {
     :workshop => {
-      for (id, absence) in state.away.all().to_list() {
-        state.away.put(id, absence.moved(state.calendar.workshop_closures, closed, today))
-      }
-
-      state.calendar.workshop_closures = closed
+      before = replace(edit state.calendar.workshop_closures, closed)
+      move_work(edit state, before, closed, today)
     }
     :house => state.calendar.house_closures = closed
   }

@@ -1,4 +1,6 @@
-// The days on which one place is closed.
+// The days on which one place is closed, and how work is counted around them.
+part proofs/closures
+
 import ./days { Day, Span }
 import ./house { Title }
 
@@ -12,7 +14,13 @@ pub fn Closures.coming(self, today: Day) -> List<Closure> {
   @all.filter(closure => closure.span.last >= today)
 }
 
+pub spec fn Closures.leave_open(self, day: Int) -> Bool {
+  every closure in @all { day < closure.span.first or closure.span.last < day }
+}
+
 pub fn Closures.cover(self, day: Day) -> Bool {
+  claim result == not @leave_open(day)
+
   @all.any(closure => closure.span.first <= day <= closure.span.last)
 }
 
@@ -21,20 +29,23 @@ pub fn Closures.cover(self, day: Day) -> Bool {
 pub fn Closures.next_open(self, from: Day) -> Day {
   claim result >= from and not @cover(result)
   claim every earlier in from..result { @cover(earlier) }
+  claim @open_days(from, result) == 0
 
   var day = from
   while @all.first_where(each => each.span.overlaps(day, day)) is some(closure) {
     day = closure.span.last + 1
   }
 
+  proof none_are_open(self, from, day)
   day
 }
 
 // How many days are open, from `first` up to the day before `end`.
-pub spec fn Closures.open_days(self, first: Day, end: Day) -> Int {
+pub spec fn Closures.open_days(self, first: Int, end: Int) -> Int {
   claim 0 <= result <= max(end - first, 0)
+  decreases max(end - first, 0)
 
-  if end <= first { 0 } else { @open_days(first, end - 1) + Int(not @cover(end - 1)) }
+  if end <= first { 0 } else { @open_days(first, end - 1) + Int(@leave_open(end - 1)) }
 }
 
 pub fn Closures.count_open(self, first: Day, end: Day) -> Size {
@@ -42,7 +53,11 @@ pub fn Closures.count_open(self, first: Day, end: Day) -> Size {
 
   var count = 0, day = @next_open(first)
   while day < end {
+    invariant day >= first and @leave_open(day) and count == @open_days(first, day)
+    invariant if day > end { count == @open_days(first, end) }
+
     count += 1
+    prove count == @open_days(first, day + 1)
     day = @next_open(day + 1)
   }
 
@@ -50,12 +65,12 @@ pub fn Closures.count_open(self, first: Day, end: Day) -> Size {
 }
 
 // Work that began on `start` has had all its open days before `day`.
-pub spec fn Closures.is_done_by(self, start: Day, work_days: Int, day: Day) -> Bool {
+pub spec fn Closures.is_done_by(self, start: Int, work_days: Int, day: Int) -> Bool {
   day >= start and @open_days(start, day) >= work_days
 }
 
 // `end` is the day after the work's last open day, or `start` if there's no work.
-pub spec fn Closures.ends_work(self, start: Day, work_days: Int, end: Day) -> Bool {
+pub spec fn Closures.ends_work(self, start: Int, work_days: Int, end: Int) -> Bool {
   end >= start
     and @open_days(start, end) == work_days
     and not @is_done_by(start, work_days, end - 1)

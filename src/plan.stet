@@ -163,6 +163,16 @@ fn plan_for(state: State, today: Day) -> Plan {
     every collection in visit.collections { is_safe_collection(state, visit.date, collection) }
   }
 
+  claim every visit in result.visits {
+    state.calendar.visits_on(state.workshop, visit.date.day_number())
+  }
+
+  // So the joiner is never sent for while the workshop or the house is closed.
+  claim every visit in result.visits {
+    state.calendar.workshop_closures.leave_open(visit.date.day_number())
+      and state.calendar.house_closures.leave_open(visit.date.day_number())
+  }
+
   // The other returns are of windows that the plan itself collects.
   claim every visit in result.visits {
     every each in visit.returns {
@@ -189,6 +199,10 @@ fn plan_for(state: State, today: Day) -> Plan {
   }
 
   (problem, names) = problem_for(state, today)
+  prove every day: Day {
+    problem.visits_on(day) == state.calendar.visits_on(state.workshop, day)
+  }
+
   bookings = planner.schedule(problem)
   prove every at, id in names.windows {
     state.away.row(id) is none or state.waiting.row(id) is not none or bookings[at] is not none
@@ -222,6 +236,7 @@ fn unplanned_for(problem: Problem, names: Names, bookings: [Booking?]) -> List<U
 
 fn visits_for(problem: Problem, names: Names, bookings: [Booking?]) -> List<Visit> {
   claim every visit in result { is_as_booked(problem, names, bookings, visit) }
+  claim every visit in result { visit.returns.size + visit.collections.size > 0 }
   claim every at, slot in bookings {
     slot is none or any visit in result { returns_window(visit, names.windows[at]) }
   }
@@ -237,6 +252,8 @@ fn visits_for(problem: Problem, names: Names, bookings: [Booking?]) -> List<Visi
     invariant every day, visit in visits {
       visit.date.day_number() == day and is_as_booked(problem, names, bookings, visit)
     }
+
+    invariant every _, visit in visits { visit.returns.size + visit.collections.size > 0 }
 
     invariant every done in 0..at {
       if bookings[done] is some(booked) {

@@ -27,9 +27,17 @@ pub data Problem {
   last_collection: Day,
 } where windows.size == stages.size
 
-pub fn Problem.visits_on(self, day: Day) -> Bool { @calendar.visits_on(@workshop, day) }
+pub spec fn Problem.visits_on(self, day: Day) -> Bool {
+  opaque
+  @calendar.visits_on(@workshop, day)
+}
 
-fn Problem.next_visit(self, from: Day) -> Day { @calendar.next_visit(@workshop, from) }
+fn Problem.next_visit(self, from: Day) -> Day {
+  claim result >= from and @visits_on(result)
+  claim every earlier in from..result { not @visits_on(earlier) }
+
+  @calendar.next_visit(@workshop, from)
+}
 
 // `panel` is a position in the problem's panels, which can go to another window on the day `back`.
 pub data Booking { panel: Size, out: Day, ready: Day, back: Day }
@@ -201,6 +209,7 @@ fn can_skip_returns(problem: Problem, diaries: [Diary], loans: [Loan?], day: Day
   }
 
   later = next_trip(loans, day)
+  prove if later is some(trip) { trip > day and problem.visits_on(trip) }
   loans.all(slot => {
     loan = slot else return true
     if loan.booking.back > day { return true }

@@ -167,7 +167,7 @@ test "every window that a panel fits is booked, and living through the plan brea
     }
 
     if booked.any(booking => booking.out == day or booking.back == day) {
-      expect problem.visits_on(day)
+      expect problem.calendar.visits_on(problem.workshop, day)
     }
   }
 
@@ -233,7 +233,10 @@ test "no window is kept waiting while a panel for it is idle, or goes to one fur
   for at, slot in bookings {
     booking = slot else continue
     for day in problem.start..booking.out {
-      if not (problem.visits_on(day) and is_free_to_go(problem, at, day)) { continue }
+      if not (problem.calendar.visits_on(problem.workshop, day)
+          and is_free_to_go(problem, at, day)) {
+        continue
+      }
 
       overnight = bookings.filter_map(each => each).filter(each => each.out <= day < each.back)
       further_back = bookings[at + 1..].filter_map(each => each)
@@ -276,7 +279,7 @@ test "dry windows wait for the next trip whenever they can, unless that costs a 
   for day in problem.start..=(booked.map(booking => booking.back).max() else 0) {
     away = booked.filter(each => each.out < day <= each.back)
     (dry, wet) = (away.filter(each => each.ready <= day), away.filter(each => each.ready > day))
-    if dry.is_empty() or not problem.visits_on(day) { continue }
+    if dry.is_empty() or not problem.calendar.visits_on(problem.workshop, day) { continue }
 
     trip = problem.next_visit(wet.map(each => each.ready).min() else continue)
     loses_gap =

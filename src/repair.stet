@@ -28,13 +28,14 @@ pub fn Estimate.days_needed(self) -> Int {
 }
 
 // If the window left on `out`, each sash has had its work and then its drying by `day`.
-pub spec fn Estimate.is_met_by(self, closed: Closures, out: Day, day: Day) -> Bool {
+pub spec fn Estimate.is_met_by(self, closed: Closures, out: Int, day: Int) -> Bool {
   day > out
     and closed.is_done_by(out, @upper.work_days, day - @upper.drying_days)
     and closed.is_done_by(out, @lower.work_days, day - @lower.drying_days)
 }
 
-pub spec fn Estimate.is_first_met_on(self, closed: Closures, out: Day, day: Day) -> Bool {
+pub spec fn Estimate.is_first_met_on(self, closed: Closures, out: Int, day: Int) -> Bool {
+  opaque
   @is_met_by(closed, out, day) and not @is_met_by(closed, out, day - 1)
 }
 
@@ -179,7 +180,22 @@ pub fn Absence.ready(self) -> Day {
   max(@left + 1, max(@upper.dry_on(), @lower.dry_on()))
 }
 
+pub spec fn Absence.is_moved_from(
+  self,
+  was: Absence,
+  before: Closures,
+  after: Closures,
+  today: Day,
+) -> Bool {
+  @panel == was.panel
+    and @left == was.left
+    and @upper.is_moved_from(was.upper, before, after, today)
+    and @lower.is_moved_from(was.lower, before, after, today)
+}
+
 pub fn Absence.moved(self, before: Closures, after: Closures, today: Day) -> Absence {
+  claim result.is_moved_from(self, before, after, today)
+
   Absence {
     ..self,
     upper: @upper.moved(before, after, today),
