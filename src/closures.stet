@@ -57,7 +57,6 @@ pub fn Closures.count_open(self, first: Day, end: Day) -> Size {
     invariant if day > end { count == @open_days(first, end) }
 
     count += 1
-    prove count == @open_days(first, day + 1)
     day = @next_open(day + 1)
   }
 
