@@ -1,6 +1,6 @@
 # Sashes Out for Repair
 
-An HTTP service that books a historic house's windows into a joiner's workshop. The manager lists the windows and books rooms and outside views for events. The joiner lists the temporary panels and enters estimates. The service plans visits that return one batch and collect the next, replans when rot turns up, and names the windows that threaten an event.
+An HTTP service that books a historic house's windows into a joiner's workshop. The manager lists the windows and books rooms and outside views for events. The joiner lists the temporary panels and enters estimates. The service plans visits that return one batch and collect the next, works around holidays, replans when rot turns up, and names the windows that threaten an event.
 
 ## Running it
 
@@ -11,7 +11,8 @@ Build it with `stet build`, and give the manager and the joiner a token each. Us
 It listens on `HOST` and `PORT` (127.0.0.1:8080), and keeps its data in the folder `DATA` (data/). In another shell:
 
     call() { curl -s -H "Authorization: Bearer [REDACTED]" -X "$2" "127.0.0.1:8080$3" ${4:+--json "$4"}; echo; }
-    party=$(python3 -c 'from datetime import *; print(date.today() + timedelta(35))')
+    in_days() { python3 -c "from datetime import *; print(date.today() + timedelta($1))"; }
+    party=$(in_days 35)
 
     call mary PUT /house '{"rooms": ["library"], "views": ["lawn"]}'
     call mary PUT /windows/library-1 '{"room": "library", "views": ["lawn"], "width_mm": 900, "height_mm": 1500}'
@@ -25,6 +26,14 @@ It listens on `HOST` and `PORT` (127.0.0.1:8080), and keeps its data in the fold
 
 The last reply says that the garden party is threatened, and by library-1.
 
+The joiner enters a week's holiday, and offers an extra visit after it, like this:
+
+    call joe POST /workshop/closures '{"title": "Holiday", "first_day": "'$(in_days 7)'", "last_day": "'$(in_days 13)'"}'
+    call joe PUT /workshop/extra-visits/$(in_days 44)
+    call mary GET /calendar
+
+The first reply has library-1 ready a week later than it was, and the second has it back on the extra visit.
+
 ## Routes
 
 Both roles can read everything. `GET` works on `/house`, `/windows`, `/windows/:id`, `/events`, `/events/:id`, `/panels` and `/workshop`, and on these:
@@ -33,6 +42,7 @@ Both roles can read everything. `GET` works on `/house`, `/windows`, `/windows/:
 |-|-|
 | `GET /plan` | The coming `visits`, the `threats` to events, and windows that are `unplanned`, for `no_fitting_panel` or `no_free_dates` |
 | `GET /repairs` | The windows that are `away`, and the queue of those `waiting` |
+| `GET /calendar` | The `closures` that aren't over, by `first_day`, and the `extra_visits` from today on |
 | `GET /visits` | Past visits, newest first, 100 at a time. Pass a reply's `next` as `?from=` |
 
 | Write | Who | Notes |
@@ -40,14 +50,18 @@ Both roles can read everything. `GET` works on `/house`, `/windows`, `/windows/:
 | `PUT /house` | manager | The names of all the `rooms` and `views` |
 | `PUT`, `DELETE /windows/:id` | manager | Its room, the `views` that it's seen in, and its opening's size. All have to be given, even if `views` is `[]`. The reply to a `PUT` has all the `threats` |
 | `POST /events`, and `PUT`, `DELETE /events/:id` | manager | It needs `rooms`, `views` or both. A `PUT` has to give both lists, though one may be empty. The reply's `late_windows` can't be back for it |
+| `POST /house/closures`, and `DELETE /house/closures/:id` | manager | A `title`, `first_day` and `last_day`, from today on and for 366 days at most. There are no visits then, but work goes on. The reply has all the `threats` |
 | `PUT`, `DELETE /panels/:id` | joiner | The range of openings that it fits |
 | `PUT /workshop` | joiner | At first, `{"capacity": 4, "visit_days": ["monday"], "batch_wait_days": 14}`. A dry window may wait that long to share a trip. The reply has all the `threats` |
+| `POST /workshop/closures`, and `DELETE /workshop/closures/:id` | joiner | As for the house, but work stops too, including on sashes that are already away. Paint goes on drying. The reply has all the `threats` |
+| `PUT`, `DELETE /workshop/extra-visits/:date` | joiner | A day on which the joiner can come, besides the usual ones. A closed day gets `closed`. The reply has all the `threats` |
 | `PUT`, `DELETE /repairs/:window` | joiner | The estimate for both sashes, until they're collected |
 | `POST /repairs/:window/revisions` | joiner | After that, a new `work_days_left` or `drying_days` for `upper`, `lower` or both, and a `reason`. If a sash's drying time is 0, a `work_days_left` above 0 needs `drying_days` too, which may be 0, or it gets `drying_needed`. The reply has all the `threats` |
-| `POST /visits` | joiner | The windows `returned` today, by name, and those `collected`. The reply has all the `threats` |
+| `POST /visits` | joiner | The windows `returned` today, by name, and those `collected`. Collecting on a closed day gets `closed`. The reply has all the `threats` |
 
-Drying is counted in dates, from the day that the work is expected to end, so there are two things for the joiner to do:
+A visiting day is a usual or extra day on which neither the workshop nor the house is closed. Work is counted in days when the workshop is open. Drying is counted in dates, from the day that the work is expected to end, so there are three things for the joiner to do:
 - If the work overruns, report it in a revision. Otherwise the extra days count as drying, and the sash can go back wet.
+- If days were lost before today, as to illness, report those in a revision too. A closure can't begin in the past.
 - If the hours matter, add a day to `drying_days`. Paint that goes on at five on Monday counts as a day dry on Tuesday morning.
 
 Dry windows don't wait to share a trip if an event would stop a window from going on that trip, when it could have gone on their return. The plan looks no further ahead than that, so another plan may be shorter, or may find dates for a window that this one leaves unplanned.
@@ -60,44 +74,47 @@ Proved of every route, and checked again at each save:
 - Every window that's away has a panel that fits it and that's in no other window.
 - A sash leaves with all the drying time of its estimate. From then on that time never goes down, and the end of its work is never moved into the past.
 - A window stays away, and so keeps a panel, until both its sashes are dry.
-- No window leaves if a stored event needs it between that day and the first usual visit at which it's due to be dry, or if that would overfill the workshop.
+- No window leaves if a stored event needs it between that day and the first visiting day on which it's due to be dry, if that would overfill the workshop, or if the day is closed.
+- When the workshop's closures change, each sash that's away keeps as many open days of work as it had left.
 - A window is never both away and waiting, and a recorded visit is never changed or removed.
 
 Both sashes leave and return together because they share one record. "Dry" goes by dates, counted from the day that the joiner expects the work to end.
 
-Proved of a revision: a sash with no drying time is only given more work if the revision says how long it must dry.
+Proved of a revision: its work ends the day after the last of that many open days, or today if there are none. A sash with no drying time is only given more work if the revision says how long it must dry.
 
 Proved of a recorded visit:
-- The step that takes a window out succeeds whenever the window is waiting, the panel fits and is free, the workshop has room and no event is in the way. The step that puts one back succeeds whenever it's away and dry. That a whole visit is then accepted is only tested.
-- A visit that's accepted takes out each window that it lists, with the panel that it names, and puts back each one that it returns. It's added to the past visits.
+- The step that takes a window out succeeds whenever the window is waiting, the panel fits and is free, the workshop has room and no event is in the way. The step that puts one back succeeds whenever it's away and dry. That a whole visit is then accepted, on a day that isn't closed, is only tested.
+- A visit that's accepted takes out each window that it lists, with the panel that it names, and puts back each one that it returns. Each sash's work is counted in open days. It's added to the past visits.
 
 Proved of the plan, from the stored rows to the names and dates in it:
-- Each window that it books out gets a panel that fits, for at least the time of its estimate, and no event needs the window meanwhile. No other window has that panel then, counting those already away.
+- Every visit is on a usual or extra day, and no closure covers it.
+- Each window that it books out gets a panel that fits, for at least each sash's open days of work and then its drying, and no event needs the window meanwhile. No other window has that panel then, counting those already away.
 - Every window that's away is brought back, and only once it's dry. If that's too late for an event, the plan's threats name the window for that event.
 - Every waiting window is either collected or listed as unplanned.
 
 Proved of the planner's bookings, which the plan is made from:
-- They're on the joiner's usual days, and no collection overfills the workshop.
+- They're on visiting days, and no collection overfills the workshop.
 - A window that's already away is back for every event that a visit on those days could get it back for.
 
-Proved of the threats in the plan, the list of events, and the replies to a revision, a visit, and a change to the workshop or a window: for every stored event that isn't over, the windows named are exactly those that are away, that it needs, and that no usual visit can bring back dry in time.
+Proved of the threats in the plan, the list of events, and the replies to a revision, a visit, and a change to the workshop, the calendar or a window: for every stored event that isn't over, the windows named are exactly those that are away, that it needs, and that can't come back dry on a visiting day in time.
 
 Every route but the health check is proved to need a signed-in caller, and no route that only takes `GET` is a write.
 
 Only checked at each save, and not proved:
-- That only the manager changes the house, its windows and its events, and only the joiner changes the rest. The exception is that an estimate goes when its window is removed.
-- The limits on panels, windows and events.
+- That only the manager changes the house, its windows, its closures and its events, and only the joiner changes the rest. The exception is that an estimate goes when its window is removed.
+- The limits on panels, windows, events, closures and extra visits.
 
 Only tested:
 - What "fits" and "needs" mean, which weekday a date is, and what day it is now. The proofs take those as given, and trust the store and the server's libraries.
 - That each handler passes on the request, stores what was sent, and sends the reply that was proved. That includes the `late_windows` in the reply about a single event.
 - That no other write can threaten an event without saying so. src/delays.tests draws writes to every route, and fails if the server has one that it doesn't send.
+- That a change to the calendar leaves its other coming closures and extra visits as they were, and which of those changes are refused.
 - That a window only leaves a view when the manager sends its views without that one, and that an event only loses a room or a view when the manager sends that list without it.
 - The dates given for a late window, `extra_visit_would_help`, and the reason that a window is unplanned.
 - That a window which the plan collects is among the returns on its `back_on` date, and on no other.
 - That the planner fills each batch in the order of the queue, and doesn't change its mind while it's followed.
 - When dry windows wait to share a trip. That includes not waiting if an event would stop a window on that trip that could have gone now.
-- That each planned visit is accepted when it's recorded. src/seasons.tests follows the plan on drawn houses, through rot, new events and missed visits, and checks the plan and the threats against a plain model.
+- That each planned visit is accepted when it's recorded. src/seasons.tests follows the plan on drawn houses, through rot, new events, changes to the calendar and missed visits, and checks the plan and the threats against a plain model.
 - Which token has which role, and that each write refuses the other role. That test finds new routes by itself.
 - Simultaneous requests, crashes and retries.
 - Running at every limit at once (test/largest.py), where a plan takes a second or two.
