@@ -1,4 +1,3 @@
-import arrays
 import ./closures { Closures }
 import ./house { Name }
 import ./repair { SashEstimate, WorkDays }
@@ -94,6 +93,10 @@ fn room(is_hall: Bool) -> Name {
   if is_hall { "hall" } else { "attic" }
 }
 
+fn sash_estimate(drawn: (Short, Short)) -> SashEstimate {
+  SashEstimate { work_days: drawn.0, drying_days: drawn.1 }
+}
+
 fn a_few_closures(drawn: [(Soon, Short)]) -> Closures {
   samples.closures(drawn.first_items(3).map(((first, more_days)) => (first, first + more_days)))
 }
@@ -125,9 +128,8 @@ fn Drawn.problem(self) -> Problem {
   }
 
   for (width, is_hall, sashes) in @waiting.first_items(9) {
-    [upper, lower] =
-      arrays.map(sashes, ((work_days, drying_days)) => SashEstimate { work_days, drying_days })
-    jobs.push((window(width, room(is_hall)), :waiting(Estimate { upper, lower })))
+    estimate = Estimate { upper: sash_estimate(sashes[0]), lower: sash_estimate(sashes[1]) }
+    jobs.push((window(width, room(is_hall)), :waiting(estimate)))
   }
 
   panels = @panels.map(((one_end, other_end, _)) => panel(one_end, other_end))
