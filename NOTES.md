@@ -1,7 +1,7 @@
 # Notes
 
 ## Open questions
-None.
+- Should a late collection be refused for an event that begins after the window was due back, if that return has been missed since? For now it's accepted, as it would have been on the day, and the reply names the threat unless the event is over. Refusing it would stop the joiner from entering a collection and then its return, when both are late.
 
 ## Rules that must always hold
 1. No sash is booked out without a fitting panel that's free for its whole absence.
@@ -17,16 +17,19 @@ None.
 11. No visit is planned, and no window is collected, on a closed day.
 12. A day when the workshop is closed never counts as work, and no change to the calendar costs a sash any of its work or drying.
 13. An event only loses a room or a view when the manager sends that list without it.
+14. A collection that's entered late gives its window the dates that it would have had if it had been entered on the day, with the same estimate.
+15. A visit with today's date, or with none, gets the same answer as it did before visits could be entered late.
 
 ## Other rules
 - A day is closed if a closure of the workshop or of the house covers it. A visiting day is a usual or an extra day that isn't closed.
 - Work is counted in days when the workshop is open, starting with the day of the collection or revision. It ends on the day after the last of them, or on the starting day if there are none. Closing the house doesn't stop it, and an estimate's `days_needed` ignores closures.
 - Adding or removing a workshop closure leaves each sash that's away with the working days that it had left, counting today. One whose work ends today or earlier isn't touched, and days already lost stay lost.
-- Closures may overlap, and each spans 366 days at most. One can begin today even if a window has been collected today, and that collection stands. Those that begin on the same day are listed in the order that they were entered.
+- Closures may overlap, and each spans 366 days at most. One can begin today even if a window's collection has been entered today, and that collection stands. Those that begin on the same day are listed in the order that they were entered.
 - An extra visit that a closure covers stays listed, and counts again once its day is reopened. Until then, offering it again gets `closed`.
-- On a closed day, a visit that collects anything gets `closed`, before any other 409. One that only returns windows is accepted.
+- A visit that's dated on a closed day and collects anything gets `closed`, before any other 409 but `in_the_future` and `too_long_ago`. One that only returns windows is accepted.
+- A day that was closed when it ended stays closed, even if its closure is removed later. The exception is a closure that the service had dropped before it took late visits, which only matters for the first week.
 - Each sash is worked out separately. A window is ready when its slower sash is dry, and never on the day that it left. Sashes are worked on side by side, so the workshop's load doesn't lengthen an estimate.
-- A drying time can be corrected until the window is collected. After that it can only grow, even if it was mistyped.
+- A drying time can be corrected until the window's collection is entered. After that it can only grow, even if it was mistyped.
 - Drying is counted in dates, from the day that the work is expected to end. It's up to the joiner to report an overrun, and to add a day if the hours matter.
 - A revision's `work_days_left` counts from today, and the sash's drying starts again in full after it, even if it's 0.
 - If either sash's revision is refused, neither is saved. If both break a drying rule, the refusal is the upper's.
@@ -36,7 +39,11 @@ None.
 - A dry window waits for a later one's trip only if that's within `batch_wait_days` of its being ready, and no event needs it meanwhile. A planned visit returns every window that's dry.
 - In rule 8, the shared trip is the next one on which another window is due back, and the windows that count are those that would be collected if the dry ones went back now. The question is asked afresh on each visiting day. A window can still lose its gap to one ahead of it in the queue, which takes its panel or its place on that trip.
 - The plan is worked out afresh for each request, so a new event, estimate or revision can move any collection that hasn't happened. A visit that isn't recorded moves to the next visiting day, and an overdue window keeps its panel.
-- A visit is recorded on the day that it happens. It needn't be on a visiting day, and may differ from the plan if it breaks no rule. Once one is recorded, the plan goes on from tomorrow.
+- A visit belongs to its `date`, which is today or one of the seven days before. A null isn't a date. It needn't be a visiting day, and the visit may differ from the plan if it breaks no rule. Once one is recorded for today, the plan goes on from tomorrow.
+- A late return needs the window to have been ready on that date, by its latest revision.
+- A late collection has to fit in with the visits that are already recorded. From its date on, the window has to have been in place (or it gets `window_away`), the panel free (`panel_in_use`), and the workshop with room on every night (`workshop_full`). So late visits are best entered oldest first.
+- A late collection gets `needed_for_event` for any event from its date until the window was due back, even one that's over or that was booked since.
+- A late visit is judged by the estimates, windows, panels, events and workshop settings as they stand when it's entered.
 - A recorded visit can't be undone.
 - Days are counted in UTC, wherever the house is.
 - An event that an away window will miss is accepted, and the reply names the window.
