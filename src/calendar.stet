@@ -1,9 +1,10 @@
 // The days that differ from the joiner's usual week.
 import ./closures { Closures }
-import ./days { Day }
+import ./days { Day, max_days_late }
 import ./workshop { Workshop }
 
-// What's over is dropped as it's changed, so it stays small, and can't be asked about the past.
+// What's over is dropped as it's changed, so it stays small. It can only be asked about the past as
+// far back as a visit can be dated.
 pub data Calendar {
   workshop_closures: Closures = Closures {},  // Only these stop the work.
   house_closures: Closures = Closures {},
@@ -12,6 +13,10 @@ pub data Calendar {
 
 pub fn Calendar.coming_extra_visits(self, today: Day) -> Set<Day> {
   @extra_visits.filter(day => day >= today)
+}
+
+pub fn Calendar.forget_old_extra_visits(edit self, today: Day) {
+  @extra_visits.retain(day => day >= today - max_days_late)
 }
 
 pub fn Calendar.count_coming_closures(self, today: Day) -> Int {

@@ -20,3 +20,9 @@ test "a closed day isn't a visiting day, whether it's usual or extra" {
 
   expect next_visits(calendar, [0, 8, 10]) == [9, 9, 11]
 }
+
+test "the past week's closed days are kept once each, and no others" {
+  closed = samples.closures([(9, 30), (1, 4), (9, 9), (10, 12), (6, 6)])
+  expect closed.past_week(10).map(each => (each.span.first, each.span.last))
+    == [(3, 3), (4, 4), (6, 6), (9, 9)]
+}

@@ -105,7 +105,9 @@ fn move_work(edit state: State, before: Closures, after: Closures, today: Day) {
   }
 }
 
-fn set_closures(edit state: State, place: Place, closed: Closures, today: Day) {
+// The past week stays as it was, whatever is coming.
+fn set_closures(edit state: State, place: Place, coming: List<Closure>, today: Day) {
+  closed = Closures { all: coming + closures_of(state, place).past_week(today) }
   match place {
     :workshop => {
       before = replace(edit state.calendar.workshop_closures, closed)
@@ -120,7 +122,7 @@ fn add_closure(edit state: State, place: Place, closure: Closure, today: Day) ->
   claim warnings.names_threats(result.threats, state, today)
 
   coming = closures_of(state, place).coming(today)
-  set_closures(edit state, place, Closures { all: coming + [closure] }, today)
+  set_closures(edit state, place, coming + [closure], today)
   Closed { closure: format.Flat(describe(closure, place)), threats: warnings.all(state, today) }
 }
 
@@ -146,7 +148,7 @@ fn remove_closure(edit state: State, place: Place, id: Str, today: Day) -> Chang
 
   coming = closures_of(state, place).coming(today)
   if not coming.any(each => each.id == id) { fail error.not_found() }
-  set_closures(edit state, place, Closures { all: coming.filter(each => each.id != id) }, today)
+  set_closures(edit state, place, coming.filter(each => each.id != id), today)
   Changed { threats: warnings.all(state, today) }
 }
 
@@ -168,7 +170,7 @@ fn add_extra_visit(edit state: State, day: Day, today: Day) -> Changed {
 
   if day < today { fail refusals.in_the_past(day) }
   if state.calendar.is_closed(day) { fail refusals.closed(day) }
-  state.calendar.extra_visits = state.calendar.coming_extra_visits(today)
+  state.calendar.forget_old_extra_visits(today)
   state.calendar.extra_visits.add(day)
   Changed { threats: warnings.all(state, today) }
 }
@@ -182,9 +184,9 @@ fn offer(joiner: Joiner, request: Request, date: time.Date) -> Response {
 fn remove_extra_visit(edit state: State, day: Day, today: Day) -> Changed {
   claim if succeeds { warnings.names_threats(result.threats, state, today) }
 
-  coming = state.calendar.coming_extra_visits(today)
-  if not coming.has(day) { fail error.not_found() }
-  state.calendar.extra_visits = coming.filter(other => other != day)
+  if not state.calendar.coming_extra_visits(today).has(day) { fail error.not_found() }
+  state.calendar.forget_old_extra_visits(today)
+  state.calendar.extra_visits.retain(other => other != day)
   Changed { threats: warnings.all(state, today) }
 }
 

@@ -1,7 +1,7 @@
 // The days on which one place is closed, and how work is counted around them.
 part proofs/closures
 
-import ./days { Day, Span }
+import ./days { Day, max_days_late, Span }
 import ./house { Title }
 
 pub data Closure { id: Text, title: Title, span: Span }
@@ -12,6 +12,18 @@ pub data Closures { all: List<Closure> = [] }
 // Returns those that aren't over.
 pub fn Closures.coming(self, today: Day) -> List<Closure> {
   @all.filter(closure => closure.span.last >= today)
+}
+
+// Returns a closure for each past day that was closed, as far back as a visit can be dated. They're
+// cut to one day each, so that there are only a few, and none of them reaches today.
+pub fn Closures.past_week(self, today: Day) -> List<Closure> {
+  var past = List<Closure>()
+  for day in today - max_days_late..today {
+    closure = @all.first_where(each => each.span.overlaps(day, day)) else continue
+    past.push(Closure { ..closure, span: Span { first: day, last: day } })
+  }
+
+  past
 }
 
 pub spec fn Closures.leave_open(self, day: Int) -> Bool {

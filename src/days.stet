@@ -4,6 +4,9 @@ import time
 // Days since 1970-01-01, in UTC.
 pub type Day = Int
 
+// How long after its day a visit may still be entered.
+pub const max_days_late = 7
+
 pub fn of(moment: Moment) -> Day { time.date(moment).day_number() }
 
 pub fn date(day: Day) -> time.Date {

@@ -4,7 +4,7 @@ import server/store
 import ./access { joiner_role, manager_role }
 import ./calendar { Calendar }
 import ./closures { Closures }
-import ./days { Day }
+import ./days { Day, max_days_late }
 import ./house { Event, House, Name, Panel, Window }
 import ./repair { Absence, Progress, SashEstimate, Visit, Waiting }
 import ./threats { AwayWindow }
@@ -180,6 +180,18 @@ fn keeps_work(was: Progress, before: Closures, now: Progress, after: Closures, t
   after.count_open(today, now.work_ends) == before.count_open(today, was.work_ends)
 }
 
+// The calendars agree about each past day that a visit can be dated.
+fn keeps_past_week(before: Calendar, after: Calendar, today: Day) -> Bool {
+  for day in today - max_days_late..today {
+    is_same = after.workshop_closures.cover(day) == before.workshop_closures.cover(day)
+      and after.house_closures.cover(day) == before.house_closures.cover(day)
+      and after.extra_visits.has(day) == before.extra_visits.has(day)
+    if not is_same { return false }
+  }
+
+  true
+}
+
 // Returns the absence that a change to a window's row begins, if it does. A window that has dried
 // may go out again, for a new repair.
 fn departure(was: Absence?, now: Absence?, today: Day) -> Absence? {
@@ -259,6 +271,10 @@ pub State is saved_state.Stored {
 
     kept_work = tx.keeps_rule("a change of closures leaves each sash its work", work_kept)
     proved require kept_work
+
+    past_kept = keeps_past_week(before.calendar, calendar, today)
+    kept_past = tx.keeps_rule("the calendar's past week never changes", past_kept)
+    proved require kept_past
 
     estimate_used_up = away.all_changes(before.away, (id, was, now) => {
       departure(was, now, today) is none or not waiting.has(id)

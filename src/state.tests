@@ -164,6 +164,25 @@ test "a change of closures leaves each sash its work" {
   expect closing(each(10, 11), 12) == rule and closing(12, 11) == rule and closing(10, 10) == rule
 }
 
+test "the calendar's past week never changes" {
+  (day, expected) = each(
+    (22, "ok"),
+    (23, "the calendar's past week never changes"),
+    (29, "the calendar's past week never changes"),
+    (30, "ok"),
+  )
+
+  closed = samples.closures([(day, day)])
+  (role, marked) = each(
+    (joiner_role, Calendar { workshop_closures: closed }),
+    (manager_role, Calendar { house_closures: closed }),
+    (joiner_role, Calendar { extra_visits: Set.of([day]) }),
+  )
+
+  expect verdict(30, role, Calendar {}, state => state.calendar = marked) == expected
+  expect verdict(30, role, marked, state => state.calendar = Calendar {}) == expected
+}
+
 test "a window that's away isn't waiting too" {
   rule = "a window that's away isn't waiting too"
   waiting = Waiting { ticket: "2", estimate }
