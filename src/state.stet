@@ -25,7 +25,7 @@ pub type State {
   pub events: store.Table<Text, Event, store.InMemory, EventIndexes> = store.Table(),
   pub waiting: store.Table<Name, Waiting> = store.Table(),                            // by window
   pub away: store.Table<Name, Absence, store.InMemory, AwayIndexes> = store.Table(),  // by window
-  pub visits: store.Table<(Day, Text), Visit> = store.Table(),
+  pub visits: store.Table<(Day, Text), Visit, store.InMemory, VisitIndexes> = store.Table(),
 }
 
 pub State is store.Tables
@@ -128,6 +128,14 @@ pub fn State.away_windows(self) -> List<AwayWindow> {
     window = @windows.get(id) else panic("a window can't be removed while it's away")
     AwayWindow { id, window, panel: absence.panel, left: absence.left, ready: absence.ready() }
   })
+}
+
+pub data VisitIndexes { collected: store.Index<(Name, Day)> }  // by window
+
+VisitIndexes is store.Indexes<(Day, Text), Visit> {
+  fn add_keys(edit self, key: (Day, Text), visit: Visit) {
+    for item in visit.collected { @collected.add((item.window, key.0)) }
+  }
 }
 
 // Once today's visit is recorded, the joiner isn't expected to come again today.

@@ -1,0 +1,38 @@
+// Which windows were away on past days. It's worked out from the recorded visits.
+import ./days { Day }
+import ./house { Name }
+import ./state { State }
+
+// An absence that's over. Its panel and its place in the workshop were free again on `back`.
+pub data Stay { window: Name, panel: Name, left: Day, back: Day }
+
+// Returns the absences that have ended since this day, with the latest first.
+pub fn ended_after(state: State, day: Day, today: Day) -> List<Stay> {
+  var stays = List<Stay>()
+  for ((back, _), visit) in state.visits.all().after(day).through(today).reversed().to_list() {
+    for window in visit.returned { stays.push(stay_ending(state, window, back)) }
+  }
+
+  stays
+}
+
+// A window is away at least overnight, so a collection on `back` itself began another absence.
+fn stay_ending(state: State, window: Name, back: Day) -> Stay {
+  earlier = state.visits.all_by(it => it.collected).under(window).before((window, back))
+  row = earlier.reversed().first() else panic("a window is collected before it's returned")
+  panel = row.read(visit => visit.collected.first_where(item => item.window == window)?.panel)
+    else panic("a visit is only indexed by the windows that it collects")
+  Stay { window, panel, left: row.key().0, back }
+}
+
+// Returns the most windows that were in the workshop on any night from this day's to last night.
+// `stays` are the absences that have ended since then.
+pub fn most_away(state: State, stays: [Stay], day: Day, today: Day) -> Int {
+  var most = 0
+  for night in day..today {
+    still_away = state.away.all().values().count(absence => absence.left <= night)
+    most = max(most, still_away + stays.count(stay => stay.left <= night < stay.back))
+  }
+
+  most
+}
