@@ -2,23 +2,24 @@
 // whether or not it's what the plan said.
 import error
 import ./days { Day }
+import ./history { Stay }
 import ./house { Name }
 import ./refusals
 import ./repair { Absence, Visit }
 import ./state { State }
 
 // The returns come first, so that their panels and their room in the workshop can go to the next
-// batch.
-pub fn carry_out(edit state: State, visit: Visit, today: Day) {
+// batch. `day` is when the visit took place.
+pub fn carry_out(edit state: State, visit: Visit, day: Day, today: Day) {
   claim if succeeds and (old state).is_weathertight() { state.is_weathertight() }
-  claim if succeeds { only_dry_came_back(old state, state, today) }
-  claim if succeeds { left_as_estimated(old state, state, today) }
-  claim if succeeds { left_clear_of_events(old state, state, today) }
+  claim if succeeds { only_dry_came_back(old state, state, day) }
+  claim if succeeds { left_as_estimated(old state, state, day) }
+  claim if succeeds { left_clear_of_events(old state, state, day) }
   claim if succeeds { left_with_room(old state, state) }
 
   // On a closed day, no window goes out.
   claim every id: Name {
-    if succeeds and state.calendar.is_closed(today) {
+    if succeeds and state.calendar.is_closed(day) {
       state.away.row(id) is none or state.away.row(id) == (old state).away.row(id)
     }
   }
@@ -40,52 +41,47 @@ pub fn carry_out(edit state: State, visit: Visit, today: Day) {
     }
   }
 
-  if not visit.collected.is_empty() and state.calendar.is_closed(today) {
-    fail refusals.closed(today)
-  }
+  if not visit.collected.is_empty() and state.calendar.is_closed(day) { fail refusals.closed(day) }
 
-  for window in visit.returned { put_back(edit state, window, today) }
+  for window in visit.returned { put_back(edit state, window, day) }
 
+  since = history.ended_after(state, day, today)
   for item in visit.collected {
     // So the estimate that a window leaves with is the one that it had before the visit.
     invariant every id: Name {
       state.waiting.row(id) is none or state.waiting.row(id) == (old state).waiting.row(id)
     }
 
-    collect(edit state, item.window, item.panel, today)
+    collect(edit state, item.window, item.panel, day, today, since)
   }
 }
 
 // Each window that was away is still away on the same terms, unless it was dry.
-pub spec fn only_dry_came_back(before: State, after: State, today: Day) -> Bool {
+pub spec fn only_dry_came_back(before: State, after: State, day: Day) -> Bool {
   every id: Name {
     if before.away.row(id) is some(was) and after.away.row(id) != some(was) {
-      today >= was.ready() and (after.away.row(id) is none or after.away.row(id)?.left == today)
+      day >= was.ready() and (after.away.row(id) is none or after.away.row(id)?.left == day)
     }
   }
 }
 
 // Each window that has gone out left with the work and the drying of its estimate, and used it up.
-pub spec fn left_as_estimated(before: State, after: State, today: Day) -> Bool {
+pub spec fn left_as_estimated(before: State, after: State, day: Day) -> Bool {
   every id: Name {
     if after.away.row(id) is some(absence) and before.away.row(id) != some(absence) {
       before.waiting.row(id) is some(waiting)
-        and absence.begins_with(waiting.estimate, before.calendar.workshop_closures, today)
+        and absence.begins_with(waiting.estimate, before.calendar.workshop_closures, day)
         and after.waiting.row(id) is none
     }
   }
 }
 
 // No event needs a window that has gone out, until after the first visiting day on which it's dry.
-pub spec fn left_clear_of_events(before: State, after: State, today: Day) -> Bool {
+pub spec fn left_clear_of_events(before: State, after: State, day: Day) -> Bool {
   every id: Name {
     if after.away.row(id) is some(absence) and before.away.row(id) != some(absence) {
       before.windows.row(id) is some(window)
-        and before.spares(
-          window,
-          today,
-          before.calendar.next_visit(before.workshop, absence.ready()),
-        )
+        and before.spares(window, day, before.calendar.next_visit(before.workshop, absence.ready()))
     }
   }
 }
@@ -97,8 +93,8 @@ pub spec fn left_with_room(before: State, after: State) -> Bool {
   }
 }
 
-// Nothing stands in the way of taking this window out today with this panel.
-spec fn can_leave(state: State, id: Name, panel_id: Name, today: Day) -> Bool {
+// Nothing stands in the way of taking this window out on this day with this panel.
+spec fn can_leave(state: State, id: Name, panel_id: Name, day: Day) -> Bool {
   state.windows.row(id) is some(window)
     and state.panels.row(panel_id) is some(panel)
     and state.waiting.row(id) is some(waiting)
@@ -108,16 +104,21 @@ spec fn can_leave(state: State, id: Name, panel_id: Name, today: Day) -> Bool {
     and state.away.size() < state.workshop.capacity
     and state.spares(
       window,
-      today,
+      day,
       state.calendar.next_visit(
         state.workshop,
-        waiting.estimate.ready_on(state.calendar.workshop_closures, today),
+        waiting.estimate.ready_on(state.calendar.workshop_closures, day),
       ),
     )
 }
 
-fn collect(edit state: State, id: Name, panel_id: Name, today: Day) {
-  claim succeeds == can_leave(old state, id, panel_id, today)
+// `since` has the absences that ended after `day`, which a late collection has to keep clear of
+// too.
+fn collect(edit state: State, id: Name, panel_id: Name, day: Day, today: Day, since: [Stay]) {
+  claim succeeds
+    == (can_leave(old state, id, panel_id, day)
+      and history.most_away(old state, since, day, today) < state.workshop.capacity
+      and every stay in since { stay.window != id and stay.panel != panel_id })
   claim if succeeds and (old state).is_weathertight() { state.is_weathertight() }
   claim if succeeds { state.away.differs_only_at((old state).away, id) }
   claim if succeeds { state.waiting.differs_only_at((old state).waiting, id) }
@@ -127,25 +128,37 @@ fn collect(edit state: State, id: Name, panel_id: Name, today: Day) {
       and state.waiting.row(id) is none
       and state.away.row(id) is some(absence)
       and absence.panel == panel_id
-      and absence.begins_with(waiting.estimate, state.calendar.workshop_closures, today)
+      and absence.begins_with(waiting.estimate, state.calendar.workshop_closures, day)
       and state.windows.row(id) is some(window)
-      and state.spares(window, today, state.calendar.next_visit(state.workshop, absence.ready()))
+      and state.spares(window, day, state.calendar.next_visit(state.workshop, absence.ready()))
       and state.away.size() <= state.workshop.capacity
   }
 
   window = state.windows.get(id) else fail refusals.unknown("window", id)
   panel = state.panels.get(panel_id) else fail refusals.unknown("panel", panel_id)
   if state.away.has(id) { fail refusals.window_away(id) }
+  if since.first_where(stay => stay.window == id) is some(stay) {
+    fail refusals.window_was_away(id, stay.back)
+  }
+
   waiting = state.waiting.get(id) else fail refusals.no_estimate(id)
   if not panel.fits(window) { fail refusals.misfit(panel_id, id) }
   if state.window_holding(panel_id) is some(holder) { fail refusals.panel_in_use(panel_id, holder) }
+  if since.first_where(stay => stay.panel == panel_id) is some(stay) {
+    fail refusals.panel_was_in_use(panel_id, stay.window, stay.back)
+  }
+
   if state.away.size() >= state.workshop.capacity {
     fail error.conflict("The workshop is full.", code: "workshop_full")
   }
 
-  absence = Absence.begin(waiting.estimate, panel_id, state.calendar.workshop_closures, today)
+  if history.most_away(state, since, day, today) >= state.workshop.capacity {
+    fail refusals.workshop_was_full(day)
+  }
+
+  absence = Absence.begin(waiting.estimate, panel_id, state.calendar.workshop_closures, day)
   back = state.calendar.next_visit(state.workshop, absence.ready())
-  if state.first_clash(window, today, back) is some(event) {
+  if state.first_clash(window, day, back) is some(event) {
     fail refusals.needed_for_event(id, event.title, back)
   }
 
@@ -153,13 +166,13 @@ fn collect(edit state: State, id: Name, panel_id: Name, today: Day) {
   state.away.insert(id, absence)
 }
 
-fn put_back(edit state: State, id: Name, today: Day) {
-  claim succeeds == ((old state).away.row(id) is some(was) and today >= was.ready())
+fn put_back(edit state: State, id: Name, day: Day) {
+  claim succeeds == ((old state).away.row(id) is some(was) and day >= was.ready())
   claim if succeeds {
     state.away.row(id) is none and state.away.differs_only_at((old state).away, id)
   }
 
   absence = state.away.get(id) else fail refusals.not_away(id)
-  if today < absence.ready() { fail refusals.not_dry(id, absence.ready()) }
+  if day < absence.ready() { fail refusals.not_dry(id, absence.ready()) }
   state.away.remove(id)
 }

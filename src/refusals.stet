@@ -38,6 +38,13 @@ pub fn window_away(window: Str) -> Error {
   ])
 }
 
+pub fn window_was_away(window: Str, back: Day) -> Error {
+  error.with_sentence(error.conflict(code: "window_away"), `{window} was away until {back}.`, [
+    ("window", window),
+    ("back", "{days.date(back)}"),
+  ])
+}
+
 pub fn not_away(window: Str) -> Error {
   error.with_sentence(error.conflict(code: "not_away"), `{window} isn't away.`, [
     ("window", window),
@@ -56,6 +63,22 @@ pub fn panel_in_use(panel: Str, window: Str) -> Error {
     ("panel", panel),
     ("window", window),
   ])
+}
+
+pub fn panel_was_in_use(panel: Str, window: Str, back: Day) -> Error {
+  error.with_sentence(
+    error.conflict(code: "panel_in_use"),
+    `The panel {panel} was in {window} until {back}.`,
+    [("panel", panel), ("window", window), ("back", "{days.date(back)}")],
+  )
+}
+
+pub fn workshop_was_full(since: Day) -> Error {
+  error.with_sentence(
+    error.conflict(code: "workshop_full"),
+    `The workshop was full on {date} or a day since.`,
+    [("date", "{days.date(since)}")],
+  )
 }
 
 pub fn not_dry(window: Str, ready: Day) -> Error {
@@ -93,6 +116,20 @@ pub fn in_the_past(day: Day) -> Error {
   error.with_sentence(error.conflict(code: "in_the_past"), `{date} is in the past.`, [
     ("date", "{days.date(day)}"),
   ])
+}
+
+pub fn in_the_future(day: Day) -> Error {
+  error.with_sentence(error.conflict(code: "in_the_future"), `{date} is in the future.`, [
+    ("date", "{days.date(day)}"),
+  ])
+}
+
+pub fn too_long_ago(earliest: Day) -> Error {
+  error.with_sentence(
+    error.conflict(code: "too_long_ago"),
+    `A visit can't be dated before {date}.`,
+    [("date", "{days.date(earliest)}")],
+  )
 }
 
 pub fn closed(day: Day) -> Error {

@@ -134,33 +134,33 @@ pub data Absence {
   reason: Title? = none,  // for the latest revision
 }
 
-// The sashes left today, each with its own work and drying. Those are kept apart, since a revision
-// may cut the work short.
-pub spec fn Absence.begins_with(self, estimate: Estimate, closed: Closures, today: Day) -> Bool {
-  @left == today
-    and closed.ends_work(today, estimate.upper.work_days, @upper.work_ends)
+// The sashes left on this day, each with its own work and drying. Those are kept apart, since a
+// revision may cut the work short.
+pub spec fn Absence.begins_with(self, estimate: Estimate, closed: Closures, day: Day) -> Bool {
+  @left == day
+    and closed.ends_work(day, estimate.upper.work_days, @upper.work_ends)
     and @upper.drying_days == estimate.upper.drying_days
-    and closed.ends_work(today, estimate.lower.work_days, @lower.work_ends)
+    and closed.ends_work(day, estimate.lower.work_days, @lower.work_ends)
     and @lower.drying_days == estimate.lower.drying_days
 }
 
-pub fn Absence.begin(estimate: Estimate, panel: Name, closed: Closures, today: Day) -> Absence {
-  claim result.panel == panel and result.begins_with(estimate, closed, today)
+pub fn Absence.begin(estimate: Estimate, panel: Name, closed: Closures, day: Day) -> Absence {
+  claim result.panel == panel and result.begins_with(estimate, closed, day)
 
   // The planner counts on this.
-  claim result.is_ready_on(estimate.ready_on(closed, today))
-    and not result.is_ready_on(estimate.ready_on(closed, today) - 1)
+  claim result.is_ready_on(estimate.ready_on(closed, day))
+    and not result.is_ready_on(estimate.ready_on(closed, day) - 1)
 
   Estimate { upper, lower } = estimate
   Absence {
     panel,
-    left: today,
+    left: day,
     upper: Progress {
-      work_ends: closed.end_of_work(today, upper.work_days),
+      work_ends: closed.end_of_work(day, upper.work_days),
       drying_days: upper.drying_days,
     },
     lower: Progress {
-      work_ends: closed.end_of_work(today, lower.work_days),
+      work_ends: closed.end_of_work(day, lower.work_days),
       drying_days: lower.drying_days,
     },
   }

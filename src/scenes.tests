@@ -99,6 +99,17 @@ pub fn put_back(window: Str) -> Reply {
   joiner().post("/visits", `{"returned":["` + window + `"]}`)
 }
 
+// Returns the visit's JSON with this date added.
+pub fn dated(date: Str, visit: Str) -> Text { `{"date":"` + date + `",` + visit[1..] }
+
+pub fn collect_on(date: Str, window: Str, panel: Str) -> Reply {
+  joiner().post("/visits", dated(date, collection(window, panel)))
+}
+
+pub fn put_back_on(date: Str, window: Str) -> Reply {
+  joiner().post("/visits", dated(date, `{"returned":["` + window + `"]}`))
+}
+
 // `sashes` is JSON, such as `"lower":{"work_days_left":9}`.
 pub fn send_revision(window: Str, sashes: Str) -> Reply {
   joiner().post("/repairs/{window}/revisions", `{"reason":"Hidden rot",` + sashes + "}")

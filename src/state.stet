@@ -5,6 +5,7 @@ import ./access { joiner_role, manager_role }
 import ./calendar { Calendar }
 import ./closures { Closures }
 import ./days { Day, max_days_late }
+import ./history
 import ./house { Event, House, Name, Panel, Window }
 import ./repair { Absence, Progress, SashEstimate, Visit, Waiting }
 import ./threats { AwayWindow }
@@ -179,8 +180,8 @@ fn keeps_drying(was: Progress, now: Progress, today: Day) -> Bool {
 }
 
 // Days of work are no substitute for days of drying, since a revision may cut those short.
-fn gets_drying(estimate: SashEstimate, sash: Progress, today: Day) -> Bool {
-  sash.drying_days >= estimate.drying_days and sash.work_ends >= today
+fn gets_drying(estimate: SashEstimate, sash: Progress, left: Day) -> Bool {
+  sash.drying_days >= estimate.drying_days and sash.work_ends >= left
 }
 
 // The sash has as many open days of work left, now that the workshop's closures have changed.
@@ -202,10 +203,10 @@ fn keeps_past_week(before: Calendar, after: Calendar, today: Day) -> Bool {
 
 // Returns the absence that a change to a window's row begins, if it does. A window that has dried
 // may go out again, for a new repair.
-fn departure(was: Absence?, now: Absence?, today: Day) -> Absence? {
+fn departure(was: Absence?, now: Absence?) -> Absence? {
   later = try now
   earlier = was else return later
-  if later.left == today and today >= earlier.ready() { later } else { none }
+  if later.left >= earlier.ready() { later } else { none }
 }
 
 pub State is saved_state.Stored {
@@ -250,18 +251,26 @@ pub State is saved_state.Stored {
     kept_returned_dry = tx.keeps_rule("a window only comes back once it's dry", returned_dry)
     proved require kept_returned_dry
 
+    left_lately = away.all_changes(before.away, (_, was, now) => {
+      absence = departure(was, now) else return true
+      today - max_days_late <= absence.left <= today
+    })
+
+    kept_dates = tx.keeps_rule("a window leaves today or in the past week", left_lately)
+    proved require kept_dates
+
     drying_given = away.all_changes(before.away, (id, was, now) => {
-      absence = departure(was, now, today) else return true
+      absence = departure(was, now) else return true
       before.waiting.get(id) is some(queued)
-        and gets_drying(queued.estimate.upper, absence.upper, today)
-        and gets_drying(queued.estimate.lower, absence.lower, today)
+        and gets_drying(queued.estimate.upper, absence.upper, absence.left)
+        and gets_drying(queued.estimate.lower, absence.lower, absence.left)
     })
 
     kept_drying_given = tx.keeps_rule("a sash leaves with its estimate's drying time", drying_given)
     proved require kept_drying_given
 
     drying_kept = away.all_changes(before.away, (_, was, now) => match (was, now) {
-      _ if departure(was, now, today) is not none => true
+      _ if departure(was, now) is not none => true
       (some(earlier), some(later)) => keeps_drying(earlier.upper, later.upper, today)
         and keeps_drying(earlier.lower, later.lower, today)
       else => true
@@ -285,7 +294,7 @@ pub State is saved_state.Stored {
     proved require kept_past
 
     estimate_used_up = away.all_changes(before.away, (id, was, now) => {
-      departure(was, now, today) is none or not waiting.has(id)
+      departure(was, now) is none or not waiting.has(id)
     }) and waiting.all_changes(before.waiting, (id, _, now) => now is none or not away.has(id))
 
     kept_estimate_used_up =
@@ -293,25 +302,35 @@ pub State is saved_state.Stored {
     proved require kept_estimate_used_up
 
     events_spared = away.all_changes(before.away, (id, was, now) => {
-      absence = departure(was, now, today) else return true
+      absence = departure(was, now) else return true
       back = calendar.next_visit(after.workshop, absence.ready())
-      windows.get(id) is some(window) and after.first_clash(window, today, back) is none
+      windows.get(id) is some(window) and after.first_clash(window, absence.left, back) is none
     })
 
     kept_events = tx.keeps_rule("no window leaves if an event needs it meanwhile", events_spared)
     proved require kept_events
 
     left_when_open = away.all_changes(before.away, (_, was, now) => {
-      departure(was, now, today) is none or not calendar.is_closed(today)
+      absence = departure(was, now) else return true
+      not calendar.is_closed(absence.left)
     })
 
     kept_closed_days = tx.keeps_rule("no window leaves on a closed day", left_when_open)
     proved require kept_closed_days
 
     has_room = away.size() <= after.workshop.capacity
-      or away.all_changes(before.away, (_, was, now) => departure(was, now, today) is none)
+      or away.all_changes(before.away, (_, was, now) => departure(was, now) is none)
     kept_capacity = tx.keeps_rule("no window leaves for a workshop that's full", has_room)
     proved require kept_capacity
+
+    fits_history = away.all_changes(before.away, (id, was, now) => {
+      absence = departure(was, now) else return true
+      since = history.ended_after(after, absence.left, today)
+      since.all(stay => stay.window != id and stay.panel != absence.panel)
+        and history.most_away(after, since, absence.left, today) <= after.workshop.capacity
+    })
+
+    tx.guard_rule("a late collection fits in with the visits since", fits_history)
 
     history_is_fixed = visits.all_old_rows(before.visits, _ => false)
     kept_history = tx.keeps_rule("a recorded visit is never changed", history_is_fixed)

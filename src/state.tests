@@ -208,6 +208,44 @@ test "no window leaves on a closed day" {
   expect collecting_with_closure(each(0, 1), 1) == "no window leaves on a closed day"
 }
 
+// It's day 22. "b" is entered as having left on this day, with the panel "wide".
+fn collecting_late(left: Day, calendar: Calendar = Calendar {}) -> Text {
+  verdict(22, joiner_role, calendar, state => take_out(edit state, "b", begun_on(left)))
+}
+
+test "a late collection is judged from its own day, which is in the past week" {
+  expect collecting_late(each(20, 22)) == "ok"
+  expect collecting_late(each(14, 23)) == "a window leaves today or in the past week"
+  expect collecting_late(each(15, 19)) == "no window leaves if an event needs it meanwhile"
+
+  calendar = Calendar { house_closures: samples.closures([(20, 20), (22, 22)]) }
+  expect collecting_late(21, calendar) == "ok"
+  expect collecting_late(20, calendar) == "no window leaves on a closed day"
+}
+
+// It's day 24, and this window was away from day 20 to day 22.
+fn collecting_after_stay(
+  left: Day,
+  window: Name,
+  panel: Name,
+  capacity: workshop.Capacity,
+) -> Text {
+  verdict(24, state => {
+    state.workshop.capacity = capacity
+    state.visits.put((20, "1"), Visit { returned: [], collected: [Collection { window, panel }] })
+    state.visits.put((22, "1"), Visit { returned: [window], collected: [] })
+    take_out(edit state, "b", begun_on(left))
+  })
+}
+
+test "a late collection fits in with the visits since" {
+  expect collecting_after_stay(21, "c", "other", 3) == "ok"
+  (window, panel, capacity) = each(("b", "other", 3), ("c", "wide", 3), ("c", "other", 2))
+  expect collecting_after_stay(22, window, panel, capacity) == "ok"
+  expect collecting_after_stay(21, window, panel, capacity)
+    == "a late collection fits in with the visits since"
+}
+
 fn collecting_with_capacity(capacity: workshop.Capacity) -> Text {
   verdict(1, state => {
     state.workshop.capacity = capacity

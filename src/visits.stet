@@ -6,9 +6,10 @@ import time
 import server/http { Request, Response, SignedIn }
 import server/verbs { Verbs }
 import ./access { Joiner }
-import ./days { Day }
+import ./days { Day, max_days_late }
 import ./handover
 import ./house { Name }
+import ./refusals
 import ./repair { Collection, Visit }
 import ./state { database, State }
 import ./warnings { Threat }
@@ -63,19 +64,34 @@ fn list(_: SignedIn<Text>, request: Request, wanted: Page) -> VisitList {
   })
 }
 
-data SentVisit is Json { returned: List<Name> = [], collected: List<Collection> = [] }
+data SentVisit {
+  date: time.Date? = none,
+  returned: List<Name> = [],
+  collected: List<Collection> = [],
+}
+
+// A visit can't be undone, so a null isn't taken for today.
+SentVisit is Json { null_is_none = false }
 
 data Recorded is Json { visit: format.Flat<VisitReply>, threats: List<Threat> }
 
-fn save_visit(edit state: State, id: Text, visit: Visit, today: Day) -> Recorded {
-  claim if succeeds { state.visits.row((today, id)) == some(visit) }
+fn save_visit(edit state: State, id: Text, visit: Visit, day: Day, today: Day) -> Recorded {
+  claim if succeeds {
+    today - 7 <= day <= today and state.visits.row((day, id)) == some(visit)
+  }
+
+  // However late it's entered, it's that day on which a window has to be dry, or its work begins.
+  claim if succeeds { handover.only_dry_came_back(old state, state, day) }
+  claim if succeeds { handover.left_as_estimated(old state, state, day) }
 
   // The threats are those that the visit leaves behind.
   claim if succeeds { warnings.names_threats(result.threats, state, today) }
 
-  handover.carry_out(edit state, visit, today)
-  state.visits.insert((today, id), visit)
-  Recorded { visit: format.Flat(describe(today, visit)), threats: warnings.all(state, today) }
+  if day > today { fail refusals.in_the_future(day) }
+  if day < today - max_days_late { fail refusals.too_long_ago(today - max_days_late) }
+  handover.carry_out(edit state, visit, day, today)
+  state.visits.insert((day, id), visit)
+  Recorded { visit: format.Flat(describe(day, visit)), threats: warnings.all(state, today) }
 }
 
 // If any part of a visit is refused, none of it is saved.
@@ -86,6 +102,8 @@ fn record(joiner: Joiner, request: Request, sent: SentVisit) -> Response {
   )
   database.write(request, joiner.caller, (state, tx) => {
     visit = Visit { returned: sent.returned, collected: sent.collected }
-    http.json_of(201, save_visit(edit state, tx.new_id(), visit, days.of(tx.now)))
+    today = days.of(tx.now)
+    day = sent.date?.day_number() else today
+    http.json_of(201, save_visit(edit state, tx.new_id(), visit, day, today))
   })
 }

@@ -1,0 +1,144 @@
+// Visits that are entered after their day.
+import server/scenarios { Reply, day, kill, start, wait }
+import ./scenes {
+  close_house, collect, collect_on, collection, dated, enter_for_both_sashes, event, joiner,
+  manager, put_back, put_back_on, refusal, send_revision, set_up_matching_windows, with_server,
+}
+
+with scenarios
+
+// library-1 is waiting, with this estimate for each sash.
+fn with_estimate(work_days: Int, drying_days: Int, scene: fn()) {
+  with_server(() => {
+    set_up_matching_windows()
+    expect enter_for_both_sashes("library-1", work_days, drying_days).status() == 200
+    scene()
+  })
+}
+
+fn book_party(date: Str = "2027-03-17") {
+  expect manager().post("/events", event(date, date, `"views":["lawn"]`)).status() == 201
+}
+
+fn expect_recorded(reply: Reply, date: Str) {
+  expect reply.status() == 201 and reply.text_at("date") == date
+  expect reply.json_at("threats") == "[]"
+}
+
+// Returns when the window at this position left, when each sash's work ends, and when it's ready.
+fn dates(at: Int = 0) -> List<Text> {
+  repairs = manager().get("/repairs")
+  ["left_on", "upper.work_ends", "lower.work_ends", "ready_on"].map(
+    path => repairs.text_at("away.{at}.{path}")
+  )
+}
+
+fn expect_only_return_on(date: Str) {
+  plan = manager().get("/plan")
+  expect plan.int_at("visits.size") == 1 and plan.text_at("visits.0.date") == date
+  expect plan.text_at("visits.0.returns.0.window") == "library-1"
+}
+
+test "a collection that's entered the morning after still makes its Monday" {
+  with_estimate(7, 7, () => {
+    book_party()
+    wait(day)
+    expect refusal(collect("library-1", "a")) == "needed_for_event"
+    expect_recorded(collect_on("2027-03-01", "library-1", "a"), "2027-03-01")
+    kill()
+    start([])
+    expect dates() == ["2027-03-01", "2027-03-08", "2027-03-08", "2027-03-15"]
+    expect_only_return_on("2027-03-15")
+  })
+}
+
+test "a late return ends a threat, and hands its panel on" {
+  with_estimate(7, 7, () => {
+    book_party()
+    expect collect("library-1", "a").status() == 201
+    expect enter_for_both_sashes("study-1", 3, 4).status() == 200
+    wait(day * 15)
+    plan = manager().get("/plan")
+    expect plan.text_at("threats.0.late_windows.0.window") == "library-1"
+    expect plan.text_at("threats.0.late_windows.0.earliest_return") == "2027-03-22"
+
+    swap = `{"returned":["library-1"],"collected":[{"window":"study-1","panel":"a"}]}`
+    expect_recorded(joiner().post("/visits", dated("2027-03-15", swap)), "2027-03-15")
+    expect manager().get("/repairs").text_at("away.0.window") == "study-1"
+    expect dates() == ["2027-03-15", "2027-03-18", "2027-03-18", "2027-03-22"]
+  })
+}
+
+test "a late visit doesn't use up today" {
+  with_estimate(3, 4, () => {
+    wait(day * 7)
+    expect_recorded(collect_on("2027-03-01", "library-1", "a"), "2027-03-01")
+    expect dates() == ["2027-03-01", "2027-03-04", "2027-03-04", "2027-03-08"]
+    expect_only_return_on("2027-03-08")
+    expect_recorded(put_back("library-1"), "2027-03-08")
+  })
+}
+
+test "a visit's date is today or one of the seven days before" {
+  with_estimate(7, 7, () => {
+    wait(day * 8)
+    for window in ["library-1", "attic-1"] {
+      for date in ["2027-03-01", "0001-01-01"] {
+        expect refusal(collect_on(date, window, "a")) == "too_long_ago"
+      }
+
+      for date in ["2027-03-10", "9999-12-31"] {
+        expect refusal(collect_on(date, window, "a")) == "in_the_future"
+      }
+    }
+
+    for bad in [`"2027-02-30"`, `""`, `"2027-03-09T00:00:00Z"`, "20270309", "null"] {
+      sent = dated("?", collection("library-1", "a")).replace(`"?"`, bad)
+      refused = joiner().post("/visits", sent)
+      expect refused.status() == 400 and refused.text_at("field") == "date"
+    }
+
+    expect manager().get("/repairs").text_at("waiting.0.window") == "library-1"
+    expect manager().get("/visits").json_at("visits") == "[]"
+    expect_recorded(collect_on("2027-03-02", "library-1", "a"), "2027-03-02")
+    expect dates()[3] == "2027-03-16"
+  })
+}
+
+test "a revision after a late collection counts from today" {
+  with_estimate(7, 7, () => {
+    wait(day * 2)
+    expect collect_on("2027-03-01", "library-1", "a").status() == 201
+    expect send_revision("library-1", `"upper":{"work_days_left":10}`).status() == 200
+    expect dates() == ["2027-03-01", "2027-03-13", "2027-03-08", "2027-03-20"]
+  })
+}
+
+test "visits are listed by date, and on one date the last entered is first" {
+  with_estimate(7, 7, () => {
+    expect enter_for_both_sashes("study-1", 3, 4).status() == 200
+    wait(day * 2)
+    expect_recorded(collect("study-1", "b"), "2027-03-03")
+    expect_recorded(collect_on("2027-03-01", "library-1", "a"), "2027-03-01")
+    expect dates(0)[3] == "2027-03-15" and dates(1)[3] == "2027-03-10"
+    listed = manager().get("/visits")
+    expect [0, 1].map(at => listed.text_at("visits.{at}.date")) == ["2027-03-03", "2027-03-01"]
+
+    wait(day * 13)
+    expect put_back_on("2027-03-15", "study-1").status() == 201
+    expect put_back_on("2027-03-15", "library-1").status() == 201
+    later = manager().get("/visits")
+    expect [0, 1].map(at => later.text_at("visits.{at}.returned.0")) == ["library-1", "study-1"]
+  })
+}
+
+test "a closure that began since doesn't stop a late collection" {
+  with_estimate(7, 7, () => {
+    wait(day)
+    expect close_house("2027-03-02", "2027-03-05").status() == 201
+    expect refusal(collect_on("2027-03-03", "library-1", "a")) == "in_the_future"
+    expect refusal(collect_on("2027-03-02", "library-1", "a")) == "closed"
+    expect_recorded(collect_on("2027-03-01", "library-1", "a"), "2027-03-01")
+    expect dates()[3] == "2027-03-15"
+  })
+}
