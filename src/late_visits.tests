@@ -1,8 +1,10 @@
 // Visits that are entered after their day.
+import tasks
 import server/scenarios { Reply, day, kill, start, wait }
 import ./scenes {
-  close_house, collect, collect_on, collection, dated, enter_for_both_sashes, event, joiner,
-  manager, put_back, put_back_on, refusal, send_revision, set_up_matching_windows, with_server,
+  close_house, close_workshop, offer_visit, reopen, withdraw_visit, collect, collect_on, collection,
+  dated, enter_for_both_sashes, event, joiner, manager, put_back, put_back_on, refusal,
+  send_revision, set_up_matching_windows, with_server,
 }
 
 with scenarios
@@ -140,5 +142,139 @@ test "a closure that began since doesn't stop a late collection" {
     expect refusal(collect_on("2027-03-02", "library-1", "a")) == "closed"
     expect_recorded(collect_on("2027-03-01", "library-1", "a"), "2027-03-01")
     expect dates()[3] == "2027-03-15"
+  })
+}
+
+test "a window isn't returned on a date when it was still wet" {
+  with_estimate(3, 4, () => {
+    expect collect("library-1", "a").status() == 201
+    wait(day * 9)
+    expect refusal(put_back_on("2027-03-07", "library-1")) == "not_dry"
+
+    // It can't have gone back on the 8th if it was still being worked on today.
+    expect send_revision("library-1", `"upper":{"work_days_left":0}`).status() == 200
+    expect refusal(put_back_on("2027-03-08", "library-1")) == "not_dry"
+  })
+}
+
+// library-1 was away with panel a from March 2 to March 4, and it's now the 6th. All three windows
+// are waiting.
+fn after_a_repair(scene: fn()) {
+  with_estimate(1, 1, () => {
+    wait(day)
+    expect collect("library-1", "a").status() == 201
+    wait(day * 2)
+    expect put_back("library-1").status() == 201
+    wait(day * 2)
+    for window in ["library-1", "study-1", "saloon-1"] {
+      expect enter_for_both_sashes(window, 0, 0).status() == 200
+    }
+
+    scene()
+  })
+}
+
+test "a late collection can't overlap an absence that has ended since" {
+  (window, panel, code, message) = each(
+    ("study-1", "a", "panel_in_use", "The panel a was in library-1 until 2027-03-04."),
+    ("library-1", "b", "window_away", "library-1 was away until 2027-03-04."),
+  )
+
+  after_a_repair(() => {
+    for date in ["2027-03-01", "2027-03-02", "2027-03-03"] {
+      refused = collect_on(date, window, panel)
+      expect refusal(refused) == code and refused.text_at("message") == message
+    }
+
+    expect manager().get("/visits").int_at("visits.size") == 2
+    expect_recorded(collect_on("2027-03-04", window, panel), "2027-03-04")
+  })
+}
+
+test "a late collection needs room in the workshop on every night since" {
+  after_a_repair(() => {
+    workshop = `{"capacity":1,"visit_days":["monday"],"batch_wait_days":0}`
+    expect joiner().put("/workshop", workshop).status() == 200
+    expect refusal(collect_on(each("2027-03-01", "2027-03-03"), "study-1", "b")) == "workshop_full"
+    expect_recorded(collect_on("2027-03-04", "study-1", "b"), "2027-03-04")
+  })
+}
+
+test "the windows of a late batch all count toward the nights since" {
+  after_a_repair(() => {
+    workshop = `{"capacity":2,"visit_days":["monday"],"batch_wait_days":0}`
+    expect joiner().put("/workshop", workshop).status() == 200
+    expect joiner().put("/panels/c", scenes.small_panel).status() == 200
+    batch = `{"collected":[{"window":"study-1","panel":"b"},{"window":"saloon-1","panel":"c"}]}`
+    expect refusal(joiner().post("/visits", dated("2027-03-03", batch))) == "workshop_full"
+    expect manager().get("/repairs").json_at("away") == "[]"
+    expect_recorded(joiner().post("/visits", dated("2027-03-04", batch)), "2027-03-04")
+  })
+}
+
+test "a late collection is refused for an event that's over by now" {
+  with_estimate(7, 7, () => {
+    book_party("2027-03-02")
+    wait(day * 4)
+    expect refusal(collect_on(each("2027-03-01", "2027-03-02"), "library-1", "a"))
+      == "needed_for_event"
+    expect_recorded(collect_on("2027-03-03", "library-1", "a"), "2027-03-03")
+  })
+}
+
+test "a late collection whose return is overdue names the threat, until that's entered too" {
+  with_estimate(1, 1, () => {
+    book_party("2027-03-06")
+    expect offer_visit("2027-03-03").status() == 200
+    wait(day * 3)
+
+    // Neither change makes it forget that the joiner could come on the 3rd.
+    expect offer_visit("2027-03-20").status() == 200
+    expect withdraw_visit("2027-03-20").status() == 200
+    late = collect_on("2027-03-01", "library-1", "a")
+    expect late.text_at("threats.0.late_windows.0.earliest_return") == "2027-03-08"
+    expect_recorded(put_back_on("2027-03-03", "library-1"), "2027-03-03")
+  })
+}
+
+test "days that were closed stay closed, once their closure is over or removed" {
+  (is_workshop, work_ends, ready_on) =
+    each((true, "2027-03-10", "2027-03-17"), (false, "2027-03-08", "2027-03-15"))
+
+  last_day = each("2027-03-03", "2027-03-20")
+  with_estimate(7, 7, () => {
+    closed = close(is_workshop, "2027-03-02", last_day)
+    wait(day * 3)
+    expect reopen(closed).status() == if last_day == "2027-03-03" { 404 } else { 200 }
+    wait(day * 4)
+    expect reopen(close(is_workshop, "2027-03-08", "2027-03-08")).status() == 200
+    expect manager().get("/calendar").json_at("closures") == "[]"
+    kill()
+    start([])
+
+    for date in ["2027-03-02", "2027-03-03"] {
+      expect refusal(collect_on(date, "library-1", "a")) == "closed"
+    }
+
+    expect_recorded(collect_on("2027-03-01", "library-1", "a"), "2027-03-01")
+    expect dates() == ["2027-03-01", work_ends, work_ends, ready_on]
+  })
+}
+
+fn close(is_workshop: Bool, first_day: Str, last_day: Str) -> Reply {
+  if is_workshop { close_workshop(first_day, last_day) } else { close_house(first_day, last_day) }
+}
+
+test "when a late collection races the return of its panel, it's refused whichever is first" {
+  with_estimate(1, 1, () => {
+    expect collect("library-1", "a").status() == 201
+    expect enter_for_both_sashes("study-1", 1, 1).status() == 200
+    wait(day * 4)
+    replies = simulate(only: [], () => tasks.map_index(2, i => match i {
+      0 => put_back_on("2027-03-04", "library-1")
+      else => collect_on("2027-03-03", "study-1", "a")
+    }))
+
+    expect replies[0].status() == 201 and refusal(replies[1]) == "panel_in_use"
   })
 }
