@@ -83,7 +83,7 @@ const examples: List<Write> = [
   :revise(:library, 5),
   :close_workshop(0, 1),
   :reopen_workshop,
-  :bring_back(:study),
+  :bring_back(:study, none),
   :remove_panel(:study),
   :enter(:study, 1),
   :withdraw(:study),

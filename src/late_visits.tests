@@ -6,6 +6,7 @@ import ./scenes {
   dated, enter_for_both_sashes, event, joiner, manager, put_back, put_back_on, refusal,
   send_revision, set_up_matching_windows, with_server,
 }
+import ./writes { in_days }
 
 with scenarios
 
@@ -276,5 +277,38 @@ test "when a late collection races the return of its panel, it's refused whichev
     }))
 
     expect replies[0].status() == 201 and refusal(replies[1]) == "panel_in_use"
+  })
+}
+
+type Few = Int where 0 <= it <= 4
+type Change = close(days_ahead: Few, more_days: Few) | reopen(Few) | next_day
+
+test "a late collection gets the dates of one that was entered on the day" (
+  work_days: writes.Days,
+  drying_days: Few,
+  changes: [Change; 14],
+) {
+  set_time_limit(120s)
+  with_estimate(work_days, drying_days, () => {
+    expect enter_for_both_sashes("study-1", work_days, drying_days).status() == 200
+    expect collect("library-1", "a").status() == 201
+    var closures = List<Reply>(), days_late = 0
+    for change in changes {
+      match change {
+        // March 1 stays open, or the late collection would be refused.
+        :close(days_ahead, more_days) => {
+          first = days_ahead + Int(days_late == 0)
+          closures.push(close_workshop(in_days(first), in_days(first + more_days)))
+        }
+        :reopen(which) => if closures.get(which) is some(closed) { _ = reopen(closed) }
+        :next_day => if days_late < 7 {
+          wait(day)
+          days_late += 1
+        }
+      }
+    }
+
+    expect_recorded(collect_on("2027-03-01", "study-1", "b"), "2027-03-01")
+    expect dates(1) == dates(0)
   })
 }

@@ -22,6 +22,9 @@ pub data Closure { id: Text, is_workshop: Bool, first: Int, last: Int }
 pub data Sash { since: Int, work_days: Int, drying_days: Int }
 pub data Away { panel: Text, left: Int, sashes: [Sash; 2] }
 
+// A night that a window spent in the workshop, before a return that has been recorded.
+pub data Night { after_day: Int, window: Text, panel: Text }
+
 pub data LateWindow {
   window: Text,
   ready_on: time.Date,
@@ -46,6 +49,7 @@ pub data Model {
   events: List<Event> = [],
   waiting: Map<Text, Estimate> = Map(),
   away: Map<Text, Away> = Map(),
+  nights: List<Night> = [],
 }
 
 pub fn Model.fits(self, panel: Str, window: Str) -> Bool {
@@ -53,19 +57,25 @@ pub fn Model.fits(self, panel: Str, window: Str) -> Bool {
   least <= @windows[window].width <= greatest
 }
 
+fn Event.shows(self, opening: Opening) -> Bool {
+  if @room is some(room) { room == opening.room } else { opening.faces_lawn }
+}
+
 pub fn Model.needs(self, event: Event, window: Str) -> Bool {
-  opening = @windows[window]
-  event.last >= @today
-    and if event.room is some(room) { room == opening.room } else { opening.faces_lawn }
+  event.last >= @today and event.shows(@windows[window])
 }
 
 pub fn Model.is_closed(self, day: Int) -> Bool {
   @closures.any(each => each.first <= day <= each.last)
 }
 
-fn Model.can_visit(self, day: Int) -> Bool {
+fn Model.is_visiting_day(self, day: Int) -> Bool {
   is_offered = @weekdays.has(time.Date.from_day_number(day).weekday()) or @extra_visits.has(day)
-  day >= @today and @last_visit != day and is_offered and not @is_closed(day)
+  is_offered and not @is_closed(day)
+}
+
+fn Model.can_visit(self, day: Int) -> Bool {
+  day >= @today and @last_visit != day and @is_visiting_day(day)
 }
 
 // Lives through the days before this one. Each goes to the sash's work, or else to its drying.
@@ -135,9 +145,8 @@ pub fn Model.make(edit self, visit: Visit) {
   (@today, @last_visit) = (day, some(day))
 
   for each in visit.returns {
-    expect @away.swap_remove(each.window) is some(away)
-      and away.panel == each.panel
-      and @is_dry_on(away, day)
+    expect @away[each.window].panel == each.panel
+    expect @put_back(each.window, day) is none
   }
 
   // A planned visit leaves no dry window behind.
@@ -153,11 +162,63 @@ fn Model.collect(edit self, collection: Collection) {
   expect @events.all(event => not @needs(event, window) or back_on.day_number() < event.first)
 
   Estimate { upper, lower } = @waiting.swap_remove(window) else panic("it's waiting")
-  away = Away { panel, left: @today, sashes: [@begin(upper), @begin(lower)] }
+  away = Away { panel, left: @today, sashes: [upper.begun(@today), lower.begun(@today)] }
   expect @is_dry_on(away, ready_on.day_number()) and not @is_dry_on(away, ready_on.day_number() - 1)
   @away[window] = away
 }
 
-fn Model.begin(self, estimate: SashEstimate) -> Sash {
-  Sash { since: @today, work_days: estimate.work_days, drying_days: estimate.drying_days }
+fn SashEstimate.begun(self, day: Int) -> Sash {
+  Sash { since: day, work_days: @work_days, drying_days: @drying_days }
+}
+
+// Enters a visit that returns the window if it's away, and otherwise collects it with this panel.
+// Returns the code that it's refused with, if it is.
+pub fn Model.enter_visit(edit self, day: Int, window: Text, panel: Text) -> Text? {
+  if day > @today { return "in_the_future" }
+  if day < @today - 7 { return "too_long_ago" }
+  refused = if @away.has(window) { @put_back(window, day) } else { @take_out(window, panel, day) }
+  if refused is none and day == @today { @last_visit = day }
+  refused
+}
+
+fn Model.put_back(edit self, window: Text, day: Int) -> Text? {
+  if not @is_dry_on(@away[window], day) { return "not_dry" }
+  away = @away.swap_remove(window) else panic("it's away")
+  for after_day in away.left..day { @nights.push(Night { after_day, window, panel: away.panel }) }
+  none
+}
+
+// Returns who was in the workshop on each night from this day's to tonight.
+fn Model.nights_from(self, day: Int) -> List<Night> {
+  var nights = @nights.filter(night => night.after_day >= day)
+  for window, away in @away {
+    for after_day in max(away.left, day)..=@today {
+      nights.push(Night { after_day, window, panel: away.panel })
+    }
+  }
+
+  nights
+}
+
+fn Model.take_out(edit self, window: Text, panel: Text, day: Int) -> Text? {
+  nights = @nights_from(day)
+  if @is_closed(day) { return "closed" }
+  if nights.any(night => night.window == window) { return "window_away" }
+  Estimate { upper, lower } = @waiting.get(window) else return "no_estimate"
+  if not @fits(panel, window) { return "misfit" }
+  if nights.any(night => night.panel == panel) { return "panel_in_use" }
+  if nights.any(one => nights.count(other => other.after_day == one.after_day) >= @capacity) {
+    return "workshop_full"
+  }
+
+  away = Away { panel, left: day, sashes: [upper.begun(day), lower.begun(day)] }
+  var back = day
+  while not (@is_dry_on(away, back) and @is_visiting_day(back)) { back += 1 }
+  if @events.any(each => each.shows(@windows[window]) and each.last >= day and each.first <= back) {
+    return "needed_for_event"
+  }
+
+  _ = @waiting.swap_remove(window)
+  @away[window] = away
+  none
 }

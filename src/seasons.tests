@@ -4,11 +4,12 @@ import json { Json }
 import time
 import server/scenarios { Reply, day, kill, start, wait }
 import ./model {
-  Closure, Days, Estimate, Event, LateWindow, Model, Opening, Return, Room, Sash, Visit, Width,
+  Closure, Days, Estimate, Event, LateWindow, Model, Opening, Return, Room, Sash, SashEstimate,
+  Visit, Width,
 }
 import ./scenes {
-  close_house, close_workshop, offer_visit, refusal, withdraw_visit, event, joiner, manager,
-  send_revision, with_server,
+  close_house, close_workshop, collect_on, put_back_on, offer_visit, refusal, withdraw_visit, event,
+  joiner, manager, send_revision, with_server,
 }
 import ./workshop { Weekday }
 
@@ -298,5 +299,49 @@ test "every planned visit is accepted, and every late window is named, whatever 
     }
 
     while follow_plan(edit model) {}
+  })
+}
+
+type Short = Int where 0 <= it <= 2
+type DaysAgo = Int where -1 <= it <= 8
+
+// The repairs are short, so that whole absences fall within the week that a visit can go back.
+data Entry { is_next_day: Bool, days_ago: DaysAgo, window: Which, panel: Few, work_days: Short }
+
+fn Entry.send(self, edit model: Model) {
+  if @is_next_day { Surprise.days_pass(1).happen(edit model) }
+  (window, panel, dated) = (window_name(@window), "panel-{@panel - 1}", model.today - @days_ago)
+  reply = if model.away.has(window) {
+    put_back_on(date(dated), window)
+  } else {
+    upper = SashEstimate { work_days: @work_days, drying_days: 0 }
+    lower = SashEstimate { work_days: 0, drying_days: 1 }
+    enter(edit model, window, Estimate { upper, lower })
+    collect_on(date(dated), window, panel)
+  }
+
+  match model.enter_visit(dated, window, panel) {
+    some(code) => expect refusal(reply) == code
+    none => expect reply.status() == 201 and threats_in(reply.body) == model.threats()
+  }
+}
+
+test "visits that are entered late, in any order, are accepted just when the model has them fit" (
+  house: House,
+  weeks: [(CalendarChange, Surprise, CalendarChange, [Entry; 16]); 4],
+) {
+  set_time_limit(120s)
+  with_server(() => {
+    var model = set_up(house)
+    for (first, second, third, entries) in weeks {
+      first.happen(edit model)
+      second.happen(edit model)
+      for at, entry in entries {
+        if at == 8 { third.happen(edit model) }
+        entry.send(edit model)
+      }
+
+      _ = checked_plan(model)
+    }
   })
 }

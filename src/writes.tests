@@ -2,7 +2,9 @@
 import json
 import time
 import server/scenarios { Reply, TestClient, day, fill_in_path }
-import ./scenes { closure, collection, estimate, event, joiner, large_panel, manager, small_panel }
+import ./scenes {
+  closure, collection, dated, estimate, event, joiner, large_panel, manager, small_panel,
+}
 import ./workshop { Weekday, Workshop }
 
 pub type Room = ballroom | library | study
@@ -27,8 +29,8 @@ pub type Write =
   | enter(Window, work_days: Days)
   | withdraw(Window)
   | revise(Window, work_days_left: Days)
-  | take_out(Window)
-  | bring_back(Window)
+  | take_out(Window, days_ago: Days?)
+  | bring_back(Window, days_ago: Days?)
   | close_workshop(days_ahead: Days, more_days: Days)
   | reopen_workshop
   | close_house(days_ahead: Days, more_days: Days)
@@ -71,6 +73,11 @@ fn by_joiner(route: Str, name: Str = "", body: Str = "") -> Request {
   Request { client: joiner(), route, name, body }
 }
 
+fn visit(days_ago: Days?, body: Text) -> Request {
+  count = days_ago else return by_joiner("POST /visits", body: body)
+  by_joiner("POST /visits", body: dated(in_days(-count), body))
+}
+
 pub fn Write.request(self) -> Request {
   match self {
     :save_house => by_manager(
@@ -107,8 +114,8 @@ pub fn Write.request(self) -> Request {
         .object("lower", json.object().put("work_days_left", left))
       by_joiner("POST /repairs/:window/revisions", window.id, sent.finish())
     }
-    :take_out(window) => by_joiner("POST /visits", body: collection(window.id, window.panel))
-    :bring_back(window) => by_joiner("POST /visits", body: "\{\"returned\":[\"{window.id}\"]}")
+    :take_out(window, days_ago) => visit(days_ago, collection(window.id, window.panel))
+    :bring_back(window, days_ago) => visit(days_ago, "\{\"returned\":[\"{window.id}\"]}")
     :close_workshop(days_ahead, more_days) => by_joiner(
       "POST /workshop/closures",
       body: closure(in_days(days_ahead), in_days(days_ahead + more_days)),
