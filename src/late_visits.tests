@@ -281,31 +281,29 @@ test "when a late collection races the return of its panel, it's refused whichev
 }
 
 type Few = Int where 0 <= it <= 4
-type Change = close(days_ahead: Few, more_days: Few) | reopen(Few) | next_day
+type DaysLate = Int where 1 <= it <= 7
+
+// Each day, the joiner adds a closure and may remove one.
+data Changes { days_ahead: Few, more_days: Few, removed: writes.Days }
 
 test "a late collection gets the dates of one that was entered on the day" (
   work_days: writes.Days,
   drying_days: Few,
-  changes: [Change; 14],
+  days_late: DaysLate,
+  week: [Changes; 8],
 ) {
   set_time_limit(120s)
   with_estimate(work_days, drying_days, () => {
     expect enter_for_both_sashes("study-1", work_days, drying_days).status() == 200
     expect collect("library-1", "a").status() == 201
-    var closures = List<Reply>(), days_late = 0
-    for change in changes {
-      match change {
-        // March 1 stays open, or the late collection would be refused.
-        :close(days_ahead, more_days) => {
-          first = days_ahead + Int(days_late == 0)
-          closures.push(close_workshop(in_days(first), in_days(first + more_days)))
-        }
-        :reopen(which) => if closures.get(which) is some(closed) { _ = reopen(closed) }
-        :next_day => if days_late < 7 {
-          wait(day)
-          days_late += 1
-        }
-      }
+    var closures = List<Reply>()
+    for at, changes in week[..days_late + 1] {
+      if at > 0 { wait(day) }
+
+      // March 1 stays open, or the late collection would be refused.
+      first = changes.days_ahead + Int(at == 0)
+      closures.push(close_workshop(in_days(first), in_days(first + changes.more_days)))
+      if closures.get(changes.removed) is some(closed) { _ = reopen(closed) }
     }
 
     expect_recorded(collect_on("2027-03-01", "study-1", "b"), "2027-03-01")
