@@ -117,6 +117,30 @@ def check_plan():
         assert not any(each["first_day"] <= visit["date"] <= each["last_day"] for each in closures)
 
 
+def enter_week_late():
+    """Half of the panels change windows every day, and then the rest go out as of a week ago."""
+    daily, once = WINDOWS[-25:], WINDOWS[-50:-25]
+
+    def visit(days_ahead, returned, collected, panels, status=201):
+        batch = [{"window": window, "panel": panel} for window, panel in zip(collected, panels)]
+        sent = {"date": date(days_ahead), "returned": returned, "collected": batch}
+        return call("joiner", "POST", "/visits", sent, status)
+
+    def enter(windows, work_days, drying_days):
+        for window in windows:
+            call("joiner", "PUT", f"/repairs/{window}", estimate(work_days, drying_days))
+
+    for days_ahead in range(-7, 0):
+        enter(daily, 1, 0)
+        visit(days_ahead, [], daily, PANELS[:25])
+        visit(days_ahead + 1, daily, [], [])
+    enter(once, 3, 4)
+    assert visit(-7, [], once, PANELS[25:49] + PANELS[:1], 409)["error"] == "panel_in_use"
+    assert visit(-7, [], once, PANELS[25:])["date"] == date(-7)
+    visit(0, once, [], [])
+    enter(daily + once, 365, 120)
+
+
 def check():
     fill()
     assert call("manager", "GET", "/plan")["visits"]
@@ -140,6 +164,7 @@ def check():
 
     # Every window of the batch has to be checked against every event, though none needs it.
     harmless = [call("manager", "POST", "/events", event(400) | {"views": []}, 201) for _ in range(1000)]
+    with_full_calendar(SCATTERED, enter_week_late)
     batch = [{"window": window, "panel": panel} for window, panel in zip(WINDOWS, PANELS[:49])]
     with_full_calendar(SCATTERED, lambda: call("joiner", "POST", "/visits", {"collected": batch}, 201))
     for booked in harmless:
