@@ -17,8 +17,21 @@ pub fn Closures.coming(self, today: Day) -> List<Closure> {
 // Returns a closure for each past day that was closed, as far back as a visit can be dated. They're
 // cut to one day each, so that there are only a few, and none of them reaches today.
 pub fn Closures.past_week(self, today: Day) -> List<Closure> {
+  claim every closure in result {
+    closure.span.first == closure.span.last and @cover(closure.span.first)
+  }
+
+  claim every closure in result { closure.span.last < today }
+  claim every day in today - max_days_late..today {
+    @leave_open(day) or any closure in result { closure.span.first == day }
+  }
+
   var past = List<Closure>()
   for day in today - max_days_late..today {
+    invariant every done in today - max_days_late..day {
+      @leave_open(done) or any closure in past { closure.span.first == done }
+    }
+
     closure = @all.first_where(each => each.span.overlaps(day, day)) else continue
     past.push(Closure { ..closure, span: Span { first: day, last: day } })
   }

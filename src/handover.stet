@@ -17,6 +17,13 @@ pub fn carry_out(edit state: State, visit: Visit, day: Day, today: Day) {
   claim if succeeds { left_clear_of_events(old state, state, day) }
   claim if succeeds { left_with_room(old state, state) }
 
+  // No window goes out before a return that's already recorded, or it would be away twice over.
+  claim every back: Day, id: Text {
+    if succeeds and day < back <= today and state.visits.row((back, id)) is some(later) {
+      every item in visit.collected { not later.returned.has(item.window) }
+    }
+  }
+
   // On a closed day, no window goes out.
   claim every id: Name {
     if succeeds and state.calendar.is_closed(day) {
@@ -46,7 +53,19 @@ pub fn carry_out(edit state: State, visit: Visit, day: Day, today: Day) {
   for window in visit.returned { put_back(edit state, window, day) }
 
   since = history.ended_after(state, day, today)
-  for item in visit.collected {
+  prove every back: Day, id: Text {
+    if day < back <= today and state.visits.row((back, id)) is some(later) {
+      every window in later.returned {
+        any stay in since { stay.window == window }
+      }
+    }
+  }
+
+  for done, item in visit.collected {
+    invariant every at in 0..done {
+      every stay in since { stay.window != visit.collected[at].window }
+    }
+
     // So the estimate that a window leaves with is the one that it had before the visit.
     invariant every id: Name {
       state.waiting.row(id) is none or state.waiting.row(id) == (old state).waiting.row(id)

@@ -6,18 +6,46 @@ import ./state { State }
 // An absence that's over. Its panel and its place in the workshop were free again on `back`.
 pub data Stay { window: Name, panel: Name, left: Day, back: Day }
 
+// Each window that a visit returned on this day has one of these stays.
+spec fn has_returns_of(stays: [Stay], state: State, back: Day) -> Bool {
+  every id: Text {
+    if state.visits.row((back, id)) is some(visit) {
+      every window in visit.returned {
+        any stay in stays { stay.window == window }
+      }
+    }
+  }
+}
+
 // Returns the absences that have ended since this day, with the latest first.
 pub fn ended_after(state: State, day: Day, today: Day) -> List<Stay> {
+  claim every stay in result { day < stay.back <= today }
+  claim every back in day + 1..today + 1 { has_returns_of(result, state, back) }
+
   var stays = List<Stay>()
-  for ((back, _), visit) in state.visits.all().after(day).through(today).reversed().to_list() {
-    for window in visit.returned { stays.push(stay_ending(state, window, back)) }
+  for back in reverse day + 1..today + 1 {
+    invariant every done in back..today + 1 { has_returns_of(stays, state, done) }
+
+    stays.append(returned_on(state, back).map(window => stay_ending(state, window, back)))
   }
 
   stays
 }
 
+fn returned_on(state: State, day: Day) -> List<Name> {
+  claim every id: Text {
+    if state.visits.row((day, id)) is some(visit) {
+      every window in visit.returned { result.has(window) }
+    }
+  }
+
+  state.visits.all().under(day).values().flat_map(visit => visit.returned)
+}
+
 // A window is away at least overnight, so a collection on `back` itself began another absence.
 fn stay_ending(state: State, window: Name, back: Day) -> Stay {
+  claim result.window == window and result.back == back
+
   earlier = state.visits.all_by(it => it.collected).under(window).before((window, back))
   row = earlier.reversed().first() else panic("a window is collected before it's returned")
   panel = row.read(visit => visit.collected.first_where(item => item.window == window)?.panel)
@@ -28,6 +56,8 @@ fn stay_ending(state: State, window: Name, back: Day) -> Stay {
 // Returns the most windows that were in the workshop on any night from this day's to last night.
 // `stays` are the absences that have ended since then.
 pub fn most_away(state: State, stays: [Stay], day: Day, today: Day) -> Int {
+  claim if day >= today { result == 0 }
+
   var most = 0
   for night in day..today {
     still_away = state.away.all().values().count(absence => absence.left <= night)

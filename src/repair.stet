@@ -1,4 +1,6 @@
 // A window's repair. It has one record for both sashes, so they can't be in different places.
+part proofs/repair
+
 import json { Json }
 import ./closures { Closures }
 import ./days { Day }

@@ -191,6 +191,12 @@ fn keeps_work(was: Progress, before: Closures, now: Progress, after: Closures, t
 
 // The calendars agree about each past day that a visit can be dated.
 fn keeps_past_week(before: Calendar, after: Calendar, today: Day) -> Bool {
+  claim result == every day in today - max_days_late..today {
+    after.workshop_closures.leave_open(day) == before.workshop_closures.leave_open(day)
+      and after.house_closures.leave_open(day) == before.house_closures.leave_open(day)
+      and after.extra_visits.has(day) == before.extra_visits.has(day)
+  }
+
   for day in today - max_days_late..today {
     is_same = after.workshop_closures.cover(day) == before.workshop_closures.cover(day)
       and after.house_closures.cover(day) == before.house_closures.cover(day)

@@ -19,3 +19,11 @@ proof fn none_are_open(closed: Closures, first: Day, end: Day) {
 
   if end > first { none_are_open(closed, first, end - 1) }
 }
+
+pub proof fn same_days_count_alike(one: Closures, other: Closures, first: Int, end: Int) {
+  require every day in first..end { one.leave_open(day) == other.leave_open(day) }
+  claim one.open_days(first, end) == other.open_days(first, end)
+  decreases max(end - first, 0)
+
+  if end > first { same_days_count_alike(one, other, first, end - 1) }
+}
