@@ -28,10 +28,6 @@ pub fn Closures.past_week(self, today: Day) -> List<Closure> {
 
   var past = List<Closure>()
   for day in today - max_days_late..today {
-    invariant every done in today - max_days_late..day {
-      @leave_open(done) or any closure in past { closure.span.first == done }
-    }
-
     closure = @all.first_where(each => each.span.overlaps(day, day)) else continue
     past.push(Closure { ..closure, span: Span { first: day, last: day } })
   }

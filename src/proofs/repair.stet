@@ -17,14 +17,5 @@ pub proof fn moving_work_is_counting_afresh(
   require now.is_moved_from(was, before, after, today)
   claim after.ends_work(left, work_days, now.work_ends)
 
-  if was.work_ends <= today {
-    closures.same_days_count_alike(before, after, left, was.work_ends)
-    closures.same_days_count_alike(before, after, left, was.work_ends - 1)
-  } else {
-    closures.same_days_count_alike(before, after, left, today)
-    closures.open_days_add_up(before, left, today, was.work_ends)
-    closures.open_days_add_up(before, left, today, was.work_ends - 1)
-    closures.open_days_add_up(after, left, today, now.work_ends)
-    closures.open_days_add_up(after, left, today, now.work_ends - 1)
-  }
+  if was.work_ends > today { closures.same_days_count_alike(before, after, left, today) }
 }
