@@ -34,6 +34,16 @@ The joiner enters a week's holiday, and offers an extra visit after it, like thi
 
 The first reply has library-1 ready a week later than it was, and the second has it back on the extra visit.
 
+A visit that's entered the morning after gives its `date`. Here the joiner took a second window yesterday:
+
+    call mary PUT /windows/library-2 '{"room": "library", "views": [], "width_mm": 900, "height_mm": 1500}'
+    call joe PUT /panels/spare '{"width_mm": {"min": 800, "max": 1000}, "height_mm": {"min": 1400, "max": 1700}}'
+    call joe PUT /repairs/library-2 '{"upper": {"work_days": 3, "drying_days": 4}, "lower": {"work_days": 3, "drying_days": 4}}'
+    call joe POST /visits '{"date": "'$(in_days -1)'", "collected": [{"window": "library-2", "panel": "spare"}]}'
+    call joe GET /repairs
+
+library-2's `left_on` is yesterday, and it's ready in six days.
+
 ## Routes
 
 Both roles can read everything. `GET` works on `/house`, `/windows`, `/windows/:id`, `/events`, `/events/:id`, `/panels` and `/workshop`, and on these:
@@ -43,7 +53,7 @@ Both roles can read everything. `GET` works on `/house`, `/windows`, `/windows/:
 | `GET /plan` | The coming `visits`, the `threats` to events, and windows that are `unplanned`, for `no_fitting_panel` or `no_free_dates` |
 | `GET /repairs` | The windows that are `away`, and the queue of those `waiting` |
 | `GET /calendar` | The `closures` that aren't over, by `first_day`, and the `extra_visits` from today on |
-| `GET /visits` | Past visits, newest first, 100 at a time. Pass a reply's `next` as `?from=` |
+| `GET /visits` | Past visits, newest first by date, and then the last entered first, 100 at a time. Pass a reply's `next` as `?from=` |
 
 | Write | Who | Notes |
 |-|-|-|
@@ -57,12 +67,14 @@ Both roles can read everything. `GET` works on `/house`, `/windows`, `/windows/:
 | `PUT`, `DELETE /workshop/extra-visits/:date` | joiner | A day on which the joiner can come, besides the usual ones. A closed day gets `closed`. The reply has all the `threats` |
 | `PUT`, `DELETE /repairs/:window` | joiner | The estimate for both sashes, until they're collected |
 | `POST /repairs/:window/revisions` | joiner | After that, a new `work_days_left` or `drying_days` for `upper`, `lower` or both, and a `reason`. If a sash's drying time is 0, a `work_days_left` above 0 needs `drying_days` too, which may be 0, or it gets `drying_needed`. The reply has all the `threats` |
-| `POST /visits` | joiner | The windows `returned` today, by name, and those `collected`. Collecting on a closed day gets `closed`. The reply has all the `threats` |
+| `POST /visits` | joiner | The windows `returned`, by name, and those `collected`. Its `date` is today unless it's given, and may be up to seven days ago. Any other gets `in_the_future` or `too_long_ago`. Collecting on a closed day gets `closed`. The reply has all the `threats`, as they stand today |
 
 A visiting day is a usual or extra day on which neither the workshop nor the house is closed. Work is counted in days when the workshop is open. Drying is counted in dates, from the day that the work is expected to end, so there are three things for the joiner to do:
 - If the work overruns, report it in a revision. Otherwise the extra days count as drying, and the sash can go back wet.
 - If days were lost before today, as to illness, report those in a revision too. A closure can't begin in the past.
 - If the hours matter, add a day to `drying_days`. Paint that goes on at five on Monday counts as a day dry on Tuesday morning.
+
+Enter late visits oldest first. A late collection is refused if, at any time since its date, the recorded visits have the window away, its panel in use or the workshop full.
 
 Dry windows don't wait to share a trip if an event would stop a window from going on that trip, when it could have gone on their return. The plan looks no further ahead than that, so another plan may be shorter, or may find dates for a window that this one leaves unplanned.
 
@@ -72,10 +84,12 @@ Names are 1 to 40 lower-case letters, digits or hyphens. A refusal is a 409 such
 
 Proved of every route, and checked again at each save:
 - Every window that's away has a panel that fits it and that's in no other window.
-- A sash leaves with all the drying time of its estimate. From then on that time never goes down, and the end of its work is never moved into the past.
+- A window leaves today or on one of the seven days before.
+- A sash leaves with all the drying time of its estimate, and its work ends no earlier than the day that it left. From then on that time never goes down, and the end of its work is never moved into the past.
 - A window stays away, and so keeps a panel, until both its sashes are dry.
-- No window leaves if a stored event needs it between that day and the first visiting day on which it's due to be dry, if that would overfill the workshop, or if the day is closed.
+- No window leaves if a stored event needs it between the day that it leaves and the first visiting day on which it's due to be dry, if that would overfill the workshop now, or if that day is closed.
 - When the workshop's closures change, each sash that's away keeps as many open days of work as it had left.
+- No write changes which of the past seven days were closed, or had an extra visit.
 - A window is never both away and waiting, and a recorded visit is never changed or removed.
 
 Both sashes leave and return together because they share one record. "Dry" goes by dates, counted from the day that the joiner expects the work to end.
@@ -83,8 +97,10 @@ Both sashes leave and return together because they share one record. "Dry" goes 
 Proved of a revision: its work ends the day after the last of that many open days, or today if there are none. A sash with no drying time is only given more work if the revision says how long it must dry.
 
 Proved of a recorded visit:
-- The step that takes a window out succeeds whenever the window is waiting, the panel fits and is free, the workshop has room and no event is in the way. The step that puts one back succeeds whenever it's away and dry. That a whole visit is then accepted, on a day that isn't closed, is only tested.
-- A visit that's accepted takes out each window that it lists, with the panel that it names, and puts back each one that it returns. Each sash's work is counted in open days. It's added to the past visits.
+- The step that takes a window out succeeds whenever the window is waiting, the panel fits and is free, the workshop has room, and neither an event nor an absence that's found to have ended since the visit's date is in the way. The step that puts one back succeeds whenever it's away and was dry on that date. That a whole visit is then accepted, on a day that isn't closed, is only tested.
+- A visit that's accepted takes out each window that it lists, with the panel that it names, and puts back each one that it returns. Each sash's work is counted in open days from the visit's date, and each window that it returns was dry on that date. It's added to the past visits, under that date.
+- It collects no window that a visit with a later date, up to today, has returned.
+- Work that a change of closures has moved ends when it would if it were counted afresh from its first day. That's why a late collection gets the dates that it would have had on the day, though the whole comparison is only tested.
 
 Proved of the plan, from the stored rows to the names and dates in it:
 - Every visit is on a usual or extra day, and no closure covers it.
@@ -102,6 +118,7 @@ Every route but the health check is proved to need a signed-in caller, and no ro
 
 Only checked at each save, and not proved:
 - That only the manager changes the house, its windows, its closures and its events, and only the joiner changes the rest. The exception is that an estimate goes when its window is removed.
+- That a late collection's panel was free, and that the workshop had room, on every night since its date. Working those nights out from the past visits is only tested.
 - The limits on panels, windows, events, closures and extra visits.
 
 Only tested:
@@ -115,6 +132,7 @@ Only tested:
 - That the planner fills each batch in the order of the queue, and doesn't change its mind while it's followed.
 - When dry windows wait to share a trip. That includes not waiting if an event would stop a window on that trip that could have gone now.
 - That each planned visit is accepted when it's recorded. src/seasons.tests follows the plan on drawn houses, through rot, new events, changes to the calendar and missed visits, and checks the plan and the threats against a plain model.
+- Which late visits are refused, and with which code. src/seasons.tests enters them in any order, and checks each answer against the plain model.
 - Which token has which role, and that each write refuses the other role. That test finds new routes by itself.
 - Simultaneous requests, crashes and retries.
 - Running at every limit at once (test/largest.py), where a plan takes a second or two.
