@@ -87,32 +87,38 @@ Proved of every route, and checked again at each save:
 - A window leaves today or on one of the seven days before.
 - A sash leaves with all the drying time of its estimate, and its work ends no earlier than the day that it left. From then on that time never goes down, and the end of its work is never moved into the past.
 - A window stays away, and so keeps a panel, until both its sashes are dry.
-- No window leaves if a stored event needs it between the day that it leaves and the first visiting day on which it's due to be dry, if that would overfill the workshop now, or if that day is closed.
+- No window leaves on a closed day, or if the workshop is now full.
+- No window leaves if an event needs it between then and the first visiting day on which it's due to be dry. For a late collection that day may already have passed, so the window can still miss an event.
 - When the workshop's closures change, each sash that's away keeps as many open days of work as it had left.
 - No write changes which of the past seven days were closed, or had an extra visit.
 - A window is never both away and waiting, and a recorded visit is never changed or removed.
 
-Both sashes leave and return together because they share one record. "Dry" goes by dates, counted from the day that the joiner expects the work to end.
+Both sashes leave and return together because they share one record.
 
-Proved of a revision: its work ends the day after the last of that many open days, or today if there are none. A sash with no drying time is only given more work if the revision says how long it must dry.
+All the proofs go by what's recorded. "Dry" is counted in dates, from the day that the joiner expects the work to end. A window is only "away" once its collection is accepted. Until then, no threat names it and its panel counts as free, even if the sashes have really gone.
+
+Proved of a revision: a sash gets its `work_days_left` in open days, counting from today. Its work ends the day after the last of them, or today if there are none. A sash with no drying time is only given more work if the revision says how long it must dry.
 
 Proved of a recorded visit:
-- The step that takes a window out succeeds whenever the window is waiting, the panel fits and is free, the workshop has room, and neither an event nor an absence that's found to have ended since the visit's date is in the way. The step that puts one back succeeds whenever it's away and was dry on that date. That a whole visit is then accepted, on a day that isn't closed, is only tested.
-- A visit that's accepted takes out each window that it lists, with the panel that it names, and puts back each one that it returns. Each sash's work is counted in open days from the visit's date, and each window that it returns was dry on that date. It's added to the past visits, under that date.
+- It takes out each window that it lists, with the panel that it names, and puts back each one that it returns. It's added to the past visits, under its date.
+- Each sash's work is counted in open days from that date, and each window that it returns was dry on that date.
 - It collects no window that a visit with a later date, up to today, has returned.
-- Work that a change of closures has moved ends when it would if it were counted afresh from its first day. That's why a late collection gets the dates that it would have had on the day, though the whole comparison is only tested.
+- A window can always be returned if it's away and was dry on that date.
+- A waiting window can always be collected if its panel fits and is free, the workshop has room, and no event or later visit is in the way. This rule and the one above are proved of one window at a time. That the whole visit is then accepted, on a day that isn't closed, is only tested.
+
+A late collection that's accepted gets the dates that it would have had on the day. The part that's proved is that a change of closures gives a sash the same dates as counting its work again from the start. The rest is only tested. A late collection can also be refused where one on the day would have stood, because of an event, a closure or a setting that was entered in between (see REVIEWS.md).
 
 Proved of the plan, from the stored rows to the names and dates in it:
 - Every visit is on a usual or extra day, and no closure covers it.
 - Each window that it books out gets a panel that fits, for at least each sash's open days of work and then its drying, and no event needs the window meanwhile. No other window has that panel then, counting those already away.
 - Every window that's away is brought back, and only once it's dry. If that's too late for an event, the plan's threats name the window for that event.
-- Every waiting window is either collected or listed as unplanned.
+- Every waiting window is either collected or listed as unplanned. That the plan collects those that can go is only tested.
 
 Proved of the planner's bookings, which the plan is made from:
 - They're on visiting days, and no collection overfills the workshop.
 - A window that's already away is back for every event that a visit on those days could get it back for.
 
-Proved of the threats in the plan, the list of events, and the replies to a revision, a visit, and a change to the workshop, the calendar or a window: for every stored event that isn't over, the windows named are exactly those that are away, that it needs, and that can't come back dry on a visiting day in time.
+Proved of the threats: each event that isn't over names exactly the windows that it needs, that are away, and that can't come back dry on a visiting day before it starts. Today doesn't count once it has a recorded visit. That holds in the plan, the list of events, and every reply that has `threats`.
 
 Every route but the health check is proved to need a signed-in caller, and no route that only takes `GET` is a write.
 
