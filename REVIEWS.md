@@ -37,3 +37,28 @@ All of it ran on the built program, with its clock shifted from outside where da
 - Paging through 288 visits that were entered out of order, and test/largest.py, where the slowest plan took 1.2 s.
 - A store from before late visits, with several days of visits. Late collections were checked against them correctly.
 - The store's log cut in half. The server starts with the first half, and the library only logs a torn write.
+
+## 2027-01-09, a second review, of commit 8ff2fda
+
+No new bug was found. The one above is still there. This review looked mainly at the planner, the routes other than late visits, and the store.
+
+### For the owner to decide
+
+NOTES.md or README.md allows each of these. Each was tried, and could hurt a user. They use TICKET.md's house, with a saloon-1 like study-1. They ran on the real clock, with today as the visiting day, and are written as if that were Monday 1 March.
+
+1. **Should entering half of a visit end the day?** library-1 is dry, saloon-1 is waiting with 7 + 7, and the saloon is booked from 17 March to 30 September. The plan swaps them today. The joiner enters the return by itself, and the plan moves saloon-1 to 4 October, though collecting it today still gets 201. Likewise, if two windows are dry and one's return is entered, the other is named as a threat to tomorrow's event. It has `extra_visit_would_help`, but offering today doesn't clear it.
+2. **Should a longer drying time count from a day that has passed?** library-1 left on 22 February with 1 + 2. On 1 March the joiner sends `{"lower": {"drying_days": 5}, "reason": "Repainted today"}`. That gets 200 with `ready_on` 28 February, and returning it at once gets 201. A new coat needs `"work_days_left": 0` too, which README.md doesn't tell the joiner.
+3. **Should an away window's panel be changeable?** library-1 gets panel a, but b is entered by mistake. The plan then gives a to study-1, so the joiner is sent for a panel that's in another opening. No route corrects the panel, or records swapping a broken one, until the window is back. Visits can't be undone so as to protect the drying, which this wouldn't touch.
+4. **Should a dry window wait when the next one would lose its place on the shared trip?** Add a hall with two such windows. The queue is library-1 (3 + 4), study-1 (14 + 7), and then hall-1, hall-2 and saloon-1 (7 + 7 each). The hall is booked on 10 March, and the saloon from 6 April to 30 September. library-1 waits until 22 March, the hall's windows take both panels, and saloon-1 goes on 4 October. With `batch_wait_days` 0 it goes on 8 March, no other window is later, and there are four trips and not five.
+5. **Should a window's last gap come before the order of the queue?** The capacity is 1, library-1 and then saloon-1 have 7 + 7, and the saloon is booked from 17 March to 30 September. saloon-1 goes on 4 October, with the workshop empty from 15 March. The other order would finish both in March, and the plan gives no hint of that.
+
+### Tried, with no fault found
+
+All of it ran on the built program.
+- The plans of 1,500 random houses, against a separate planner written for NOTES.md's rules that tries every way of sharing the panels. They had mixed sizes, closures, extra visits, windows already away and events around the ten-year limit. All 14,037 visits agreed, as did the queue and the reasons for unplanned windows. Rule 8 decided 98 of those visits.
+- A closure and a revision with 50 windows away, 1,000 threatened events and 200 closures, all at once. Each took about 0.1 s, or under 0.5 s while 12 plans were being read.
+- A collection at the same moment as removing its window or panel, resizing the window, or booking an event that needs it.
+- Empty, malformed and shared tokens, one name in both roles, odd paths and cursors, a room and a view with one name, a window or panel twice in a visit, and README.md's examples.
+- A second server on the same data, and a flipped bit at 101 places in the store. The server either refused to start or gave the same answers. Data reached through a link was read correctly.
+- The data's folder replaced or removed while in use, and a file that couldn't grow. Writes that couldn't be saved got 503 or 507.
+- A kill after 12,000 writes, and a store from the first release (387bad7). Both gave the same answers afterward. That release refuses to open today's store.
