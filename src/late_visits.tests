@@ -55,6 +55,93 @@ test "a collection that's entered the morning after still makes its Monday" {
   })
 }
 
+// Returns the `ready_on` and `earliest_return` of library-1, which has to be the only late window.
+fn threat_dates(reply: Reply) -> List<Text> {
+  expect reply.int_at("threats.size") == 1 and reply.int_at("threats.0.late_windows.size") == 1
+  expect reply.text_at("threats.0.late_windows.0.window") == "library-1"
+  ["ready_on", "earliest_return"].map(field => reply.text_at("threats.0.late_windows.0.{field}"))
+}
+
+fn set_workshop(capacity: Int, visit_day: Str) -> Reply {
+  joiner().put(
+    "/workshop",
+    "\{\"capacity\":{capacity},\"visit_days\":[\"{visit_day}\"],\"batch_wait_days\":14}",
+  )
+}
+
+type Delay = workshop_closed | house_closed | moved_to_fridays
+
+test "a collection is recorded and named as a threat, though a delay was entered before it" {
+  (delay, ready_on, back_on) = each(
+    (Delay.workshop_closed, "2027-03-16", "2027-03-22"),
+    (Delay.house_closed, "2027-03-15", "2027-03-22"),
+    (Delay.moved_to_fridays, "2027-03-15", "2027-03-19"),
+  )
+
+  with_estimate(7, 7, () => {
+    book_party()
+    wait(day)
+    match delay {
+      :workshop_closed => expect close_workshop("2027-03-03", "2027-03-03").status() == 201
+      :house_closed => expect close_house("2027-03-15", "2027-03-15").status() == 201
+      :moved_to_fridays => expect set_workshop(4, "friday").status() == 200
+    }
+
+    expect refusal(collect("library-1", "a")) == "needed_for_event"
+    late = collect_on("2027-03-01", "library-1", "a")
+    expect late.status() == 201 and threat_dates(late) == [ready_on, back_on]
+    expect threat_dates(manager().get("/plan")) == [ready_on, back_on]
+  })
+}
+
+test "a collection that's refused for an event can be entered the next day" {
+  with_estimate(7, 7, () => {
+    book_party("2027-03-10")
+    expect refusal(collect("library-1", "a")) == "needed_for_event"
+    expect refusal(collect_on("2027-03-01", "library-1", "a")) == "needed_for_event"
+    wait(day)
+    late = collect_on("2027-03-01", "library-1", "a")
+    expect late.status() == 201 and threat_dates(late) == ["2027-03-15", "2027-03-15"]
+  })
+}
+
+test "an event that's over neither refuses a late collection nor is named" {
+  with_estimate(7, 7, () => {
+    book_party("2027-03-02")
+    wait(day * 2)
+    date = each("2027-03-01", "2027-03-02")
+    expect_recorded(collect_on(date, "library-1", "a"), date)
+  })
+}
+
+test "a collection on a closed day can be entered later, and its work waits for an open one" {
+  with_estimate(7, 7, () => {
+    expect close_workshop("2027-03-01", "2027-03-02").status() == 201
+    expect refusal(collect("library-1", "a")) == "closed"
+    wait(day * 3)
+    expect_recorded(collect_on("2027-03-01", "library-1", "a"), "2027-03-01")
+    expect dates() == ["2027-03-01", "2027-03-10", "2027-03-10", "2027-03-17"]
+  })
+}
+
+test "a late collection can overfill the workshop, and the plan then waits for room" {
+  with_estimate(7, 7, () => {
+    expect enter_for_both_sashes("study-1", 3, 4).status() == 200
+    expect collect("study-1", "b").status() == 201
+    wait(day)
+    expect set_workshop(1, "monday").status() == 200
+    expect refusal(collect("library-1", "a")) == "workshop_full"
+    expect refusal(collect_on("2027-03-01", "library-1", "b")) == "panel_in_use"
+    expect_recorded(collect_on("2027-03-01", "library-1", "a"), "2027-03-01")
+
+    expect enter_for_both_sashes("saloon-1", 7, 7).status() == 200
+    plan = manager().get("/plan")
+    expect plan.text_at("visits.0.date") == "2027-03-15"
+    expect plan.int_at("visits.0.returns.size") == 2
+    expect plan.text_at("visits.0.collections.0.window") == "saloon-1"
+  })
+}
+
 test "a late return ends a threat, and hands its panel on" {
   with_estimate(7, 7, () => {
     book_party()
