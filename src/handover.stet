@@ -112,14 +112,20 @@ pub spec fn left_with_room(before: State, after: State) -> Bool {
   }
 }
 
-// Nothing stands in the way of taking this window out on this day with this panel.
-spec fn can_leave(state: State, id: Name, panel_id: Name, day: Day) -> Bool {
+// The window is waiting, and the panel fits it and is free.
+spec fn can_leave(state: State, id: Name, panel_id: Name) -> Bool {
   state.windows.row(id) is some(window)
     and state.panels.row(panel_id) is some(panel)
-    and state.waiting.row(id) is some(waiting)
+    and state.waiting.row(id) is not none
     and state.away.row(id) is none
     and panel.fits(window)
     and every other: Name { state.away.row(other)?.panel != panel_id }
+}
+
+// The workshop has room for the window, and no event needs it before it could be back.
+spec fn can_be_spared(state: State, id: Name, day: Day) -> Bool {
+  state.windows.row(id) is some(window)
+    and state.waiting.row(id) is some(waiting)
     and state.away.size() < state.workshop.capacity
     and state.spares(
       window,
@@ -134,9 +140,10 @@ spec fn can_leave(state: State, id: Name, panel_id: Name, day: Day) -> Bool {
 // `since` has the absences that ended after `day`, which a late collection has to keep clear of
 // too.
 fn collect(edit state: State, id: Name, panel_id: Name, day: Day, today: Day, since: [Stay]) {
+  // Sashes that have already gone are recorded whatever the events, the calendar and the workshop.
   claim succeeds
-    == (can_leave(old state, id, panel_id, day)
-      and history.most_away(old state, since, day, today) < state.workshop.capacity
+    == (can_leave(old state, id, panel_id)
+      and (day < today or can_be_spared(old state, id, day))
       and every stay in since { stay.window != id and stay.panel != panel_id })
   claim if succeeds and (old state).is_weathertight() { state.is_weathertight() }
   claim if succeeds { state.away.differs_only_at((old state).away, id) }

@@ -386,9 +386,7 @@ test "a late collection gets the dates of one that was entered on the day" (
     var closures = List<Reply>()
     for at, changes in week[..days_late + 1] {
       if at > 0 { wait(day) }
-
-      // March 1 stays open, or the late collection would be refused.
-      first = changes.days_ahead + Int(at == 0)
+      first = changes.days_ahead
       closures.push(close_workshop(in_days(first), in_days(first + changes.more_days)))
       if closures.get(changes.removed) is some(closed) { _ = reopen(closed) }
     }

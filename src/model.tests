@@ -201,20 +201,19 @@ fn Model.nights_from(self, day: Int) -> List<Night> {
 }
 
 fn Model.take_out(edit self, window: Text, panel: Text, day: Int) -> Text? {
-  nights = @nights_from(day)
-  if @is_closed(day) { return "closed" }
+  // An earlier day's collection has already happened, so it only has to agree with the records.
+  (nights, can_be_stopped) = (@nights_from(day), day == @today)
+  if can_be_stopped and @is_closed(day) { return "closed" }
   if nights.any(night => night.window == window) { return "window_away" }
   Estimate { upper, lower } = @waiting.get(window) else return "no_estimate"
   if not @fits(panel, window) { return "misfit" }
   if nights.any(night => night.panel == panel) { return "panel_in_use" }
-  if nights.any(one => nights.count(other => other.after_day == one.after_day) >= @capacity) {
-    return "workshop_full"
-  }
+  if can_be_stopped and @away.size >= @capacity { return "workshop_full" }
 
   away = Away { panel, left: day, sashes: [upper.begun(day), lower.begun(day)] }
   var back = day
   while not (@is_dry_on(away, back) and @is_visiting_day(back)) { back += 1 }
-  if @events.any(each => each.shows(@windows[window]) and each.last >= day and each.first <= back) {
+  if can_be_stopped and @events.any(each => @needs(each, window) and each.first <= back) {
     return "needed_for_event"
   }
 
