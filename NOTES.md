@@ -1,24 +1,25 @@
 # Notes
 
 ## Open questions
-- Should a late collection be refused for an event that begins after the window was due back, if that return has been missed since? For now it's accepted, as it would have been on the day, and the reply names the threat unless the event is over. Refusing it would stop the joiner from entering a collection and then its return, when both are late.
+None.
 
 ## Rules that must always hold
 1. No sash is booked out without a fitting panel that's free for its whole absence.
 2. Both sashes of a window leave together and return together.
 3. Drying time is never shortened.
-4. No window is booked out over an event that needs its room or a view that it's in.
+4. No window is planned, or collected with today's date, over an event that needs its room or a view that it's in, or into a full workshop.
 5. Any delay that threatens an event names the windows responsible, in the plan and in the reply to the write that caused it.
 6. Only the manager books events, only the joiner enters repairs, and nobody else sees either.
 7. Nothing that the service has confirmed is lost, or done twice by a retry within a day.
 8. A dry window never waits for a shared trip on which an event would stop a window that could otherwise have gone now.
 9. A sash with no drying time is never given more work unless the joiner says how long it must dry.
 10. A window only leaves a view when the manager sends its views without that one.
-11. No visit is planned, and no window is collected, on a closed day.
+11. No visit is planned, and no window is collected with today's date, on a closed day.
 12. A day when the workshop is closed never counts as work, and no change to the calendar costs a sash any of its work or drying.
 13. An event only loses a room or a view when the manager sends that list without it.
 14. A collection that's entered late gives its window the dates that it would have had if it had been entered on the day, with the same estimate.
 15. A visit with today's date, or with none, gets the same answer as it did before visits could be entered late.
+16. A collection that's dated before today is never refused for an event, a closed day or a full workshop.
 
 ## Other rules
 - A day is closed if a closure of the workshop or of the house covers it. A visiting day is a usual or an extra day that isn't closed.
@@ -26,7 +27,7 @@
 - Adding or removing a workshop closure leaves each sash that's away with the working days that it had left, counting today. One whose work ends today or earlier isn't touched, and days already lost stay lost.
 - Closures may overlap, and each spans 366 days at most. One can begin today even if a window's collection has been entered today, and that collection stands. Those that begin on the same day are listed in the order that they were entered.
 - An extra visit that a closure covers stays listed, and counts again once its day is reopened. Until then, offering it again gets `closed`.
-- A visit that's dated on a closed day and collects anything gets `closed`, before any other 409 but `in_the_future` and `too_long_ago`. One that only returns windows is accepted.
+- If today is closed, a visit with today's date that collects anything gets `closed`, before any other 409. One that only returns windows is accepted.
 - A day that was closed when it ended stays closed, even if its closure is removed later. The exception is a closure that the service had dropped before it took late visits, which only matters for the first week.
 - Each sash is worked out separately. A window is ready when its slower sash is dry, and never on the day that it left. Sashes are worked on side by side, so the workshop's load doesn't lengthen an estimate.
 - A drying time can be corrected until the window's collection is entered. After that it can only grow, even if it was mistyped.
@@ -41,9 +42,9 @@
 - The plan is worked out afresh for each request, so a new event, estimate or revision can move any collection that hasn't happened. A visit that isn't recorded moves to the next visiting day, and an overdue window keeps its panel.
 - A visit belongs to its `date`, which is today or one of the seven days before. A null isn't a date. It needn't be a visiting day, and the visit may differ from the plan if it breaks no rule. Once one is recorded for today, the plan goes on from tomorrow.
 - A late return needs the window to have been ready on that date, by its latest revision.
-- A late collection has to fit in with the visits that are already recorded. From its date on, the window has to have been in place (or it gets `window_away`), the panel free (`panel_in_use`), and the workshop with room on every night (`workshop_full`). So late visits are best entered oldest first.
-- A late collection gets `needed_for_event` for any event from its date until the window was due back, even one that's over or that was booked since.
-- A late visit is judged by the estimates, windows, panels, events and workshop settings as they stand when it's entered.
+- A late collection has to fit in with the visits that are already recorded. From its date on, the window has to have been in place (or it gets `window_away`) and the panel free (`panel_in_use`). So late visits are best entered oldest first.
+- An event that's over is never named as a threat, even if a late collection shows that a window missed it.
+- A late visit is judged by the estimates, windows and panels as they stand when it's entered.
 - A recorded visit can't be undone.
 - Days are counted in UTC, wherever the house is.
 - An event that an away window will miss is accepted, and the reply names the window.
@@ -53,6 +54,6 @@
 - A collection that's refused for an event names the one that starts soonest.
 - Events may overlap each other. One that's over can't be booked, and is no longer listed.
 - Removing a window removes its estimate. A window that's away, a panel that's in use, and a room or view that a window or a coming event uses can't be removed.
-- Lowering the workshop's capacity doesn't send anything back early. It only holds up collections.
+- A workshop that's overfull, from a lower capacity or a late collection, doesn't send anything back early. It only holds up collections.
 - Collections are planned up to ten years ahead. A window that would go later is unplanned, with `no_free_dates`.
 - The limits are 300 rooms, 20 views, 1,000 windows, 50 panels, 1,000 coming events, 200 coming closures of both kinds together, 200 coming extra visits, openings of 10 m, and 365 days of work and 120 of drying in each estimate or revision.

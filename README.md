@@ -67,14 +67,16 @@ Both roles can read everything. `GET` works on `/house`, `/windows`, `/windows/:
 | `PUT`, `DELETE /workshop/extra-visits/:date` | joiner | A day on which the joiner can come, besides the usual ones. A closed day gets `closed`. The reply has all the `threats` |
 | `PUT`, `DELETE /repairs/:window` | joiner | The estimate for both sashes, until they're collected |
 | `POST /repairs/:window/revisions` | joiner | After that, a new `work_days_left` or `drying_days` for `upper`, `lower` or both, and a `reason`. If a sash's drying time is 0, a `work_days_left` above 0 needs `drying_days` too, which may be 0, or it gets `drying_needed`. The reply has all the `threats` |
-| `POST /visits` | joiner | The windows `returned`, by name, and those `collected`. Its `date` is today unless it's given, and may be up to seven days ago. Any other gets `in_the_future` or `too_long_ago`. Collecting on a closed day gets `closed`. The reply has all the `threats`, as they stand today |
+| `POST /visits` | joiner | The windows `returned`, by name, and those `collected`. Its `date` is today unless it's given, and may be up to seven days ago. Any other gets `in_the_future` or `too_long_ago`. The reply has all the `threats`, as they stand today |
 
 A visiting day is a usual or extra day on which neither the workshop nor the house is closed. Work is counted in days when the workshop is open. Drying is counted in dates, from the day that the work is expected to end, so there are three things for the joiner to do:
 - If the work overruns, report it in a revision. Otherwise the extra days count as drying, and the sash can go back wet.
 - If days were lost before today, as to illness, report those in a revision too. A closure can't begin in the past.
 - If the hours matter, add a day to `drying_days`. Paint that goes on at five on Monday counts as a day dry on Tuesday morning.
 
-Enter late visits oldest first. A late collection is refused if, at any time since its date, the recorded visits have the window away, its panel in use or the workshop full.
+A collection with today's date gets `closed` on a closed day, `workshop_full` if there's no room, and `needed_for_event` if the window can't be back for one. If it gets one of those three and the sashes have really gone, enter it tomorrow, with its `date`. A collection that's dated before today has already happened, so it never gets them, and its reply names any threat to an event that isn't over.
+
+Enter late visits oldest first. A late collection is refused if, at any time since its date, the records have the window away or its panel in use.
 
 Dry windows don't wait to share a trip if an event would stop a window from going on that trip, when it could have gone on their return. The plan looks no further ahead than that, so another plan may be shorter, or may find dates for a window that this one leaves unplanned.
 
@@ -87,8 +89,7 @@ Proved of every route, and checked again at each save:
 - A window leaves today or on one of the seven days before.
 - A sash leaves with all the drying time of its estimate, and its work ends no earlier than the day that it left. From then on that time never goes down, and the end of its work is never moved into the past.
 - A window stays away, and so keeps a panel, until both its sashes are dry.
-- No window leaves on a closed day, or if the workshop is now full.
-- No window leaves if an event needs it between then and the first visiting day on which it's due to be dry. For a late collection that day may already have passed, so the window can still miss an event.
+- No window leaves with today's date if today is closed, if the workshop is full, or if an event needs it between now and the first visiting day on which it's due to be dry.
 - When the workshop's closures change, each sash that's away keeps as many open days of work as it had left.
 - No write changes which of the past seven days were closed, or had an extra visit.
 - A window is never both away and waiting, and a recorded visit is never changed or removed.
@@ -104,9 +105,9 @@ Proved of a recorded visit:
 - Each sash's work is counted in open days from that date, and each window that it returns was dry on that date.
 - It collects no window that a visit with a later date, up to today, has returned.
 - A window can always be returned if it's away and was dry on that date.
-- A waiting window can always be collected if its panel fits and is free, the workshop has room, and no event or later visit is in the way. This rule and the one above are proved of one window at a time. That the whole visit is then accepted, on a day that isn't closed, is only tested.
+- A waiting window can always be collected if its panel fits and is free, and no later visit is in the way. Only with today's date does it also need room in the workshop, and no event in the way. This rule and the one above are proved of one window at a time. That the whole visit is then accepted, unless it collects today and today is closed, is only tested.
 
-A late collection that's accepted gets the dates that it would have had on the day. The part that's proved is that a change of closures gives a sash the same dates as counting its work again from the start. The rest is only tested. A late collection can also be refused where one on the day would have stood, because of an event, a closure or a setting that was entered in between (see REVIEWS.md).
+A late collection that's accepted gets the dates that it would have had on the day. The part that's proved is that a change of closures gives a sash the same dates as counting its work again from the start. The rest is only tested.
 
 Proved of the plan, from the stored rows to the names and dates in it:
 - Every visit is on a usual or extra day, and no closure covers it.
@@ -124,7 +125,7 @@ Every route but the health check is proved to need a signed-in caller, and no ro
 
 Only checked at each save, and not proved:
 - That only the manager changes the house, its windows, its closures and its events, and only the joiner changes the rest. The exception is that an estimate goes when its window is removed.
-- That a late collection's panel was free, and that the workshop had room, on every night since its date. Working those nights out from the past visits is only tested.
+- That a late collection's panel was free on every night since its date. Working those nights out from the past visits is only tested.
 - The limits on panels, windows, events, closures and extra visits.
 
 Only tested:

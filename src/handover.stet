@@ -1,5 +1,6 @@
 // Taking a window's sashes out and putting them back. Each is refused if it would break a rule,
-// whether or not it's what the plan said.
+// whether or not it's what the plan said. But a collection on an earlier day has already happened,
+// so no event, closed day or full workshop can stop it.
 import error
 import ./days { Day }
 import ./history { Stay }
@@ -14,8 +15,8 @@ pub fn carry_out(edit state: State, visit: Visit, day: Day, today: Day) {
   claim if succeeds and (old state).is_weathertight() { state.is_weathertight() }
   claim if succeeds { only_dry_came_back(old state, state, day) }
   claim if succeeds { left_as_estimated(old state, state, day) }
-  claim if succeeds { left_clear_of_events(old state, state, day) }
-  claim if succeeds { left_with_room(old state, state) }
+  claim if succeeds and day == today { left_clear_of_events(old state, state, day) }
+  claim if succeeds and day == today { left_with_room(old state, state) }
 
   // No window goes out before a return that's already recorded, or it would be away twice over.
   claim every back: Day, id: Text {
@@ -24,9 +25,9 @@ pub fn carry_out(edit state: State, visit: Visit, day: Day, today: Day) {
     }
   }
 
-  // On a closed day, no window goes out.
+  // If today is closed, no window goes out.
   claim every id: Name {
-    if succeeds and state.calendar.is_closed(day) {
+    if succeeds and day == today and state.calendar.is_closed(day) {
       state.away.row(id) is none or state.away.row(id) == (old state).away.row(id)
     }
   }
@@ -48,7 +49,9 @@ pub fn carry_out(edit state: State, visit: Visit, day: Day, today: Day) {
     }
   }
 
-  if not visit.collected.is_empty() and state.calendar.is_closed(day) { fail refusals.closed(day) }
+  if day == today and not visit.collected.is_empty() and state.calendar.is_closed(day) {
+    fail refusals.closed(day)
+  }
 
   for window in visit.returned { put_back(edit state, window, day) }
 
@@ -143,7 +146,7 @@ fn collect(edit state: State, id: Name, panel_id: Name, day: Day, today: Day, si
   // Sashes that have already gone are recorded whatever the events, the calendar and the workshop.
   claim succeeds
     == (can_leave(old state, id, panel_id)
-      and (day < today or can_be_spared(old state, id, day))
+      and (day != today or can_be_spared(old state, id, day))
       and every stay in since { stay.window != id and stay.panel != panel_id })
   claim if succeeds and (old state).is_weathertight() { state.is_weathertight() }
   claim if succeeds { state.away.differs_only_at((old state).away, id) }
@@ -155,6 +158,10 @@ fn collect(edit state: State, id: Name, panel_id: Name, day: Day, today: Day, si
       and state.away.row(id) is some(absence)
       and absence.panel == panel_id
       and absence.begins_with(waiting.estimate, state.calendar.workshop_closures, day)
+  }
+
+  claim if succeeds and day == today {
+    state.away.row(id) is some(absence)
       and state.windows.row(id) is some(window)
       and state.spares(window, day, state.calendar.next_visit(state.workshop, absence.ready()))
       and state.away.size() <= state.workshop.capacity
@@ -174,18 +181,16 @@ fn collect(edit state: State, id: Name, panel_id: Name, day: Day, today: Day, si
     fail refusals.panel_was_in_use(panel_id, stay.window, stay.back)
   }
 
-  if state.away.size() >= state.workshop.capacity {
-    fail error.conflict("The workshop is full.", code: "workshop_full")
-  }
-
-  if history.most_away(state, since, day, today) >= state.workshop.capacity {
-    fail refusals.workshop_was_full(day)
-  }
-
   absence = Absence.begin(waiting.estimate, panel_id, state.calendar.workshop_closures, day)
-  back = state.calendar.next_visit(state.workshop, absence.ready())
-  if state.first_clash(window, day, back) is some(event) {
-    fail refusals.needed_for_event(id, event.title, back)
+  if day == today {
+    if state.away.size() >= state.workshop.capacity {
+      fail error.conflict("The workshop is full.", code: "workshop_full")
+    }
+
+    back = state.calendar.next_visit(state.workshop, absence.ready())
+    if state.first_clash(window, day, back) is some(event) {
+      fail refusals.needed_for_event(id, event.title, back)
+    }
   }
 
   state.waiting.remove(id)

@@ -3,7 +3,7 @@ import ./days { Day }
 import ./house { Name }
 import ./state { State }
 
-// An absence that's over. Its panel and its place in the workshop were free again on `back`.
+// An absence that's over. Its panel was free again on `back`.
 pub data Stay { window: Name, panel: Name, left: Day, back: Day }
 
 // Each window that a visit returned on this day has one of these stays.
@@ -51,18 +51,4 @@ fn stay_ending(state: State, window: Name, back: Day) -> Stay {
   panel = row.read(visit => visit.collected.first_where(item => item.window == window)?.panel)
     else panic("a visit is only indexed by the windows that it collects")
   Stay { window, panel, left: row.key().0, back }
-}
-
-// Returns the most windows that were in the workshop on any night from this day's to last night.
-// `stays` are the absences that have ended since then.
-pub fn most_away(state: State, stays: [Stay], day: Day, today: Day) -> Int {
-  claim if day >= today { result == 0 }
-
-  var most = 0
-  for night in day..today {
-    still_away = state.away.all().values().count(absence => absence.left <= night)
-    most = max(most, still_away + stays.count(stay => stay.left <= night < stay.back))
-  }
-
-  most
 }

@@ -1,4 +1,4 @@
-import ./repair { Absence, Collection, Progress, Visit }
+import ./repair { Collection, Visit }
 
 fn visit(returned: List<Name>, collected: [(Name, Name)]) -> Visit {
   Visit { returned, collected: collected.map(((window, panel)) => Collection { window, panel }) }
@@ -13,8 +13,6 @@ fn with_visits() -> State {
   state.visits.put((4, "3"), visit([], [("a", "r")]))
   state.visits.put((5, "1"), visit([], [("c", "p")]))
   state.visits.put((7, "5"), visit(["a", "ab"], []))
-  sash = Progress { work_ends: 9, drying_days: 0 }
-  state.away.put("c", Absence { panel: "p", left: 5, upper: sash, lower: sash })
   state
 }
 
@@ -25,10 +23,4 @@ test "each return is matched with the collection before it" {
   expect ended_after(with_visits(), 3, 8) == [second, other, first]
   expect ended_after(with_visits(), each(4, 6), each(7, 8)) == [second, other]
   expect ended_after(with_visits(), 7, 8).is_empty()
-}
-
-test "a window counts from the night after it left until the night before it was back" {
-  (day, today, most) = each((0, 1, 0), (0, 2, 2), (4, 5, 2), (0, 6, 3), (6, 8, 3), (7, 8, 1))
-  state = with_visits()
-  expect most_away(state, ended_after(state, day, 8), day, today) == most
 }

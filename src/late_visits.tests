@@ -94,6 +94,16 @@ test "a collection is recorded and named as a threat, though a delay was entered
   })
 }
 
+test "a collection is recorded, though its extra visit has been withdrawn since" {
+  with_estimate(1, 1, () => {
+    book_party("2027-03-06")
+    expect offer_visit("2027-03-04").status() == 200
+    wait(day)
+    expect withdraw_visit("2027-03-04").status() == 200
+    expect threat_dates(collect_on("2027-03-01", "library-1", "a")) == ["2027-03-03", "2027-03-08"]
+  })
+}
+
 test "a collection that's refused for an event can be entered the next day" {
   with_estimate(7, 7, () => {
     book_party("2027-03-10")
@@ -279,34 +289,15 @@ test "a late collection can't overlap an absence that has ended since" {
   })
 }
 
-test "a late collection needs room in the workshop on every night since" {
+test "a batch that would overfill the workshop is refused today, and recorded for an earlier day" {
   after_a_repair(() => {
-    workshop = `{"capacity":1,"visit_days":["monday"],"batch_wait_days":0}`
-    expect joiner().put("/workshop", workshop).status() == 200
-    expect refusal(collect_on(each("2027-03-01", "2027-03-03"), "study-1", "b")) == "workshop_full"
-    expect_recorded(collect_on("2027-03-04", "study-1", "b"), "2027-03-04")
-  })
-}
-
-test "the windows of a late batch all count toward the nights since" {
-  after_a_repair(() => {
-    workshop = `{"capacity":2,"visit_days":["monday"],"batch_wait_days":0}`
-    expect joiner().put("/workshop", workshop).status() == 200
+    expect set_workshop(1, "monday").status() == 200
     expect joiner().put("/panels/c", scenes.small_panel).status() == 200
     batch = `{"collected":[{"window":"study-1","panel":"b"},{"window":"saloon-1","panel":"c"}]}`
-    expect refusal(joiner().post("/visits", dated("2027-03-03", batch))) == "workshop_full"
+    expect refusal(joiner().post("/visits", batch)) == "workshop_full"
     expect manager().get("/repairs").json_at("away") == "[]"
-    expect_recorded(joiner().post("/visits", dated("2027-03-04", batch)), "2027-03-04")
-  })
-}
-
-test "a late collection is refused for an event that's over by now" {
-  with_estimate(7, 7, () => {
-    book_party("2027-03-02")
-    wait(day * 4)
-    expect refusal(collect_on(each("2027-03-01", "2027-03-02"), "library-1", "a"))
-      == "needed_for_event"
-    expect_recorded(collect_on("2027-03-03", "library-1", "a"), "2027-03-03")
+    date = each("2027-03-01", "2027-03-03", "2027-03-05")
+    expect_recorded(joiner().post("/visits", dated(date, batch)), date)
   })
 }
 
@@ -315,10 +306,6 @@ test "a late collection whose return is overdue names the threat, until that's e
     book_party("2027-03-06")
     expect offer_visit("2027-03-03").status() == 200
     wait(day * 3)
-
-    // Neither change makes it forget that the joiner could come on the 3rd.
-    expect offer_visit("2027-03-20").status() == 200
-    expect withdraw_visit("2027-03-20").status() == 200
     late = collect_on("2027-03-01", "library-1", "a")
     expect late.text_at("threats.0.late_windows.0.earliest_return") == "2027-03-08"
     expect_recorded(put_back_on("2027-03-03", "library-1"), "2027-03-03")
@@ -339,10 +326,6 @@ test "days that were closed stay closed, once their closure is over or removed" 
     expect manager().get("/calendar").json_at("closures") == "[]"
     kill()
     start([])
-
-    for date in ["2027-03-02", "2027-03-03"] {
-      expect refusal(collect_on(date, "library-1", "a")) == "closed"
-    }
 
     expect_recorded(collect_on("2027-03-01", "library-1", "a"), "2027-03-01")
     expect dates() == ["2027-03-01", work_ends, work_ends, ready_on]

@@ -73,14 +73,6 @@ pub fn panel_was_in_use(panel: Str, window: Str, back: Day) -> Error {
   )
 }
 
-pub fn workshop_was_full(since: Day) -> Error {
-  error.with_sentence(
-    error.conflict(code: "workshop_full"),
-    `The workshop was full on {date} or a day since.`,
-    [("date", "{days.date(since)}")],
-  )
-}
-
 pub fn not_dry(window: Str, ready: Day) -> Error {
   error.with_sentence(error.conflict(code: "not_dry"), `{window} isn't ready until {ready}.`, [
     ("window", window),

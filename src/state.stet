@@ -215,6 +215,12 @@ fn departure(was: Absence?, now: Absence?) -> Absence? {
   if later.left >= earlier.ready() { later } else { none }
 }
 
+// Only these can be refused for an event, a closed day or a full workshop. The rest have happened.
+fn departure_today(was: Absence?, now: Absence?, today: Day) -> Absence? {
+  absence = try departure(was, now)
+  if absence.left == today { absence } else { none }
+}
+
 pub State is saved_state.Stored {
   fn rules(before: State, after: State, edit tx: Tx) {
     // A new table won't compile until it's listed here. Give it a rule, or write `name: _`.
@@ -308,32 +314,31 @@ pub State is saved_state.Stored {
     proved require kept_estimate_used_up
 
     events_spared = away.all_changes(before.away, (id, was, now) => {
-      absence = departure(was, now) else return true
+      absence = departure_today(was, now, today) else return true
       back = calendar.next_visit(after.workshop, absence.ready())
       windows.get(id) is some(window) and after.first_clash(window, absence.left, back) is none
     })
 
-    kept_events = tx.keeps_rule("no window leaves if an event needs it meanwhile", events_spared)
+    kept_events = tx.keeps_rule("no window leaves today if an event needs it", events_spared)
     proved require kept_events
 
     left_when_open = away.all_changes(before.away, (_, was, now) => {
-      absence = departure(was, now) else return true
+      absence = departure_today(was, now, today) else return true
       not calendar.is_closed(absence.left)
     })
 
-    kept_closed_days = tx.keeps_rule("no window leaves on a closed day", left_when_open)
+    kept_closed_days = tx.keeps_rule("no window leaves today if it's closed", left_when_open)
     proved require kept_closed_days
 
     has_room = away.size() <= after.workshop.capacity
-      or away.all_changes(before.away, (_, was, now) => departure(was, now) is none)
-    kept_capacity = tx.keeps_rule("no window leaves for a workshop that's full", has_room)
+      or away.all_changes(before.away, (_, was, now) => departure_today(was, now, today) is none)
+    kept_capacity = tx.keeps_rule("no window leaves today if the workshop is full", has_room)
     proved require kept_capacity
 
     fits_history = away.all_changes(before.away, (id, was, now) => {
       absence = departure(was, now) else return true
       since = history.ended_after(after, absence.left, today)
       since.all(stay => stay.window != id and stay.panel != absence.panel)
-        and history.most_away(after, since, absence.left, today) <= after.workshop.capacity
     })
 
     tx.guard_rule("a late collection fits in with the visits since", fits_history)

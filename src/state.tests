@@ -192,8 +192,8 @@ test "a window that's away isn't waiting too" {
 }
 
 // Days 11 and 18 are Mondays, when the joiner comes.
-test "no window leaves if an event needs it meanwhile" {
-  rule = "no window leaves if an event needs it meanwhile"
+test "no window leaves today if an event needs it" {
+  rule = "no window leaves today if an event needs it"
   expect collecting(each(4, 20), "b", _ => {}) == "ok"
   expect collecting(each(5, 18, 19), "b", _ => {}) == rule
 }
@@ -203,9 +203,9 @@ fn collecting_with_closure(first: Day, last: Day) -> Text {
   verdict(1, calendar: calendar, make_edit: state => take_out(edit state, "b", begun_on(1)))
 }
 
-test "no window leaves on a closed day" {
+test "no window leaves today if it's closed" {
   expect collecting_with_closure(2, 3) == "ok"
-  expect collecting_with_closure(each(0, 1), 1) == "no window leaves on a closed day"
+  expect collecting_with_closure(each(0, 1), 1) == "no window leaves today if it's closed"
 }
 
 // It's day 22. "b" is entered as having left on this day, with the panel "wide".
@@ -213,25 +213,18 @@ fn collecting_late(left: Day, calendar: Calendar = Calendar {}) -> Text {
   verdict(22, joiner_role, calendar, state => take_out(edit state, "b", begun_on(left)))
 }
 
-test "a late collection is judged from its own day, which is in the past week" {
-  expect collecting_late(each(20, 22)) == "ok"
+test "a late collection is in the past week, and may be over an event or on a closed day" {
+  expect collecting_late(each(15, 19, 20, 22)) == "ok"
   expect collecting_late(each(14, 23)) == "a window leaves today or in the past week"
-  expect collecting_late(each(15, 19)) == "no window leaves if an event needs it meanwhile"
 
   calendar = Calendar { house_closures: samples.closures([(20, 20), (22, 22)]) }
-  expect collecting_late(21, calendar) == "ok"
-  expect collecting_late(20, calendar) == "no window leaves on a closed day"
+  expect collecting_late(each(20, 21), calendar) == "ok"
+  expect collecting_late(22, calendar) == "no window leaves today if it's closed"
 }
 
 // It's day 24, and this window was away from day 20 to day 22.
-fn collecting_after_stay(
-  left: Day,
-  window: Name,
-  panel: Name,
-  capacity: workshop.Capacity,
-) -> Text {
+fn collecting_after_stay(left: Day, window: Name, panel: Name) -> Text {
   verdict(24, state => {
-    state.workshop.capacity = capacity
     state.visits.put((20, "1"), Visit { returned: [], collected: [Collection { window, panel }] })
     state.visits.put((22, "1"), Visit { returned: [window], collected: [] })
     take_out(edit state, "b", begun_on(left))
@@ -239,23 +232,23 @@ fn collecting_after_stay(
 }
 
 test "a late collection fits in with the visits since" {
-  expect collecting_after_stay(21, "c", "other", 3) == "ok"
-  (window, panel, capacity) = each(("b", "other", 3), ("c", "wide", 3), ("c", "other", 2))
-  expect collecting_after_stay(22, window, panel, capacity) == "ok"
-  expect collecting_after_stay(21, window, panel, capacity)
+  expect collecting_after_stay(21, "c", "other") == "ok"
+  (window, panel) = each(("b", "other"), ("c", "wide"))
+  expect collecting_after_stay(22, window, panel) == "ok"
+  expect collecting_after_stay(21, window, panel)
     == "a late collection fits in with the visits since"
 }
 
-fn collecting_with_capacity(capacity: workshop.Capacity) -> Text {
-  verdict(1, state => {
+fn collecting_with_capacity(capacity: workshop.Capacity, left: Day) -> Text {
+  verdict(2, state => {
     state.workshop.capacity = capacity
-    take_out(edit state, "b", begun_on(1))
+    take_out(edit state, "b", begun_on(left))
   })
 }
 
-test "no window leaves for a workshop that's full" {
-  expect collecting_with_capacity(2) == "ok"
-  expect collecting_with_capacity(1) == "no window leaves for a workshop that's full"
+test "no window leaves today if the workshop is full" {
+  expect collecting_with_capacity(2, 2) == "ok" and collecting_with_capacity(1, 1) == "ok"
+  expect collecting_with_capacity(1, 2) == "no window leaves today if the workshop is full"
 }
 
 test "a recorded visit is never changed" {
