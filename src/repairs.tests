@@ -1,7 +1,7 @@
 import server/scenarios { day, wait }
 import ./scenes {
-  collect, enter_estimate, joiner, manager, put_back, refusal, send_revision, set_up_house,
-  set_up_matching_windows, with_server,
+  collect, enter_estimate, enter_for_both_sashes, joiner, manager, put_back, refusal, send_revision,
+  set_up_house, set_up_matching_windows, with_server,
 }
 
 with scenarios
@@ -160,5 +160,59 @@ test "a refused revision names its sash, and the upper if both break a drying ru
     expect collect("library-1", "a").status() == 201
     refused = send_revision("library-1", "\"upper\":{upper},\"lower\":{lower}")
     expect refusal(refused) == code and refused.text_at("message").starts_with("The {sash} sash ")
+  })
+}
+
+// library-1 left on March 1. Its work ended on the 2nd, it was dry on the 4th, and it's now the
+// 8th.
+fn with_dry_sashes(scene: fn()) {
+  with_server(() => {
+    set_up_matching_windows()
+    expect enter_for_both_sashes("library-1", 1, 2).status() == 200
+    expect collect("library-1", "a").status() == 201
+    wait(day * 7)
+    scene()
+  })
+}
+
+test "more drying time is refused if it would already be over" {
+  with_dry_sashes(() => {
+    for sash in ["upper", "lower"] {
+      for drying_days in [3, 5, 6] {
+        refused = send_revision("library-1", "\"{sash}\":\{\"drying_days\":{drying_days}}")
+        expect refusal(refused) == "already_dry"
+        expect refused.text_at("message").starts_with("The {sash} sash ")
+        expect refused.text_at("message").contains(`"work_days_left": 0`)
+      }
+    }
+
+    expect manager().get("/repairs").text_at("away.0.ready_on") == "2027-03-04"
+    expect ready_after(`"lower":{"drying_days":2}`) == "2027-03-04"
+    expect ready_after(`"lower":{"drying_days":7}`) == "2027-03-09"
+  })
+}
+
+test "a new coat dries from today" {
+  with_dry_sashes(() => {
+    expect ready_after(`"lower":{"drying_days":5,"work_days_left":0}`) == "2027-03-13"
+    expect refusal(put_back("library-1")) == "not_dry"
+  })
+}
+
+test "if one sash is already dry, the other's revision isn't saved, and the upper is judged first" {
+  (too_little, less, new_coat) =
+    (`{"drying_days":5}`, `{"drying_days":1}`, `{"drying_days":5,"work_days_left":0}`)
+  (upper, lower, code, sash) = each(
+    (new_coat, too_little, "already_dry", "lower"),
+    (too_little, too_little, "already_dry", "upper"),
+    (too_little, less, "already_dry", "upper"),
+    (less, too_little, "drying_shortened", "upper"),
+  )
+
+  with_dry_sashes(() => {
+    before = manager().get("/repairs").body
+    refused = send_revision("library-1", "\"upper\":{upper},\"lower\":{lower}")
+    expect refusal(refused) == code and refused.text_at("message").starts_with("The {sash} sash ")
+    expect manager().get("/repairs").body == before
   })
 }
