@@ -179,6 +179,11 @@ fn keeps_drying(was: Progress, now: Progress, today: Day) -> Bool {
   now.drying_days >= was.drying_days and (now.work_ends == was.work_ends or now.work_ends >= today)
 }
 
+// The joiner only asks for more drying time if a sash is wet, so it can't be over already.
+fn honors_more_drying(was: Progress, now: Progress, today: Day) -> Bool {
+  now.drying_days <= was.drying_days or now.dry_on() > today
+}
+
 // Days of work are no substitute for days of drying, since a revision may cut those short.
 fn gets_drying(estimate: SashEstimate, sash: Progress, left: Day) -> Bool {
   sash.drying_days >= estimate.drying_days and sash.work_ends >= left
@@ -290,6 +295,16 @@ pub State is saved_state.Stored {
 
     kept_drying = tx.keeps_rule("drying time is never shortened", drying_kept)
     proved require kept_drying
+
+    still_wet = away.all_changes(before.away, (_, was, now) => match (was, now) {
+      _ if departure(was, now) is not none => true
+      (some(earlier), some(later)) => honors_more_drying(earlier.upper, later.upper, today)
+        and honors_more_drying(earlier.lower, later.lower, today)
+      else => true
+    })
+
+    kept_wet = tx.keeps_rule("a sash that's given more drying time isn't dry yet", still_wet)
+    proved require kept_wet
 
     (was_closed, is_closed) = (before.calendar.workshop_closures, calendar.workshop_closures)
     work_kept = is_closed == was_closed or before.away.all().to_list().all(((id, was)) => {

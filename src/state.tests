@@ -132,6 +132,14 @@ test "drying time is never shortened" {
   expect revising(7, absence => absence.lower.work_ends = 6) == rule
 }
 
+test "a sash that's given more drying time isn't dry yet" {
+  rule = "a sash that's given more drying time isn't dry yet"
+  expect revising(17, absence => absence.upper.drying_days = 8) == "ok"
+  expect revising(17, absence => absence.reason = "Checked") == "ok"
+  expect revising(17, absence => absence.upper.drying_days = 7) == rule
+  expect revising(17, absence => absence.lower.drying_days = 6) == rule
+}
+
 test "a sash leaves with its estimate's drying time" {
   rule = "a sash leaves with its estimate's drying time"
   expect collecting(1, "b", _ => {}) == "ok"
