@@ -20,6 +20,7 @@ None.
 14. A collection that's entered late gives its window the dates that it would have had if it had been entered on the day, with the same estimate.
 15. A visit with today's date, or with none, gets the same answer as it did before visits could be entered late.
 16. A collection that's dated before today is never refused for an event, a closed day or a full workshop.
+17. A sash whose drying time is raised is never dry on that day.
 
 ## Other rules
 - A day is closed if a closure of the workshop or of the house covers it. A visiting day is a usual or an extra day that isn't closed.

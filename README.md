@@ -66,11 +66,12 @@ Both roles can read everything. `GET` works on `/house`, `/windows`, `/windows/:
 | `POST /workshop/closures`, and `DELETE /workshop/closures/:id` | joiner | As for the house, but work stops too, including on sashes that are already away. Paint goes on drying. The reply has all the `threats` |
 | `PUT`, `DELETE /workshop/extra-visits/:date` | joiner | A day on which the joiner can come, besides the usual ones. A closed day gets `closed`. The reply has all the `threats` |
 | `PUT`, `DELETE /repairs/:window` | joiner | The estimate for both sashes, until they're collected |
-| `POST /repairs/:window/revisions` | joiner | After that, a new `work_days_left` or `drying_days` for `upper`, `lower` or both, and a `reason`. If a sash's drying time is 0, a `work_days_left` above 0 needs `drying_days` too, which may be 0, or it gets `drying_needed`. The reply has all the `threats` |
+| `POST /repairs/:window/revisions` | joiner | After that, a new `work_days_left` or `drying_days` for `upper`, `lower` or both, and a `reason`. If a sash's drying time is 0, a `work_days_left` above 0 needs `drying_days` too, which may be 0, or it gets `drying_needed`. Raising `drying_days` alone gets `already_dry` if the sash would still be dry today. The reply has all the `threats` |
 | `POST /visits` | joiner | The windows `returned`, by name, and those `collected`. Its `date` is today unless it's given, and may be up to seven days ago. Any other gets `in_the_future` or `too_long_ago`. The reply has all the `threats`, as they stand today |
 
-A visiting day is a usual or extra day on which neither the workshop nor the house is closed. Work is counted in days when the workshop is open. Drying is counted in dates, from the day that the work is expected to end, so there are three things for the joiner to do:
+A visiting day is a usual or extra day on which neither the workshop nor the house is closed. Work is counted in days when the workshop is open. Drying is counted in dates, from the day that the work is expected to end, so there are four things for the joiner to do:
 - If the work overruns, report it in a revision. Otherwise the extra days count as drying, and the sash can go back wet.
+- For a new coat, send `"work_days_left": 0` too, so that it dries from today. `drying_days` alone counts from the old end of work.
 - If days were lost before today, as to illness, report those in a revision too. A closure can't begin in the past.
 - If the hours matter, add a day to `drying_days`. Paint that goes on at five on Monday counts as a day dry on Tuesday morning.
 
@@ -88,6 +89,7 @@ Proved of every route, and checked again at each save:
 - Every window that's away has a panel that fits it and that's in no other window.
 - A window leaves today or on one of the seven days before.
 - A sash leaves with all the drying time of its estimate, and its work ends no earlier than the day that it left. From then on that time never goes down, and the end of its work is never moved into the past.
+- A sash whose drying time is raised isn't dry on that day.
 - A window stays away, and so keeps a panel, until both its sashes are dry.
 - No window leaves with today's date if today is closed, if the workshop is full, or if an event needs it between now and the first visiting day on which it's due to be dry.
 - When the workshop's closures change, each sash that's away keeps as many open days of work as it had left.

@@ -96,6 +96,14 @@ pub fn drying_needed(sash: Str) -> Error {
   )
 }
 
+pub fn already_dry(sash: Str) -> Error {
+  error.with_sentence(
+    error.conflict(code: "already_dry"),
+    `The {sash} sash would already be dry. A new coat needs "work_days_left": 0 too.`,
+    [("sash", sash)],
+  )
+}
+
 pub fn needed_for_event(window: Str, title: Str, back: Day) -> Error {
   error.with_sentence(
     error.conflict(code: "needed_for_event"),

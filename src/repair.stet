@@ -85,13 +85,21 @@ pub spec fn Progress.is_moved_from(
 // What the joiner has learned about a sash since it was collected. What's left out stays as it was.
 pub data Revision { work_days_left: WorkDays? = none, drying_days: DryingDays? = none }
 
-pub type DryingError = shortened | needed
+pub type DryingError = shortened | needed | already_dry
 
 // More work is counted from today, and the drying starts again after it, so days that the sash has
 // already spent drying don't count.
 pub fn Progress.revised(self, revision: Revision, closed: Closures, today: Day) -> Progress {
   claim match revision.drying_days {
-    some(asked) => if asked < @drying_days { fails DryingError.shortened } else { succeeds }
+    some(asked) => if asked < @drying_days {
+      fails DryingError.shortened
+    } else if asked > @drying_days
+        and revision.work_days_left is none
+        and @work_ends + asked <= today {
+      fails DryingError.already_dry
+    } else {
+      succeeds
+    }
     none => if @drying_days == 0 and revision.work_days_left is some(left) and left > 0 {
       fails DryingError.needed
     } else {
@@ -123,7 +131,10 @@ pub fn Progress.revised(self, revision: Revision, closed: Closures, today: Day) 
     @work_ends
   }
 
-  Progress { work_ends, drying_days }
+  // Drying that would be over already is probably meant for a new coat, which would go back wet.
+  sash = Progress { work_ends, drying_days }
+  if drying_days > @drying_days and sash.dry_on() <= today { fail DryingError.already_dry }
+  sash
 }
 
 // A window whose sashes are in the workshop. It keeps its panel until they're back, however long

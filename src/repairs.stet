@@ -122,6 +122,7 @@ fn revise_sash(
     match e {
       :shortened => fail refusals.drying_shortened(name, was.drying_days)
       :needed => fail refusals.drying_needed(name)
+      :already_dry => fail refusals.already_dry(name)
     }
   }
 }
