@@ -115,6 +115,10 @@ pub fn send_revision(window: Str, sashes: Str) -> Reply {
   joiner().post("/repairs/{window}/revisions", `{"reason":"Hidden rot",` + sashes + "}")
 }
 
+pub fn change_panel(window: Str, panel: Str) -> Reply {
+  joiner().put("/repairs/{window}/panel", json.object().put("panel", panel).finish())
+}
+
 pub fn offer_visit(date: Str) -> Reply { joiner().put("/workshop/extra-visits/{date}", "") }
 
 pub fn withdraw_visit(date: Str) -> Reply { joiner().delete("/workshop/extra-visits/{date}") }
