@@ -22,7 +22,7 @@ pub data Closure { id: Text, is_workshop: Bool, first: Int, last: Int }
 pub data Sash { since: Int, work_days: Int, drying_days: Int }
 pub data Away { panel: Text, left: Int, sashes: [Sash; 2] }
 
-// A night that a window spent in the workshop, before a return that has been recorded.
+// A night that a window spent in the workshop, before its return or a change of its panel.
 pub data Night { after_day: Int, window: Text, panel: Text }
 
 pub data LateWindow {
@@ -185,6 +185,24 @@ fn Model.put_back(edit self, window: Text, day: Int) -> Text? {
   if not @is_dry_on(@away[window], day) { return "not_dry" }
   away = @away.swap_remove(window) else panic("it's away")
   for after_day in away.left..day { @nights.push(Night { after_day, window, panel: away.panel }) }
+
+  // Whatever was entered in the meantime, it has had no panel since it came back.
+  for edit night in @nights {
+    if night.window == window { night.after_day = min(night.after_day, day - 1) }
+  }
+
+  none
+}
+
+// Returns the code that the change is refused with, if it is.
+pub fn Model.change_panel(edit self, window: Text, panel: Text) -> Text? {
+  taken_out = @away.get(window)?.panel else return "not_away"
+  if not @fits(panel, window) { return "misfit" }
+  if @away.any((other, away) => other != window and away.panel == panel) { return "panel_in_use" }
+
+  // However briefly it was in, no collection on an earlier day can have it.
+  @nights.push(Night { after_day: @today - 1, window, panel: taken_out })
+  @away[window].panel = panel
   none
 }
 

@@ -1,5 +1,6 @@
 // Lives through a season of repairs on a drawn house. The joiner follows the served plan while rot,
-// events, closures and missed visits turn up, and each reply is checked against the model.
+// events, closures, broken panels and missed visits turn up, and each reply is checked against the
+// model.
 import json { Json }
 import time
 import server/scenarios { Reply, day, kill, start, wait }
@@ -8,8 +9,8 @@ import ./model {
   Visit, Width,
 }
 import ./scenes {
-  close_house, close_workshop, collect_on, put_back_on, offer_visit, refusal, withdraw_visit, event,
-  joiner, manager, send_revision, with_server,
+  change_panel, close_house, close_workshop, collect_on, put_back_on, offer_visit, refusal,
+  withdraw_visit, event, joiner, manager, send_revision, with_server,
 }
 import ./workshop { Weekday }
 
@@ -29,6 +30,7 @@ type Surprise =
   | days_pass(Days)
   | new_estimate(window: Which, estimate: Estimate)
   | new_workshop(Workshop)
+  | new_panel(window: Which, panel: Few)
   | crash
 
 type CalendarChange =
@@ -55,6 +57,8 @@ fn date(number: Int) -> Text { "{time.Date.from_day_number(number)}" }
 
 // The names aren't in the order of the queue.
 fn window_name(which: Int) -> Text { "window-{(which * 5 + 2) % 6}" }
+
+fn panel_name(number: Few) -> Text { "panel-{number - 1}" }
 
 fn set_workshop(edit model: Model, workshop: Workshop) {
   expect joiner().put("/workshop", json.encode(workshop)).status() == 200
@@ -125,6 +129,17 @@ fn book(edit model: Model, first: Int, last: Int, room: Room?) {
   expect pairs([Threat { event: id, late_windows }]) == model.threats().filter(pair => pair.0 == id)
 }
 
+// It picks a window that's away, if there is one.
+fn try_panel(edit model: Model, which: Which, panel: Few) {
+  away = model.away.keys()
+  window = if away.is_empty() { window_name(which) } else { away[which % away.size] }
+  reply = change_panel(window, panel_name(panel))
+  match model.change_panel(window, panel_name(panel)) {
+    some(code) => expect refusal(reply) == code
+    none => expect reply.status() == 200 and reply.text_at("panel") == panel_name(panel)
+  }
+}
+
 fn Surprise.happen(self, edit model: Model) {
   match self {
     :nothing => {}
@@ -142,6 +157,7 @@ fn Surprise.happen(self, edit model: Model) {
     }
     :new_estimate(which, estimate) => enter(edit model, window_name(which), estimate)
     :new_workshop(workshop) => set_workshop(edit model, workshop)
+    :new_panel(which, panel) => try_panel(edit model, which, panel)
     :crash => {
       kill()
       start([])
@@ -203,7 +219,7 @@ fn CalendarChange.happen(self, edit model: Model) {
 
 fn expect_status(reply: Reply, status: Int) { expect reply.status() == status }
 
-data AwayReply { window: Text, ready_on: time.Date }
+data AwayReply { window: Text, panel: Text, ready_on: time.Date }
 data Repairs is Json { away: List<AwayReply> }
 
 // Returns the served plan, once the model has lived through all of it.
@@ -225,6 +241,7 @@ fn checked_plan(model: Model) -> Plan {
 
   for each in json.decode<Repairs>(manager().get("/repairs").body).away {
     expect each.ready_on == model.ready_on(each.window)
+    expect each.panel == model.away[each.window].panel
   }
 
   var future = model
@@ -306,11 +323,19 @@ type Short = Int where 0 <= it <= 2
 type DaysAgo = Int where -1 <= it <= 8
 
 // The repairs are short, so that whole absences fall within the week that a visit can go back.
-data Entry { is_next_day: Bool, days_ago: DaysAgo, window: Which, panel: Few, work_days: Short }
+data Entry {
+  is_next_day: Bool,
+  days_ago: DaysAgo,
+  window: Which,
+  panel: Few,
+  work_days: Short,
+  new_panel: Few?,
+}
 
 fn Entry.send(self, edit model: Model) {
   if @is_next_day { Surprise.days_pass(1).happen(edit model) }
-  (window, panel, dated) = (window_name(@window), "panel-{@panel - 1}", model.today - @days_ago)
+  if @new_panel is some(number) { try_panel(edit model, @window, number) }
+  (window, panel, dated) = (window_name(@window), panel_name(@panel), model.today - @days_ago)
   reply = if model.away.has(window) {
     put_back_on(date(dated), window)
   } else {
