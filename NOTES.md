@@ -1,10 +1,10 @@
 # Notes
 
 ## Open questions
-None.
+- If a late return is dated before a change of that window's panel, when were its panels free? For now the return is accepted, and every panel that the window had is free from the return's date. Holding them until the change would stop the joiner from entering the visit that handed one on.
 
 ## Rules that must always hold
-1. No sash is booked out without a fitting panel that's free for its whole absence.
+1. No sash is booked out without a fitting panel that's free for its whole absence. Every window that's away has a fitting panel, and no panel is recorded in two windows on one night.
 2. Both sashes of a window leave together and return together.
 3. Drying time is never shortened.
 4. No window is planned, or collected with today's date, over an event that needs its room or a view that it's in, or into a full workshop.
@@ -45,6 +45,7 @@ None.
 - A late return needs the window to have been ready on that date, by its latest revision.
 - A late collection has to fit in with the visits that are already recorded. From its date on, the window has to have been in place (or it gets `window_away`) and the panel free (`panel_in_use`). So late visits are best entered oldest first.
 - An event that's over is never named as a threat, even if a late collection shows that a window missed it.
+- A panel that a window had for only part of a day still can't go to a collection that's dated before that day.
 - A late visit is judged by the estimates, windows and panels as they stand when it's entered.
 - A recorded visit can't be undone.
 - Days are counted in UTC, wherever the house is.

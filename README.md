@@ -67,6 +67,7 @@ Both roles can read everything. `GET` works on `/house`, `/windows`, `/windows/:
 | `PUT`, `DELETE /workshop/extra-visits/:date` | joiner | A day on which the joiner can come, besides the usual ones. A closed day gets `closed`. The reply has all the `threats` |
 | `PUT`, `DELETE /repairs/:window` | joiner | The estimate for both sashes, until they're collected |
 | `POST /repairs/:window/revisions` | joiner | After that, a new `work_days_left` or `drying_days` for `upper`, `lower` or both, and a `reason`. If a sash's drying time is 0, a `work_days_left` above 0 needs `drying_days` too, which may be 0, or it gets `drying_needed`. Raising `drying_days` alone gets `already_dry` if the sash would still be dry today. The reply has all the `threats` |
+| `PUT /repairs/:window/panel` | joiner | Another `panel` for a window that's away, if the wrong one was entered or it has broken. It has to fit, and be in no other window. The old one is free from today, and the window's dates and the recorded visits don't change. The reply is the window as `GET /repairs` shows it |
 | `POST /visits` | joiner | The windows `returned`, by name, and those `collected`. Its `date` is today unless it's given, and may be up to seven days ago. Any other gets `in_the_future` or `too_long_ago`. The reply has all the `threats`, as they stand today |
 
 A visiting day is a usual or extra day on which neither the workshop nor the house is closed. Work is counted in days when the workshop is open. Drying is counted in dates, from the day that the work is expected to end, so there are four things for the joiner to do:
@@ -77,7 +78,7 @@ A visiting day is a usual or extra day on which neither the workshop nor the hou
 
 A collection with today's date gets `closed` on a closed day, `workshop_full` if there's no room, and `needed_for_event` if the window can't be back for one. If it gets one of those three and the sashes have really gone, enter it tomorrow, with its `date`. A collection that's dated before today has already happened, so it never gets them, and its reply names any threat to an event that isn't over.
 
-Enter late visits oldest first. A late collection is refused if, at any time since its date, the records have the window away or its panel in use.
+Enter late visits oldest first. A late collection is refused if, at any time since its date, the records have the window away or its panel in use. That counts every panel that a window has had, before and after a change.
 
 Dry windows don't wait to share a trip if an event would stop a window from going on that trip, when it could have gone on their return. The plan looks no further ahead than that, so another plan may be shorter, or may find dates for a window that this one leaves unplanned.
 
@@ -102,12 +103,14 @@ All the proofs go by what's recorded. "Dry" is counted in dates, from the day th
 
 Proved of a revision: a sash gets its `work_days_left` in open days, counting from today. Its work ends the day after the last of them, or today if there are none. A sash with no drying time is only given more work if the revision says how long it must dry.
 
+Proved of a change of panel: it's accepted just when the window is away, and the panel fits it and is in no other window. The window gets that panel and keeps its dates, and no other window that's away is touched.
+
 Proved of a recorded visit:
 - It takes out each window that it lists, with the panel that it names, and puts back each one that it returns. It's added to the past visits, under its date.
 - Each sash's work is counted in open days from that date, and each window that it returns was dry on that date.
 - It collects no window that a visit with a later date, up to today, has returned.
 - A window can always be returned if it's away and was dry on that date.
-- A waiting window can always be collected if its panel fits and is free, and no later visit is in the way. Only with today's date does it also need room in the workshop, and no event in the way. This rule and the one above are proved of one window at a time. That the whole visit is then accepted, unless it collects today and today is closed, is only tested.
+- A waiting window can always be collected if its panel fits and is free, and no later visit or change of panel is in the way. Only with today's date does it also need room in the workshop, and no event in the way. This rule and the one above are proved of one window at a time. That the whole visit is then accepted, unless it collects today and today is closed, is only tested.
 
 A late collection that's accepted gets the dates that it would have had on the day. The part that's proved is that a change of closures gives a sash the same dates as counting its work again from the start. The rest is only tested.
 
@@ -127,7 +130,8 @@ Every route but the health check is proved to need a signed-in caller, and no ro
 
 Only checked at each save, and not proved:
 - That only the manager changes the house, its windows, its closures and its events, and only the joiner changes the rest. The exception is that an estimate goes when its window is removed.
-- That a late collection's panel was free on every night since its date. Working those nights out from the past visits is only tested.
+- That a late collection's panel was free on every night since its date. Working those nights out from the past visits and changes of panel is only tested.
+- That each change of panel is recorded under its day, and that the record is never altered.
 - The limits on panels, windows, events, closures and extra visits.
 
 Only tested:
@@ -140,7 +144,7 @@ Only tested:
 - That a window which the plan collects is among the returns on its `back_on` date, and on no other.
 - That the planner fills each batch in the order of the queue, and doesn't change its mind while it's followed.
 - When dry windows wait to share a trip. That includes not waiting if an event would stop a window on that trip that could have gone now.
-- That each planned visit is accepted when it's recorded. src/seasons.tests follows the plan on drawn houses, through rot, new events, changes to the calendar and missed visits, and checks the plan and the threats against a plain model.
+- That each planned visit is accepted when it's recorded. src/seasons.tests follows the plan on drawn houses, through rot, new events, changes of panel, changes to the calendar and missed visits, and checks the plan and the threats against a plain model.
 - Which late visits are refused, and with which code. src/seasons.tests enters them in any order, and checks each answer against the plain model.
 - Which token has which role, and that each write refuses the other role. That test finds new routes by itself.
 - Simultaneous requests, crashes and retries.

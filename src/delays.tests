@@ -81,6 +81,7 @@ const examples: List<Write> = [
   :offer_visit(1),
   :withdraw_visit(1),
   :revise(:library, 5),
+  :change_panel(:library, :library),
   :close_workshop(0, 1),
   :reopen_workshop,
   :bring_back(:study, none),

@@ -3,7 +3,7 @@
 // so no event, closed day or full workshop can stop it.
 import error
 import ./days { Day }
-import ./history { Stay }
+import ./history { FreedPanel, Stay }
 import ./house { Name }
 import ./refusals
 import ./repair { Absence, Visit }
@@ -64,6 +64,7 @@ pub fn carry_out(edit state: State, visit: Visit, day: Day, today: Day) {
     }
   }
 
+  freed = history.panels_freed_after(state, since, day)
   for done, item in visit.collected {
     invariant every at in 0..done {
       every stay in since { stay.window != visit.collected[at].window }
@@ -74,7 +75,7 @@ pub fn carry_out(edit state: State, visit: Visit, day: Day, today: Day) {
       state.waiting.row(id) is none or state.waiting.row(id) == (old state).waiting.row(id)
     }
 
-    collect(edit state, item.window, item.panel, day, today, since)
+    collect(edit state, item.window, item.panel, day, today, since, freed)
   }
 }
 
@@ -140,14 +141,23 @@ spec fn can_be_spared(state: State, id: Name, day: Day) -> Bool {
     )
 }
 
-// `since` has the absences that ended after `day`, which a late collection has to keep clear of
-// too.
-fn collect(edit state: State, id: Name, panel_id: Name, day: Day, today: Day, since: [Stay]) {
+// A late collection has to keep clear of the absences that have ended `since` its day too, and of
+// the panels that have been `freed` since.
+fn collect(
+  edit state: State,
+  id: Name,
+  panel_id: Name,
+  day: Day,
+  today: Day,
+  since: [Stay],
+  freed: [FreedPanel],
+) {
   // Sashes that have already gone are recorded whatever the events, the calendar and the workshop.
   claim succeeds
     == (can_leave(old state, id, panel_id)
       and (day != today or can_be_spared(old state, id, day))
-      and every stay in since { stay.window != id and stay.panel != panel_id })
+      and every stay in since { stay.window != id }
+      and every each in freed { each.panel != panel_id })
   claim if succeeds and (old state).is_weathertight() { state.is_weathertight() }
   claim if succeeds { state.away.differs_only_at((old state).away, id) }
   claim if succeeds { state.waiting.differs_only_at((old state).waiting, id) }
@@ -177,8 +187,8 @@ fn collect(edit state: State, id: Name, panel_id: Name, day: Day, today: Day, si
   waiting = state.waiting.get(id) else fail refusals.no_estimate(id)
   if not panel.fits(window) { fail refusals.misfit(panel_id, id) }
   if state.window_holding(panel_id) is some(holder) { fail refusals.panel_in_use(panel_id, holder) }
-  if since.first_where(stay => stay.panel == panel_id) is some(stay) {
-    fail refusals.panel_was_in_use(panel_id, stay.window, stay.back)
+  if freed.filter(each => each.panel == panel_id).max_by(each => each.day) is some(latest) {
+    fail refusals.panel_was_in_use(panel_id, latest.window, latest.day)
   }
 
   absence = Absence.begin(waiting.estimate, panel_id, state.calendar.workshop_closures, day)

@@ -3,8 +3,9 @@ import server/access_test { Customer }
 import server/request_search
 import server/scenarios { Reply, anonymous, as_user, day, power_loss, start, wait }
 import ./scenes {
-  close_house, close_workshop, closure, collect, reopen, collection, enter_estimate, event, joiner,
-  manager, offer_visit, withdraw_visit, send_revision, set_up_house, small_panel, with_server,
+  change_panel, close_house, close_workshop, closure, collect, reopen, collection, enter_estimate,
+  event, joiner, manager, offer_visit, withdraw_visit, send_revision, set_up_house, small_panel,
+  with_server,
 }
 
 with scenarios
@@ -27,6 +28,7 @@ const joiners_routes = [
   ("PUT", "/repairs/study-1"),
   ("DELETE", "/repairs/study-1"),
   ("POST", "/repairs/study-1/revisions"),
+  ("PUT", "/repairs/study-1/panel"),
   ("POST", "/visits"),
   ("POST", "/workshop/closures"),
   ("DELETE", "/workshop/closures/1"),
@@ -90,6 +92,7 @@ const managers_paths = "/house /windows/:id /events /events/:id /house/closures 
 
 const joiners_paths = "/workshop /panels/:id /repairs/:window /repairs/:window/revisions /visits"
   + " /workshop/closures /workshop/closures/:id /workshop/extra-visits/:date"
+  + " /repairs/:window/panel"
 
 fn both_roles(name: Str) -> Customer {
   // The test copies these requests, since it can't think of any like them that work.
@@ -100,6 +103,7 @@ fn both_roles(name: Str) -> Customer {
   expect manager().delete("/windows/{name}").status() == 204
   expect joiner().put("/panels/{name}", small_panel).status() == 200
   expect joiner().delete("/panels/{name}").status() == 204
+  expect change_panel("library-1", "small").status() == 200
   expect offer_visit("2027-03-09").status() == 200 and withdraw_visit("2027-03-09").status() == 200
   expect reopen(close_house("2027-04-01", "2027-04-02")).status() == 200
   expect reopen(close_workshop("2027-04-01", "2027-04-02")).status() == 200

@@ -65,11 +65,11 @@ pub fn panel_in_use(panel: Str, window: Str) -> Error {
   ])
 }
 
-pub fn panel_was_in_use(panel: Str, window: Str, back: Day) -> Error {
+pub fn panel_was_in_use(panel: Str, window: Str, freed: Day) -> Error {
   error.with_sentence(
     error.conflict(code: "panel_in_use"),
-    `The panel {panel} was in {window} until {back}.`,
-    [("panel", panel), ("window", window), ("back", "{days.date(back)}")],
+    `The panel {panel} was in {window} until {freed}.`,
+    [("panel", panel), ("window", window), ("freed", "{days.date(freed)}")],
   )
 }
 

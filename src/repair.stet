@@ -137,7 +137,7 @@ pub fn Progress.revised(self, revision: Revision, closed: Closures, today: Day) 
   sash
 }
 
-// A window whose sashes are in the workshop. It keeps its panel until they're back, however long
+// A window whose sashes are in the workshop. It has a panel until they're back, however long
 // that takes.
 pub data Absence {
   panel: Name,
@@ -220,3 +220,6 @@ pub data Collection { window: Name, panel: Name }
 
 // A visit that has taken place.
 pub data Visit { returned: List<Name>, collected: List<Collection> }
+
+// A window that was away got another panel. The one that came out was free again on that day.
+pub data PanelChange { day: Day, taken_out: Name, put_in: Name }

@@ -1,4 +1,5 @@
-// The routes for the joiner's estimates, and for revising them once the sashes are on the bench.
+// The routes for the joiner's estimates, and for revising them or changing a window's panel once
+// the sashes are on the bench.
 import error
 import format
 import json { Json }
@@ -10,7 +11,7 @@ import ./closures { Closures }
 import ./days { Day }
 import ./house { Name, Title }
 import ./refusals
-import ./repair { Absence, Estimate, Progress, Revision, SashEstimate, Waiting }
+import ./repair { Absence, Estimate, PanelChange, Progress, Revision, SashEstimate, Waiting }
 import ./state { database, State }
 import ./warnings { Threat }
 
@@ -21,6 +22,7 @@ pub fn add_routes(edit router: http.Router<Text>) {
   router.write("PUT /repairs/:window", enter)
   router.write("DELETE /repairs/:window", withdraw)
   router.write("POST /repairs/:window/revisions", revise)
+  router.write("PUT /repairs/:window/panel", change_panel)
 }
 
 data WaitingReply is Json {
@@ -185,5 +187,52 @@ fn revise(joiner: Joiner, request: Request, window: Name, sent: SentRevision) ->
   )
   database.write(request, joiner.caller, (state, tx) => {
     http.json_of(200, save_revision(edit state, window, sent, days.of(tx.now)))
+  })
+}
+
+// The window is away, and the panel fits it and is in no other window.
+spec fn can_have_panel(state: State, id: Name, panel_id: Name) -> Bool {
+  state.away.row(id) is not none
+    and state.windows.row(id) is some(window)
+    and state.panels.row(panel_id) is some(panel)
+    and panel.fits(window)
+    and every other: Name { other == id or state.away.row(other)?.panel != panel_id }
+}
+
+fn set_panel(
+  edit state: State,
+  change_id: Text,
+  id: Name,
+  panel_id: Name,
+  today: Day,
+) -> AwayReply {
+  claim if (old state).is_weathertight() { succeeds == can_have_panel(old state, id, panel_id) }
+
+  // The window gets that panel and keeps its dates, and no other window is touched.
+  claim if succeeds {
+    (old state).away.row(id) is some(was)
+      and state.away.row(id) == some(Absence { ..was, panel: panel_id })
+      and state.away.differs_only_at((old state).away, id)
+  }
+
+  window = error.found(state.windows.get(id))
+  was = state.away.get(id) else fail refusals.not_away(id)
+  panel = state.panels.get(panel_id) else fail refusals.unknown("panel", panel_id)
+  if not panel.fits(window) { fail refusals.misfit(panel_id, id) }
+  if was.panel == panel_id { return describe_away(id, was) }
+  if state.window_holding(panel_id) is some(holder) { fail refusals.panel_in_use(panel_id, holder) }
+
+  change = PanelChange { day: today, taken_out: was.panel, put_in: panel_id }
+  state.panel_changes.insert((id, was.left, change_id), change)
+  absence = Absence { ..was, panel: panel_id }
+  state.away.put(id, absence)
+  describe_away(id, absence)
+}
+
+data SentPanel is Json { panel: Name }
+
+fn change_panel(joiner: Joiner, request: Request, window: Name, sent: SentPanel) -> Response {
+  database.write(request, joiner.caller, (state, tx) => {
+    http.json_of(200, set_panel(edit state, tx.new_id(), window, sent.panel, days.of(tx.now)))
   })
 }

@@ -7,7 +7,7 @@ import ./closures { Closures }
 import ./days { Day, max_days_late }
 import ./history
 import ./house { Event, House, Name, Panel, Window }
-import ./repair { Absence, Progress, SashEstimate, Visit, Waiting }
+import ./repair { Absence, PanelChange, Progress, SashEstimate, Visit, Waiting }
 import ./threats { AwayWindow }
 import ./workshop { Workshop }
 
@@ -27,6 +27,9 @@ pub type State {
   pub waiting: store.Table<Name, Waiting> = store.Table(),                            // by window
   pub away: store.Table<Name, Absence, store.InMemory, AwayIndexes> = store.Table(),  // by window
   pub visits: store.Table<(Day, Text), Visit, store.InMemory, VisitIndexes> = store.Table(),
+
+  // By window and the day that it left, which together name one absence.
+  pub panel_changes: store.Table<(Name, Day, Text), PanelChange> = store.Table(),
 }
 
 pub State is store.Tables
@@ -229,7 +232,19 @@ fn departure_today(was: Absence?, now: Absence?, today: Day) -> Absence? {
 pub State is saved_state.Stored {
   fn rules(before: State, after: State, edit tx: Tx) {
     // A new table won't compile until it's listed here. Give it a rule, or write `name: _`.
-    State { house, workshop: _, calendar, windows, panels, events, waiting, away, visits } = after
+    State {
+      house,
+      workshop: _,
+      calendar,
+      windows,
+      panels,
+      events,
+      waiting,
+      away,
+      visits,
+      panel_changes,
+    } = after
+
     today = days.of(tx.now)
 
     // These two aren't proved, since a proof doesn't know that `tx.role` is the caller's.
@@ -251,7 +266,8 @@ pub State is saved_state.Stored {
           (id, _, now) => now is none and before.windows.has(id) and not windows.has(id),
         )
         and away.all_changes(before.away, (_, _, _) => false)
-        and visits.all_changes(before.visits, (_, _, _) => false))
+        and visits.all_changes(before.visits, (_, _, _) => false)
+        and panel_changes.all_changes(before.panel_changes, (_, _, _) => false))
     tx.guard_rule("only the joiner changes the workshop and its repairs", by_joiner)
 
     // The unique index keeps one panel from being in two openings.
@@ -353,10 +369,23 @@ pub State is saved_state.Stored {
     fits_history = away.all_changes(before.away, (id, was, now) => {
       absence = departure(was, now) else return true
       since = history.ended_after(after, absence.left, today)
-      since.all(stay => stay.window != id and stay.panel != absence.panel)
+      freed = history.panels_freed_after(after, since, absence.left)
+      since.all(stay => stay.window != id) and freed.all(each => each.panel != absence.panel)
     })
 
     tx.guard_rule("a late collection fits in with the visits since", fits_history)
+
+    // Otherwise a late collection could take the old panel for nights when it was still in use.
+    panel_noted = away.all_changes(before.away, (id, was, now) => match (was, now) {
+      _ if departure(was, now) is not none => true
+      (some(earlier), some(later)) if earlier.panel != later.panel => history.panel_changes(
+        after, id, later.left,
+      ).last() == PanelChange { day: today, taken_out: earlier.panel, put_in: later.panel }
+      else => true
+    })
+
+    changes_are_fixed = panel_changes.all_old_rows(before.panel_changes, _ => false)
+    tx.guard_rule("each change of panel is recorded for good", panel_noted and changes_are_fixed)
 
     history_is_fixed = visits.all_old_rows(before.visits, _ => false)
     kept_history = tx.keeps_rule("a recorded visit is never changed", history_is_fixed)

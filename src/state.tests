@@ -6,6 +6,10 @@ import ./samples
 const sash_estimate = SashEstimate { work_days: 3, drying_days: 4 }
 const estimate = Estimate { upper: sash_estimate, lower: sash_estimate }
 
+fn changed_on(day: Day, taken_out: Name, put_in: Name) -> PanelChange {
+  PanelChange { day, taken_out, put_in }
+}
+
 // Returns the first rule that the edit breaks, or "ok".
 //
 // The window "a" is away with the panel "p". Its work ends on day 10, and it's dry on day 15. The
@@ -25,9 +29,10 @@ fn verdict(
   before.events.put("wedding", samples.event(18, 19))
   before.visits.put((0, "1"), Visit {
     returned: [],
-    collected: [Collection { window: "a", panel: "p" }],
+    collected: [Collection { window: "a", panel: "broken" }],
   })
 
+  before.panel_changes.put(("a", 0, "1"), changed_on(1, "broken", "p"))
   before.panels.put("p", samples.panel(1, 2))
   before.panels.put("wide", samples.panel(3, 4))
   before.away.put("a", Absence { panel: "p", left: 0, upper: sash, lower: sash })
@@ -86,6 +91,7 @@ type JoinersEdit =
   | withdraw
   | put_back
   | record_visit
+  | record_panel
   | offer_visit
   | close_workshop
 
@@ -97,6 +103,7 @@ fn JoinersEdit.apply(self, edit state: State) {
     :withdraw => state.waiting.remove("b")
     :put_back => state.away.remove("a")
     :record_visit => state.visits.put((15, "1"), Visit { returned: ["a"], collected: [] })
+    :record_panel => state.panel_changes.put(("a", 0, "2"), changed_on(15, "p", "wide"))
     :offer_visit => state.calendar.extra_visits.add(16)
     :close_workshop => state.calendar.workshop_closures = samples.closures([(30, 30)])
   }
@@ -245,6 +252,36 @@ test "a late collection fits in with the visits since" {
   expect collecting_after_stay(22, window, panel) == "ok"
   expect collecting_after_stay(21, window, panel)
     == "a late collection fits in with the visits since"
+}
+
+// It's day 24, and "a" had the panel "wide" until this day.
+fn collecting_after_change(left: Day, day: Day) -> Text {
+  verdict(24, state => {
+    state.panel_changes.put(("a", 0, "2"), changed_on(day, "wide", "p"))
+    take_out(edit state, "b", begun_on(left))
+  })
+}
+
+test "a late collection fits in with the changes of panel since" {
+  expect collecting_after_change(22, 22) == "ok"
+  expect collecting_after_change(21, 22) == "a late collection fits in with the visits since"
+}
+
+// It's day 7, and "a" gets the panel "q".
+fn changing_panel(recorded: PanelChange?) -> Text {
+  verdict(7, state => {
+    state.panels.put("q", samples.panel(2, 2))
+    _ = state.away.update("a", absence => absence.panel = "q")
+    if recorded is some(change) { state.panel_changes.put(("a", 0, "2"), change) }
+  })
+}
+
+test "each change of panel is recorded for good" {
+  rule = "each change of panel is recorded for good"
+  expect changing_panel(changed_on(7, "p", "q")) == "ok"
+  expect changing_panel(none) == rule
+  expect changing_panel(each(changed_on(6, "p", "q"), changed_on(7, "q", "p"))) == rule
+  expect verdict(7, state => state.panel_changes.remove(("a", 0, "1"))) == rule
 }
 
 fn collecting_with_capacity(capacity: workshop.Capacity, left: Day) -> Text {

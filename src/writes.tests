@@ -29,6 +29,7 @@ pub type Write =
   | enter(Window, work_days: Days)
   | withdraw(Window)
   | revise(Window, work_days_left: Days)
+  | change_panel(Window, panel_of: Window)
   | take_out(Window, days_ago: Days?)
   | bring_back(Window, days_ago: Days?)
   | close_workshop(days_ahead: Days, more_days: Days)
@@ -114,6 +115,11 @@ pub fn Write.request(self) -> Request {
         .object("lower", json.object().put("work_days_left", left))
       by_joiner("POST /repairs/:window/revisions", window.id, sent.finish())
     }
+    :change_panel(window, panel_of) => by_joiner(
+      "PUT /repairs/:window/panel",
+      window.id,
+      json.object().put("panel", panel_of.panel).finish(),
+    )
     :take_out(window, days_ago) => visit(days_ago, collection(window.id, window.panel))
     :bring_back(window, days_ago) => visit(days_ago, "\{\"returned\":[\"{window.id}\"]}")
     :close_workshop(days_ahead, more_days) => by_joiner(
