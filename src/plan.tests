@@ -1,7 +1,7 @@
 import server/scenarios { day, wait }
 import ./scenes {
-  collect, enter_estimate, enter_for_both_sashes, event, joiner, manager, send_revision,
-  set_up_house, set_up_matching_windows, small_panel, with_server,
+  close_house, offer_visit, put_back, collect, enter_estimate, enter_for_both_sashes, event, joiner,
+  manager, send_revision, set_up_house, set_up_matching_windows, small_panel, with_server,
 }
 
 with scenarios
@@ -151,5 +151,77 @@ test "a dry window waits if the next one couldn't go now anyway" {
       "2027-10-04 -saloon-1/a",
       "2027-10-18 +saloon-1",
     ]
+  })
+}
+
+// library-1 left on March 1, and it's now the 8th. saloon-1 can go today, or else in October.
+fn with_last_gap(scene: fn()) {
+  with_server(() => {
+    set_up_matching_windows()
+    expect enter_for_both_sashes("library-1", 3, 4).status() == 200
+    expect collect("library-1", "a").status() == 201
+    wait(day * 7)
+    expect enter_for_both_sashes("saloon-1", 7, 7).status() == 200
+    exhibition = event("2027-03-24", "2027-09-30", `"rooms":["saloon"]`)
+    expect manager().post("/events", exhibition).status() == 201
+    expect visit_lines() == ["2027-03-08 +library-1 -saloon-1/a", "2027-03-22 +saloon-1"]
+    scene()
+  })
+}
+
+test "today's collections stay in the plan after its returns, until one is recorded" {
+  with_last_gap(() => {
+    expect put_back("library-1").status() == 201
+    expect visit_lines() == ["2027-03-08 -saloon-1/a", "2027-03-22 +saloon-1"]
+    expect manager().get("/plan").text_at("visits.0.collections.0.back_on") == "2027-03-22"
+
+    expect collect("saloon-1", "a").status() == 201
+    expect enter_for_both_sashes("study-1", 3, 4).status() == 200
+    expect visit_lines()[0] == "2027-03-15 -study-1/b"
+  })
+}
+
+test "today's collections are lost once the day is over, or closed" {
+  with_last_gap(() => {
+    expect put_back("library-1").status() == 201
+    if each(true, false) {
+      wait(day)
+    } else {
+      expect close_house("2027-03-08", "2027-03-08").status() == 201
+    }
+
+    expect visit_lines()[0] == "2027-10-04 -saloon-1/a"
+  })
+}
+
+test "a return only leaves collections for today if it's a visiting day" {
+  with_last_gap(() => {
+    wait(day)
+    expect enter_for_both_sashes("study-1", 3, 4).status() == 200
+    expect put_back("library-1").status() == 201
+    expect visit_lines()[0] == "2027-03-15 -study-1/a"
+    expect offer_visit("2027-03-09").status() == 200
+    expect visit_lines()[0] == "2027-03-09 -study-1/a"
+  })
+}
+
+test "after a return, the other returns and the threats go on from tomorrow" {
+  with_server(() => {
+    set_up_matching_windows()
+    for (window, panel) in [("library-1", "a"), ("study-1", "b")] {
+      expect enter_for_both_sashes(window, 3, 4).status() == 200
+      expect collect(window, panel).status() == 201
+    }
+
+    wait(day * 7)
+    party = event("2027-03-09", "2027-03-09", `"views":["lawn"]`)
+    expect manager().post("/events", party).status() == 201
+    expect enter_for_both_sashes("saloon-1", 7, 7).status() == 200
+    returned = put_back("study-1")
+    expect returned.text_at("threats.0.late_windows.0.window") == "library-1"
+    expect returned.text_at("threats.0.late_windows.0.earliest_return") == "2027-03-15"
+    expect manager().get("/plan").json_at("threats") == returned.json_at("threats")
+    expect visit_lines()[0] == "2027-03-08 -saloon-1/b"
+    expect put_back("library-1").json_at("threats") == "[]"
   })
 }
