@@ -42,6 +42,7 @@ pub data Model {
   capacity: Int,
   weekdays: List<Int>,  // Monday is 1.
   last_visit: Int? = none,
+  last_collection: Int? = none,
   closures: List<Closure> = [],
   extra_visits: Set<Int> = Set(),
   windows: Map<Text, Opening> = Map(),
@@ -141,7 +142,11 @@ pub fn Model.threats(self) -> Set<(Text, Text)> {
 // Makes a visit on its day, and fails the test if that breaks a rule.
 pub fn Model.make(edit self, visit: Visit) {
   day = visit.date.day_number()
-  expect @can_visit(day)
+
+  // After a day's returns, there can still be a visit that only collects.
+  is_rest_of_day = @last_visit == day
+  expect day >= @today and @is_visiting_day(day) and @last_collection != day
+  expect not is_rest_of_day or visit.returns.is_empty()
   (@today, @last_visit) = (day, some(day))
 
   for each in visit.returns {
@@ -149,8 +154,8 @@ pub fn Model.make(edit self, visit: Visit) {
     expect @put_back(each.window, day) is none
   }
 
-  // A planned visit leaves no dry window behind.
-  expect @away.all((_, away) => not @is_dry_on(away, day))
+  // Any other planned visit leaves no dry window behind.
+  expect is_rest_of_day or @away.all((_, away) => not @is_dry_on(away, day))
 
   for each in visit.collections { @collect(each) }
 }
@@ -165,6 +170,7 @@ fn Model.collect(edit self, collection: Collection) {
   away = Away { panel, left: @today, sashes: [upper.begun(@today), lower.begun(@today)] }
   expect @is_dry_on(away, ready_on.day_number()) and not @is_dry_on(away, ready_on.day_number() - 1)
   @away[window] = away
+  @last_collection = @today
 }
 
 fn SashEstimate.begun(self, day: Int) -> Sash {
@@ -237,5 +243,6 @@ fn Model.take_out(edit self, window: Text, panel: Text, day: Int) -> Text? {
 
   _ = @waiting.swap_remove(window)
   @away[window] = away
+  if day == @today { @last_collection = day }
   none
 }

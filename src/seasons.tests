@@ -281,12 +281,18 @@ fn expect_named_if_late(model: Model, plan: Plan, window: Text, back: time.Date)
 
 data SentVisit is Json { returned: List<Text>, collected: List<Return> }
 
-// Records the plan's first visit on its day. Returns false if there's none left.
-fn follow_plan(edit model: Model) -> Bool {
-  visits = checked_plan(model).visits
-  visit = visits.first() else return false
-  wait(day * (visit.date.day_number() - model.today))
+// Records the plan's first visit on its day, or just its returns. Returns false if there's none
+// left.
+fn follow_plan(edit model: Model, returns_first: Bool) -> Bool {
+  var visits = checked_plan(model).visits
+  if visits.is_empty() { return false }
+  var visit = visits.remove(0)
+  if returns_first and not visit.returns.is_empty() and not visit.collections.is_empty() {
+    visits.insert(0, Visit { ..visit, returns: [] })
+    visit.collections = []
+  }
 
+  wait(day * (visit.date.day_number() - model.today))
   sent = SentVisit {
     returned: visit.returns.map(each => each.window),
     collected: visit.collections.map(each => Return { window: each.window, panel: each.panel }),
@@ -296,26 +302,27 @@ fn follow_plan(edit model: Model) -> Bool {
   expect reply.status() == 201
   model.make(visit)
   expect threats_in(reply.body) == model.threats()
-  expect checked_plan(model).visits == visits[1..]
+  expect checked_plan(model).visits == visits
   true
 }
 
 test "every planned visit is accepted, and every late window is named, whatever turns up" (
   house: House,
-  surprises: [(CalendarChange, Surprise, CalendarChange, Surprise); 5],
+  surprises: [(Bool, CalendarChange, Surprise, CalendarChange, Surprise); 5],
+  returns_first_after: Bool,
 ) {
   set_time_limit(120s)
   with_server(() => {
     var model = set_up(house)
-    for (first, second, third, fourth) in surprises {
-      _ = follow_plan(edit model)
+    for (returns_first, first, second, third, fourth) in surprises {
+      _ = follow_plan(edit model, returns_first)
       first.happen(edit model)
       second.happen(edit model)
       third.happen(edit model)
       fourth.happen(edit model)
     }
 
-    while follow_plan(edit model) {}
+    while follow_plan(edit model, returns_first_after) {}
   })
 }
 
