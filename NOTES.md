@@ -38,10 +38,10 @@
 - A window isn't whole on the day that it leaves or the day that it returns, so it has to be back the day before an event. Its panel can go to another window on the visit that returns it.
 - Windows are taken in the order that their estimates were first entered. One that can't go yet is passed over, and keeps its place.
 - Of the free panels that fit, the one that fits the fewest sizes is used first, unless another way of sharing them lets more of the batch go.
-- A dry window waits for a later one's trip only if that's within `batch_wait_days` of its being ready, and no event needs it meanwhile. A planned visit returns every window that's dry.
+- A dry window waits for a later one's trip only if that's within `batch_wait_days` of its being ready, and no event needs it meanwhile. A planned visit returns every window that's dry, unless it's today's and a visit has already been recorded for today.
 - In rule 8, the shared trip is the next one on which another window is due back, and the windows that count are those that would be collected if the dry ones went back now. The question is asked afresh on each visiting day. A window can still lose its gap to one ahead of it in the queue, which takes its panel or its place on that trip.
 - The plan is worked out afresh for each request, so a new event, estimate or revision can move any collection that hasn't happened. A visit that isn't recorded moves to the next visiting day, and an overdue window keeps its panel.
-- A visit belongs to its `date`, which is today or one of the seven days before. A null isn't a date. It needn't be a visiting day, and the visit may differ from the plan if it breaks no rule. Once one is recorded for today, the plan goes on from tomorrow.
+- A visit belongs to its `date`, which is today or one of the seven days before. A null isn't a date. It needn't be a visiting day, and the visit may differ from the plan if it breaks no rule.
 - A late return needs the window to have been ready on that date, by its latest revision.
 - A late collection has to fit in with the visits that are already recorded. From its date on, the window has to have been in place (or it gets `window_away`) and the panel free (`panel_in_use`). So late visits are best entered oldest first.
 - An event that's over is never named as a threat, even if a late collection shows that a window missed it.

@@ -76,6 +76,8 @@ A visiting day is a usual or extra day on which neither the workshop nor the hou
 - If days were lost before today, as to illness, report those in a revision too. A closure can't begin in the past.
 - If the hours matter, add a day to `drying_days`. Paint that goes on at five on Monday counts as a day dry on Tuesday morning.
 
+Enter a day's returns together, and its collections together. Once a return is recorded for today, the plan's other returns and the threats go on from tomorrow. If today is a visiting day, the plan still has today's collections, with the panels and the room that are free now. Once a collection is recorded for today, the whole plan goes on from tomorrow.
+
 A collection with today's date gets `closed` on a closed day, `workshop_full` if there's no room, and `needed_for_event` if the window can't be back for one. If it gets one of those three and the sashes have really gone, enter it tomorrow, with its `date`. A collection that's dated before today has already happened, so it never gets them, and its reply names any threat to an event that isn't over.
 
 Enter late visits oldest first. A late collection is refused if, at any time since its date, the records have the window away or its panel in use. That counts every panel that a window has had, before and after a change.
@@ -116,6 +118,7 @@ A late collection that's accepted gets the dates that it would have had on the d
 
 Proved of the plan, from the stored rows to the names and dates in it:
 - Every visit is on a usual or extra day, and no closure covers it.
+- It returns nothing today once any visit is recorded for today, and has no visit today once a collection is.
 - Each window that it books out gets a panel that fits, for at least each sash's open days of work and then its drying, and no event needs the window meanwhile. No other window has that panel then, counting those already away.
 - Every window that's away is brought back, and only once it's dry. If that's too late for an event, the plan's threats name the window for that event.
 - Every waiting window is either collected or listed as unplanned. That the plan collects those that can go is only tested.
@@ -142,7 +145,7 @@ Only tested:
 - That a window only leaves a view when the manager sends its views without that one, and that an event only loses a room or a view when the manager sends that list without it.
 - The dates given for a late window, `extra_visit_would_help`, and the reason that a window is unplanned.
 - That a window which the plan collects is among the returns on its `back_on` date, and on no other.
-- That the planner fills each batch in the order of the queue, and doesn't change its mind while it's followed.
+- That the planner fills each batch in the order of the queue, and doesn't change its mind while it's followed, even if a visit's returns are entered before its collections.
 - When dry windows wait to share a trip. That includes not waiting if an event would stop a window on that trip that could have gone now.
 - That each planned visit is accepted when it's recorded. src/seasons.tests follows the plan on drawn houses, through rot, new events, changes of panel, changes to the calendar and missed visits, and checks the plan and the threats against a plain model.
 - Which late visits are refused, and with which code. src/seasons.tests enters them in any order, and checks each answer against the plain model.

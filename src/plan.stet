@@ -48,7 +48,8 @@ fn problem_for(state: State, today: Day) -> (Problem, Names) {
   claim has_panels(state, result.1.panels, result.0.panels)
   claim has_windows(state, result.1, result.0.windows, result.0.stages)
   claim has_events(state, today, result.0.events)
-  claim result.0.workshop == state.workshop and result.0.start == state.open_from(today)
+  claim result.0.workshop == state.workshop and result.0.first_return() == state.open_from(today)
+  claim result.0.start == today + Int(state.has_collection_on(today))
   claim identical(result.0.calendar, state.calendar)
   claim every id: Name {
     state.away.row(id) is none or any at in 0..result.1.windows.size {
@@ -79,6 +80,7 @@ fn problem_for(state: State, today: Day) -> (Problem, Names) {
     stages.push(:waiting(waiting.estimate))
   }
 
+  start = state.first_collection_day(today)
   problem = Problem {
     windows,
     stages,
@@ -86,7 +88,8 @@ fn problem_for(state: State, today: Day) -> (Problem, Names) {
     events: state.coming_events(today).map(((_, event)) => event),
     workshop: state.workshop,
     calendar: state.calendar,
-    start: state.first_open_day(today),
+    start,
+    starts_after_returns: start < state.first_open_day(today),
     last_collection: today + horizon_days,
   }
 
@@ -171,6 +174,12 @@ fn plan_for(state: State, today: Day) -> Plan {
   claim every visit in result.visits {
     state.calendar.workshop_closures.leave_open(visit.date.day_number())
       and state.calendar.house_closures.leave_open(visit.date.day_number())
+  }
+
+  // Nothing more goes back on a day that has a recorded visit, or goes out after its collections.
+  claim every visit in result.visits {
+    visit.date.day_number() >= today + Int(state.has_collection_on(today))
+      and (visit.returns.is_empty() or visit.date.day_number() >= state.open_from(today))
   }
 
   // The other returns are of windows that the plan itself collects.

@@ -23,9 +23,12 @@ pub data Problem {
   events: List<Event>,
   workshop: Workshop,
   calendar: Calendar,
-  start: Day,  // the first day on which there can be a visit
+  start: Day,                          // the first day on which there can be a visit
+  starts_after_returns: Bool = false,  // Then a visit on that day can only collect.
   last_collection: Day,
 } where windows.size == stages.size
+
+pub fn Problem.first_return(self) -> Day { @start + Int(@starts_after_returns) }
 
 pub spec fn Problem.visits_on(self, day: Day) -> Bool {
   opaque
@@ -53,25 +56,27 @@ pub spec fn is_spared(problem: Problem, window: Window, first: Day, last: Day) -
 pub spec fn is_safe(problem: Problem, at: Size, booking: Booking) -> Bool {
   if at >= problem.windows.size or booking.panel >= problem.panels.size { return false }
   window = problem.windows[at]
-  booking.back >= booking.ready and problem.visits_on(booking.back) and match problem.stages[at] {
-    :waiting(estimate) => problem.panels[booking.panel].fits(window)
-      and booking.out >= problem.start
-      and problem.visits_on(booking.out)
-      and estimate.is_first_met_on(problem.calendar.workshop_closures, booking.out, booking.ready)
-      and is_spared(problem, window, booking.out, booking.back)
+  booking.back >= max(booking.ready, problem.first_return())
+    and problem.visits_on(booking.back)
+    and match problem.stages[at] {
+      :waiting(estimate) => problem.panels[booking.panel].fits(window)
+        and booking.out >= problem.start
+        and problem.visits_on(booking.out)
+        and estimate.is_first_met_on(problem.calendar.workshop_closures, booking.out, booking.ready)
+        and is_spared(problem, window, booking.out, booking.back)
 
-    // It's back for every event that any visit could bring it back for.
-    :away(panel, left, ready) => booking.panel == panel
-      and booking.out == left
-      and booking.ready == ready
-      and every event in problem.events {
-        every day in problem.start..event.span.first {
-          if event.needs(window) and day >= ready and problem.visits_on(day) {
-            booking.back < event.span.first
+      // It's back for every event that any visit could bring it back for.
+      :away(panel, left, ready) => booking.panel == panel
+        and booking.out == left
+        and booking.ready == ready
+        and every event in problem.events {
+          every day in problem.first_return()..event.span.first {
+            if event.needs(window) and day >= ready and problem.visits_on(day) {
+              booking.back < event.span.first
+            }
           }
         }
-      }
-  }
+    }
 }
 
 pub spec fn panels_never_overlap(bookings: [Booking?]) -> Bool {
@@ -170,7 +175,7 @@ fn first_loans(problem: Problem) -> List<Loan?> {
   for window, stage in problem.stages {
     if stage is :away(panel, left, ready) {
       if loans[panel] is not none { panic("the store keeps a panel to one window") }
-      back = problem.next_visit(max(ready, problem.start))
+      back = problem.next_visit(max(ready, problem.first_return()))
       loans[panel] = Loan { window, booking: Booking { panel, out: left, ready, back } }
     }
   }

@@ -142,7 +142,7 @@ VisitIndexes is store.Indexes<(Day, Text), Visit> {
   }
 }
 
-// Once today's visit is recorded, the joiner isn't expected to come again today.
+// Once a visit is recorded for today, the joiner isn't expected to bring anything else back today.
 pub spec fn State.open_from(self, today: Day) -> Day {
   today + Int(@visits.count_in(:under(today)) > 0)
 }
@@ -151,6 +151,20 @@ pub fn State.first_open_day(self, today: Day) -> Day {
   claim result == @open_from(today)
 
   if @visits.count_under(today) > 0 { today + 1 } else { today }
+}
+
+// A day's returns may be entered before its collections, so only a collection ends the day.
+pub spec fn State.has_collection_on(self, day: Day) -> Bool {
+  any id: Text {
+    @visits.row((day, id)) is some(visit) and not visit.collected.is_empty()
+  }
+}
+
+pub fn State.first_collection_day(self, today: Day) -> Day {
+  claim result == today + Int(@has_collection_on(today))
+
+  is_over = @visits.all().under(today).values().any(visit => not visit.collected.is_empty())
+  if is_over { today + 1 } else { today }
 }
 
 fn State.panel_fits(self, panel_id: Name, window_id: Name) -> Bool {
