@@ -163,8 +163,14 @@ pub spec fn State.has_collection_on(self, day: Day) -> Bool {
 pub fn State.first_collection_day(self, today: Day) -> Day {
   claim result == today + Int(@has_collection_on(today))
 
-  is_over = @visits.all().under(today).values().any(visit => not visit.collected.is_empty())
-  if is_over { today + 1 } else { today }
+  for (key, visit) in @visits.all().under(today).to_list() {
+    prove @visits.row(key) == some(visit)
+    prove key.0 == today
+    prove @visits.row((today, key.1)) == some(visit)
+    if not visit.collected.is_empty() { return today + 1 }
+  }
+
+  today
 }
 
 fn State.panel_fits(self, panel_id: Name, window_id: Name) -> Bool {
