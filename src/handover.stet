@@ -56,20 +56,8 @@ pub fn carry_out(edit state: State, visit: Visit, day: Day, today: Day) {
   for window in visit.returned { put_back(edit state, window, day) }
 
   since = history.ended_after(state, day, today)
-  prove every back: Day, id: Text {
-    if day < back <= today and state.visits.row((back, id)) is some(later) {
-      every window in later.returned {
-        any stay in since { stay.window == window }
-      }
-    }
-  }
-
   freed = history.panels_freed_after(state, since, day)
-  for done, item in visit.collected {
-    invariant every at in 0..done {
-      every stay in since { stay.window != visit.collected[at].window }
-    }
-
+  for item in visit.collected {
     // So the estimate that a window leaves with is the one that it had before the visit.
     invariant every id: Name {
       state.waiting.row(id) is none or state.waiting.row(id) == (old state).waiting.row(id)

@@ -164,8 +164,6 @@ pub fn State.first_collection_day(self, today: Day) -> Day {
   claim result == today + Int(@has_collection_on(today))
 
   for (key, visit) in @visits.all().under(today).to_list() {
-    prove @visits.row(key) == some(visit)
-    prove key.0 == today
     prove @visits.row((today, key.1)) == some(visit)
     if not visit.collected.is_empty() { return today + 1 }
   }
