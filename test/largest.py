@@ -118,7 +118,10 @@ def check_plan():
 
 
 def enter_week_late():
-    """Half of the panels change windows every day, and then the rest go out as of a week ago."""
+    """Half of the panels change windows every day, and then the rest go out as of a week ago.
+
+    Those windows then have their panels changed 1,000 times, and come back today.
+    """
     daily, once = WINDOWS[-25:], WINDOWS[-50:-25]
 
     def visit(days_ahead, returned, collected, panels, status=201):
@@ -137,8 +140,15 @@ def enter_week_late():
     enter(once, 3, 4)
     assert visit(-7, [], once, PANELS[25:49] + PANELS[:1], 409)["error"] == "panel_in_use"
     assert visit(-7, [], once, PANELS[25:])["date"] == date(-7)
+    for _ in range(20):
+        for panels in [PANELS[:25], PANELS[25:]]:
+            for window, panel in zip(once, panels):
+                call("joiner", "PUT", f"/repairs/{window}/panel", {"panel": panel})
+    assert visit(-1, [], WINDOWS[:25], PANELS[:25], 409)["error"] == "panel_in_use"
     visit(0, once, [], [])
     enter(daily + once, 365, 120)
+    first = call("joiner", "GET", "/plan")["visits"][0]
+    assert first["date"] == date(0) and not first["returns"] and len(first["collections"]) == 50
 
 
 def check():
@@ -178,6 +188,8 @@ def check():
     threats = call("joiner", "POST", f"/repairs/{WINDOWS[0]}/revisions", rot)["threats"]
     assert len(threats) == 500 and all(len(threat["late_windows"]) == 49 for threat in threats)
 
+    for panel in [PANELS[49], PANELS[0]]:
+        assert call("joiner", "PUT", f"/repairs/{WINDOWS[0]}/panel", {"panel": panel})["panel"] == panel
     assert call("joiner", "PUT", "/workshop", WORKSHOP)["threats"] == threats
     assert call("manager", "PUT", f"/windows/{WINDOWS[0]}", WINDOW)["threats"] == threats
 
