@@ -105,7 +105,7 @@ All the proofs go by what's recorded. "Dry" is counted in dates, from the day th
 
 Proved of a revision: a sash gets its `work_days_left` in open days, counting from today. Its work ends the day after the last of them, or today if there are none. A sash with no drying time is only given more work if the revision says how long it must dry.
 
-Proved of a change of panel: it's accepted just when the window is away, and the panel fits it and is in no other window. The window gets that panel and keeps its dates, and no other window that's away is touched.
+Proved of a change of panel: it's accepted just when the window is away, and the panel fits it and is in no other window. The window gets that panel and keeps its dates, and no other window that's away is touched. That the checks at each save then let it through is only tested.
 
 Proved of a recorded visit:
 - It takes out each window that it lists, with the panel that it names, and puts back each one that it returns. It's added to the past visits, under its date.
@@ -125,7 +125,7 @@ Proved of the plan, from the stored rows to the names and dates in it:
 
 Proved of the planner's bookings, which the plan is made from:
 - They're on visiting days, and no collection overfills the workshop.
-- A window that's already away is back for every event that a visit on those days could get it back for.
+- A window that's already away is back for every event that a visit on those days could get it back for. Today doesn't count once it has a recorded visit.
 
 Proved of the threats: each event that isn't over names exactly the windows that it needs, that are away, and that can't come back dry on a visiting day before it starts. Today doesn't count once it has a recorded visit. That holds in the plan, the list of events, and every reply that has `threats`.
 
