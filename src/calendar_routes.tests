@@ -270,6 +270,24 @@ test "closures are listed by first day until they're over, and only their owner 
   })
 }
 
+test "a closure can begin on the day of a collection, and those of one day are listed as entered" {
+  with_estimate(() => {
+    expect collect("library-1", "a").status() == 201
+    first = close_workshop("2027-03-01", "2027-03-02")
+    expect first.status() == 201
+    expect manager().get("/visits").text_at("visits.0.collected.0.window") == "library-1"
+    expect progress() == ["2027-03-10", "2027-03-10", "2027-03-17"]
+
+    second = close_house("2027-03-01", "2027-03-01")
+    third = close_workshop("2027-03-01", "2027-03-01")
+    calendar = manager().get("/calendar")
+    expect calendar.int_at("closures.size") == 3
+    for at, closed in [first, second, third] {
+      expect calendar.text_at("closures.{at}.id") == closed.text_at("id")
+    }
+  })
+}
+
 test "there can be 200 coming closures, of both kinds together" {
   with_server(() => {
     for ahead in 0..100 {

@@ -214,6 +214,28 @@ test "a revision after a late collection counts from today" {
   })
 }
 
+test "a collection that was dated too early is put right by a revision, though left_on stays" {
+  with_estimate(0, 7, () => {
+    wait(day * 7)
+    expect collect_on("2027-03-01", "library-1", "a").status() == 201
+    expect dates() == ["2027-03-01", "2027-03-01", "2027-03-01", "2027-03-08"]
+
+    from_today = `"upper":{"work_days_left":0},"lower":{"work_days_left":0}`
+    expect send_revision("library-1", from_today).status() == 200
+    expect dates() == ["2027-03-01", "2027-03-08", "2027-03-08", "2027-03-15"]
+    expect refusal(put_back("library-1")) == "not_dry"
+  })
+}
+
+test "a late collection goes by the estimate as it stands when it's entered" {
+  with_estimate(7, 7, () => {
+    wait(day * 2)
+    expect enter_for_both_sashes("library-1", 1, 3).status() == 200
+    expect_recorded(collect_on("2027-03-01", "library-1", "a"), "2027-03-01")
+    expect dates() == ["2027-03-01", "2027-03-02", "2027-03-02", "2027-03-05"]
+  })
+}
+
 test "visits are listed by date, and on one date the last entered is first" {
   with_estimate(7, 7, () => {
     expect enter_for_both_sashes("study-1", 3, 4).status() == 200
@@ -329,6 +351,28 @@ test "days that were closed stay closed, once their closure is over or removed" 
 
     expect_recorded(collect_on("2027-03-01", "library-1", "a"), "2027-03-01")
     expect dates() == ["2027-03-01", work_ends, work_ends, ready_on]
+  })
+}
+
+test "the past week's house closures and extra visits aren't shown, and change no answer" {
+  with_estimate(7, 7, () => {
+    closed = close_house("2027-03-02", "2027-03-03")
+    expect offer_visit("2027-03-04").status() == 200
+    wait(day * 4)
+    coming = close_house("2027-03-20", "2027-03-20")
+    expect offer_visit("2027-03-16").status() == 200
+    kill()
+    start([])
+
+    calendar = manager().get("/calendar")
+    expect calendar.int_at("closures.size") == 1
+    expect calendar.text_at("closures.0.id") == coming.text_at("id")
+    expect calendar.json_at("extra_visits") == `["2027-03-16"]`
+    expect reopen(closed).status() == 404 and withdraw_visit("2027-03-04").status() == 404
+
+    expect_recorded(collect_on("2027-03-02", "library-1", "a"), "2027-03-02")
+    expect dates()[3] == "2027-03-16"
+    expect_only_return_on("2027-03-16")
   })
 }
 

@@ -87,6 +87,40 @@ test "the plan says why a window has no place in it" {
   })
 }
 
+test "collections are planned up to ten years ahead" {
+  with_server(() => {
+    set_up_matching_windows()
+    expect enter_for_both_sashes("library-1", 7, 7).status() == 200
+    lawn = `"rooms":[],"views":["lawn"]`
+    id = manager().post("/events", event("2027-03-01", "2037-02-22", lawn)).text_at("id")
+    expect visit_lines() == ["2037-02-23 -library-1/a", "2037-03-09 +library-1"]
+
+    expect manager().put("/events/{id}", event("2027-03-01", "2037-02-23", lawn)).status() == 200
+    expect visit_lines().is_empty()
+    expect current_plan().unplanned == [Unplanned { window: "library-1", reason: :no_free_dates }]
+  })
+}
+
+test "an estimate that's withdrawn and entered again goes to the back of the queue" {
+  with_server(() => {
+    set_up_matching_windows()
+    for window in ["library-1", "study-1", "saloon-1"] {
+      expect enter_for_both_sashes(window, 7, 7).status() == 200
+    }
+
+    expect joiner().delete("/repairs/library-1").status() == 204
+    expect enter_for_both_sashes("library-1", 7, 7).status() == 200
+    repairs = manager().get("/repairs")
+    expect [0, 1, 2].map(at => repairs.text_at("waiting.{at}.window"))
+      == ["study-1", "saloon-1", "library-1"]
+    expect visit_lines() == [
+      "2027-03-01 -study-1/a -saloon-1/b",
+      "2027-03-15 +study-1 +saloon-1 -library-1/a",
+      "2027-03-29 +library-1",
+    ]
+  })
+}
+
 test "the most particular panel is used first, which leaves the versatile one free" {
   with_server(() => {
     set_up_house()

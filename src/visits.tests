@@ -1,8 +1,8 @@
 import tasks
 import server/scenarios { day, wait }
 import ./scenes {
-  collect, enter_estimate, event, joiner, large_panel, manager, put_back, refusal, set_up_house,
-  with_server,
+  collect, enter_estimate, enter_for_both_sashes, event, joiner, large_panel, manager, put_back,
+  refusal, set_up_house, set_up_matching_windows, with_server,
 }
 
 with scenarios
@@ -59,6 +59,31 @@ test "a visit hands a panel from a dry window to the next, or saves nothing" {
 
     history = manager().get("/visits")
     expect history.int_at("visits.size") == 2 and history.text_at("visits.0.date") == "2027-03-15"
+  })
+}
+
+test "a visit can't use a window or a panel twice" {
+  with_server(() => {
+    set_up_matching_windows()
+    expect enter_for_both_sashes("library-1", 7, 7).status() == 200
+    expect enter_for_both_sashes("study-1", 3, 4).status() == 200
+    for (second, code) in [
+      (`{"window":"library-1","panel":"b"}`, "window_away"),
+      (`{"window":"study-1","panel":"a"}`, "panel_in_use"),
+    ] {
+      batch = `{"collected":[{"window":"library-1","panel":"a"},` + second + "]}"
+      expect refusal(joiner().post("/visits", batch)) == code
+    }
+
+    expect manager().get("/repairs").json_at("away") == "[]"
+    expect manager().get("/visits").json_at("visits") == "[]"
+
+    expect collect("library-1", "a").status() == 201
+    wait(day * 14)
+    expect refusal(joiner().post("/visits", `{"returned":["library-1","library-1"]}`)) == "not_away"
+    out_again = `{"returned":["library-1"],"collected":[{"window":"library-1","panel":"a"}]}`
+    expect refusal(joiner().post("/visits", out_again)) == "no_estimate"
+    expect manager().get("/repairs").text_at("away.0.window") == "library-1"
   })
 }
 
