@@ -1,6 +1,8 @@
 // These tests break each rule in `State.rules` on purpose. The routes never do, so nothing else
 // would notice if a rule were weakened.
-import ./repair { Collection, Estimate }
+import ./access { joiner_role, manager_role }
+import ./closures { Closures }
+import ./repair { Collection, Estimate, Progress, SashEstimate }
 import ./samples
 
 const sash_estimate = SashEstimate { work_days: 3, drying_days: 4 }
