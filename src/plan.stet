@@ -48,8 +48,9 @@ fn problem_for(state: State, today: Day) -> (Problem, Names) {
   claim has_panels(state, result.1.panels, result.0.panels)
   claim has_windows(state, result.1, result.0.windows, result.0.stages)
   claim has_events(state, today, result.0.events)
-  claim result.0.workshop == state.workshop and result.0.first_return() == state.open_from(today)
-  claim result.0.start == today + Int(state.has_collection_on(today))
+  claim result.0.workshop == state.workshop
+  claim result.0.first_return == state.first_return(today)
+  claim result.0.first_collection == state.first_collection(today)
   claim identical(result.0.calendar, state.calendar)
   claim every id: Name {
     state.away.row(id) is none or any at in 0..result.1.windows.size {
@@ -80,7 +81,6 @@ fn problem_for(state: State, today: Day) -> (Problem, Names) {
     stages.push(:waiting(waiting.estimate))
   }
 
-  start = state.first_collection_day(today)
   problem = Problem {
     windows,
     stages,
@@ -88,8 +88,8 @@ fn problem_for(state: State, today: Day) -> (Problem, Names) {
     events: state.coming_events(today).map(((_, event)) => event),
     workshop: state.workshop,
     calendar: state.calendar,
-    start,
-    starts_after_returns: start < state.first_open_day(today),
+    first_return: state.find_first_return(today),
+    first_collection: state.find_first_collection(today),
     last_collection: today + horizon_days,
   }
 
@@ -178,8 +178,8 @@ fn plan_for(state: State, today: Day) -> Plan {
 
   // Nothing more goes back on a day that has a recorded visit, or goes out after its collections.
   claim every visit in result.visits {
-    visit.date.day_number() >= today + Int(state.has_collection_on(today))
-      and (visit.returns.is_empty() or visit.date.day_number() >= state.open_from(today))
+    visit.date.day_number() >= state.first_collection(today)
+      and (visit.returns.is_empty() or visit.date.day_number() >= state.first_return(today))
   }
 
   // The other returns are of windows that the plan itself collects.

@@ -23,12 +23,13 @@ pub data Problem {
   events: List<Event>,
   workshop: Workshop,
   calendar: Calendar,
-  start: Day,                          // the first day on which there can be a visit
-  starts_after_returns: Bool = false,  // Then a visit on that day can only collect.
-  last_collection: Day,
-} where windows.size == stages.size
 
-pub fn Problem.first_return(self) -> Day { @start + Int(@starts_after_returns) }
+  // The first days on which a window can come back, and go out. They differ when today's returns
+  // have been recorded, and its collections haven't.
+  first_return: Day,
+  first_collection: Day,
+  last_collection: Day,
+} where windows.size == stages.size and first_collection <= first_return <= first_collection + 1
 
 pub spec fn Problem.visits_on(self, day: Day) -> Bool {
   opaque
@@ -56,11 +57,11 @@ pub spec fn is_spared(problem: Problem, window: Window, first: Day, last: Day) -
 pub spec fn is_safe(problem: Problem, at: Size, booking: Booking) -> Bool {
   if at >= problem.windows.size or booking.panel >= problem.panels.size { return false }
   window = problem.windows[at]
-  booking.back >= max(booking.ready, problem.first_return())
+  booking.back >= max(booking.ready, problem.first_return)
     and problem.visits_on(booking.back)
     and match problem.stages[at] {
       :waiting(estimate) => problem.panels[booking.panel].fits(window)
-        and booking.out >= problem.start
+        and booking.out >= problem.first_collection
         and problem.visits_on(booking.out)
         and estimate.is_first_met_on(problem.calendar.workshop_closures, booking.out, booking.ready)
         and is_spared(problem, window, booking.out, booking.back)
@@ -70,7 +71,7 @@ pub spec fn is_safe(problem: Problem, at: Size, booking: Booking) -> Bool {
         and booking.out == left
         and booking.ready == ready
         and every event in problem.events {
-          every day in problem.first_return()..event.span.first {
+          every day in problem.first_return..event.span.first {
             if event.needs(window) and day >= ready and problem.visits_on(day) {
               booking.back < event.span.first
             }
@@ -123,12 +124,12 @@ pub fn schedule(problem: Problem) -> List<Booking?> {
 
   // A window's gap may be asked about for a shared trip that's after the last collection.
   last_asked = problem.last_collection + problem.workshop.batch_wait_days
-  timetable = Timetable(problem.calendar, problem.workshop, problem.start, last_asked)
+  timetable = Timetable(problem.calendar, problem.workshop, problem.first_collection, last_asked)
   var bookings = List<Booking?>.filled(problem.windows.size, none), loans = first_loans(problem)
-  var queue = first_queue(problem), day = problem.next_visit(problem.start)
+  var queue = first_queue(problem), day = problem.next_visit(problem.first_collection)
   while loans.any(loan => loan is not none)
       or (day <= problem.last_collection and not queue.is_empty()) {
-    invariant day >= problem.start and loans_are_safe(problem, loans, day)
+    invariant day >= problem.first_collection and loans_are_safe(problem, loans, day)
     invariant past_is_safe(problem, loans, bookings, day)
 
     // The loop runs until no loans are left, so this is why every window that's away comes back.
@@ -162,7 +163,7 @@ data Loan { window: Size, booking: Booking }
 
 // Returns a place for each panel, with the loans of the windows that are already away.
 fn first_loans(problem: Problem) -> List<Loan?> {
-  claim loans_are_safe(problem, result, problem.start)
+  claim loans_are_safe(problem, result, problem.first_collection)
   claim every slot in result {
     if slot is some(loan) { problem.stages[loan.window] is :away(_, _, _) }
   }
@@ -175,7 +176,7 @@ fn first_loans(problem: Problem) -> List<Loan?> {
   for window, stage in problem.stages {
     if stage is :away(panel, left, ready) {
       if loans[panel] is not none { panic("the store keeps a panel to one window") }
-      back = problem.next_visit(max(ready, problem.first_return()))
+      back = problem.next_visit(max(ready, problem.first_return))
       loans[panel] = Loan { window, booking: Booking { panel, out: left, ready, back } }
     }
   }
@@ -237,7 +238,7 @@ fn waiting_loses_gap(
   proved require diaries_cover(problem, diaries)
     and is_timetable_of(problem, timetable)
     and loans.size == problem.panels.size
-    and day >= problem.start
+    and day >= problem.first_collection
     and problem.visits_on(day)
 
   if not loans.any(slot => slot is some(loan) and loan.booking.back <= day) { return false }
@@ -323,7 +324,7 @@ fn next_batch(
   proved require diaries_cover(problem, diaries)
     and is_timetable_of(problem, timetable)
     and loans.size == problem.panels.size
-    and day >= problem.start
+    and day >= problem.first_collection
     and problem.visits_on(day)
   claim every loan in result {
     is_safe(problem, loan.window, loan.booking)

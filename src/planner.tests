@@ -18,7 +18,8 @@ fn mondays(
     events,
     workshop: Workshop { capacity: 4, visit_days: [:monday], batch_wait_days: wait },
     calendar: Calendar {},
-    start: 4,
+    first_return: 4,
+    first_collection: 4,
     last_collection: 400,
   }
 }
@@ -58,7 +59,8 @@ test "a dry window waits to share a trip, unless that's too long or it's needed"
 
 test "an overdue window keeps its panel until the next visit" {
   jobs: List<(Window, Stage)> = [(window(1), :away(0, -30, -9)), (window(1), working(7))]
-  expect trips(Problem { ..mondays(jobs, [panel(1, 1)]), start: 5 }) == [(-30, 11), (11, 18)]
+  tuesday = Problem { ..mondays(jobs, [panel(1, 1)]), first_return: 5, first_collection: 5 }
+  expect trips(tuesday) == [(-30, 11), (11, 18)]
 }
 
 test "closing the workshop stops the work, and closing the house only stops the visits" {
@@ -161,7 +163,7 @@ test "every window that a panel fits is booked, and living through the plan brea
   }
 
   booked = bookings.filter_map(slot => slot)
-  for day in problem.start..=(booked.map(booking => booking.back).max() else 0) {
+  for day in problem.first_collection..=(booked.map(booking => booking.back).max() else 0) {
     overnight = booked.filter(booking => booking.out <= day < booking.back)
     expect Set.of(overnight.map(booking => booking.panel)).size == overnight.size
     if booked.any(booking => booking.out == day) {
@@ -177,7 +179,7 @@ test "every window that a panel fits is booked, and living through the plan brea
     booking = slot else continue
     (opening, stage) = (problem.windows[at], problem.stages[at])
     expect problem.panels[booking.panel].fits(opening) and booking.back >= booking.ready
-    soonest = problem.next_visit(max(booking.ready, problem.start))
+    soonest = problem.next_visit(max(booking.ready, problem.first_return))
     expect booking.back == soonest
       or booking.back - booking.ready <= problem.workshop.batch_wait_days
     if stage is :waiting(estimate) {
@@ -196,7 +198,7 @@ test "every window that a panel fits is booked, and living through the plan brea
 
 test "following the plan doesn't change the rest of it" (drawn: Drawn, elapsed: Soon) {
   problem = drawn.problem()
-  start = problem.start + elapsed
+  start = problem.first_collection + elapsed
   var windows = List<Window>(), stages = List<Stage>(), rest = List<Booking?>()
   for at, slot in schedule(problem) {
     booking = slot else continue
@@ -212,7 +214,8 @@ test "following the plan doesn't change the rest of it" (drawn: Drawn, elapsed: 
     rest.push(booking)
   }
 
-  expect schedule(Problem { ..problem, windows, stages, start }) == rest
+  later = Problem { ..problem, windows, stages, first_return: start, first_collection: start }
+  expect schedule(later) == rest
 }
 
 fn is_needed(problem: Problem, at: Int, first: Day, last: Day) -> Bool {
@@ -234,7 +237,7 @@ test "no window is kept waiting while a panel for it is idle, or goes to one fur
   bookings = schedule(problem)
   for at, slot in bookings {
     booking = slot else continue
-    for day in problem.start..booking.out {
+    for day in problem.first_collection..booking.out {
       if not (problem.calendar.visits_on(problem.workshop, day)
           and is_free_to_go(problem, at, day)) {
         continue
@@ -278,7 +281,7 @@ test "dry windows wait for the next trip whenever they can, unless that costs a 
   problem = drawn.problem()
   bookings = schedule(problem)
   booked = bookings.filter_map(slot => slot)
-  for day in problem.start..=(booked.map(booking => booking.back).max() else 0) {
+  for day in problem.first_collection..=(booked.map(booking => booking.back).max() else 0) {
     away = booked.filter(each => each.out < day <= each.back)
     (dry, wet) = (away.filter(each => each.ready <= day), away.filter(each => each.ready > day))
     if dry.is_empty() or not problem.calendar.visits_on(problem.workshop, day) { continue }

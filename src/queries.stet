@@ -87,26 +87,30 @@ pub fn State.away_windows(self) -> List<AwayWindow> {
   })
 }
 
-// Once a visit is recorded for today, the joiner isn't expected to bring anything else back today.
-pub spec fn State.open_from(self, today: Day) -> Day {
+// The first day on which a window can still come back. Once a visit is recorded for today, the
+// joiner isn't expected to bring anything else back today.
+pub spec fn State.first_return(self, today: Day) -> Day {
   today + Int(@visits.count_in(:under(today)) > 0)
 }
 
-pub fn State.first_open_day(self, today: Day) -> Day {
-  claim result == @open_from(today)
+pub fn State.find_first_return(self, today: Day) -> Day {
+  claim result == @first_return(today)
 
   if @visits.count_under(today) > 0 { today + 1 } else { today }
 }
 
-// A day's returns may be entered before its collections, so only a collection ends the day.
-pub spec fn State.has_collection_on(self, day: Day) -> Bool {
-  any id: Text {
-    @visits.row((day, id)) is some(visit) and not visit.collected.is_empty()
+// The first day on which a window can still go out. A day's returns may be entered before its
+// collections, so only a collection ends the day.
+pub spec fn State.first_collection(self, today: Day) -> Day {
+  has_collected = any id: Text {
+    @visits.row((today, id)) is some(visit) and not visit.collected.is_empty()
   }
+
+  today + Int(has_collected)
 }
 
-pub fn State.first_collection_day(self, today: Day) -> Day {
-  claim result == today + Int(@has_collection_on(today))
+pub fn State.find_first_collection(self, today: Day) -> Day {
+  claim result == @first_collection(today)
 
   for (key, visit) in @visits.all().under(today).to_list() {
     prove @visits.row((today, key.1)) == some(visit)

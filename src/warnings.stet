@@ -27,7 +27,7 @@ pub spec fn will_miss(state: State, today: Day, id: Name, event: Event) -> Bool 
     and state.windows.row(id) is some(window)
     and event.needs(window)
     and event.span.last >= today
-    and every day in state.open_from(today)..event.span.first {
+    and every day in state.first_return(today)..event.span.first {
       not (absence.is_ready_on(day) and state.calendar.visits_on(state.workshop, day))
     }
 }
@@ -66,7 +66,7 @@ pub type Outlook { due: List<Due>, today: Day }
 pub spec fn Outlook.is_of(self, state: State, today: Day) -> Bool {
   every each in @due {
     state.has_away(each.away)
-      and each.is_soonest(state.calendar, state.workshop, state.open_from(today))
+      and each.is_soonest(state.calendar, state.workshop, state.first_return(today))
   }
     and every id: Name {
       state.away.row(id) is none or any each in @due { each.away.id == id }
@@ -77,10 +77,10 @@ pub spec fn Outlook.is_of(self, state: State, today: Day) -> Bool {
 pub fn Outlook.new(state: State, today: Day) -> Outlook {
   claim result.is_of(state, today)
 
-  start = state.first_open_day(today)
+  first_return = state.find_first_return(today)
   due = state.away_windows().map(away => Due {
     away,
-    earliest_return: state.calendar.next_visit(state.workshop, max(away.ready, start)),
+    earliest_return: state.calendar.next_visit(state.workshop, max(away.ready, first_return)),
     earliest_extra_visit: state.calendar.next_open(max(away.ready, today)),
   })
 
