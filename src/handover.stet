@@ -3,7 +3,7 @@
 // so no event, closed day or full workshop can stop it.
 import error
 import ./days { Day }
-import ./history { FreedPanel, Stay }
+import ./history { FreedPanel }
 import ./house { Name }
 import ./refusals
 import ./repair { Absence, Visit }
@@ -55,15 +55,14 @@ pub fn carry_out(edit state: State, visit: Visit, day: Day, today: Day) {
 
   for window in visit.returned { put_back(edit state, window, day) }
 
-  since = history.ended_after(state, day, today)
-  freed = history.panels_freed_after(state, since, day)
+  freed = history.panels_freed_after(state, day, today)
   for item in visit.collected {
     // So the estimate that a window leaves with is the one that it had before the visit.
     invariant every id: Name {
       state.waiting.row(id) is none or state.waiting.row(id) == (old state).waiting.row(id)
     }
 
-    collect(edit state, item.window, item.panel, day, today, since, freed)
+    collect(edit state, item.window, item.panel, day, today, freed)
   }
 }
 
@@ -129,22 +128,13 @@ spec fn can_be_spared(state: State, id: Name, day: Day) -> Bool {
     )
 }
 
-// A late collection has to keep clear of the absences that have ended `since` its day too, and of
-// the panels that have been `freed` since.
-fn collect(
-  edit state: State,
-  id: Name,
-  panel_id: Name,
-  day: Day,
-  today: Day,
-  since: [Stay],
-  freed: [FreedPanel],
-) {
+// A late collection also has to keep clear of what has been `freed` since its day.
+fn collect(edit state: State, id: Name, panel_id: Name, day: Day, today: Day, freed: [FreedPanel]) {
   // Sashes that have already gone are recorded whatever the events, the calendar and the workshop.
   claim succeeds
     == (can_leave(old state, id, panel_id)
       and (day != today or can_be_spared(old state, id, day))
-      and every stay in since { stay.window != id }
+      and every each in freed { not (each.by_return and each.window == id) }
       and every each in freed { each.panel != panel_id })
   claim if succeeds and (old state).is_weathertight() { state.is_weathertight() }
   claim if succeeds { state.away.differs_only_at((old state).away, id) }
@@ -168,8 +158,8 @@ fn collect(
   window = state.windows.get(id) else fail refusals.unknown("window", id)
   panel = state.panels.get(panel_id) else fail refusals.unknown("panel", panel_id)
   if state.away.has(id) { fail refusals.window_away(id) }
-  if since.first_where(stay => stay.window == id) is some(stay) {
-    fail refusals.window_was_away(id, stay.back)
+  if freed.first_where(each => each.by_return and each.window == id) is some(latest) {
+    fail refusals.window_was_away(id, latest.day)
   }
 
   waiting = state.waiting.get(id) else fail refusals.no_estimate(id)

@@ -16,11 +16,31 @@ fn with_visits() -> State {
   state
 }
 
+fn returned(window: Name, panel: Name, day: Day) -> FreedPanel {
+  FreedPanel { panel, window, day, by_return: true }
+}
+
+fn changed(window: Name, panel: Name, day: Day) -> FreedPanel {
+  FreedPanel { panel, window, day, by_return: false }
+}
+
 test "each return is matched with the collection before it" {
-  first = Stay { window: "a", panel: "p", left: 1, back: 4 }
-  second = Stay { window: "a", panel: "r", left: 4, back: 7 }
-  other = Stay { window: "ab", panel: "q", left: 1, back: 7 }
-  expect ended_after(with_visits(), 3, 8) == [second, other, first]
-  expect ended_after(with_visits(), each(4, 6), each(7, 8)) == [second, other]
-  expect ended_after(with_visits(), 7, 8).is_empty()
+  (first, second, other) = (returned("a", "p", 4), returned("a", "r", 7), returned("ab", "q", 7))
+  expect panels_freed_after(with_visits(), 3, 8) == [second, other, first]
+  expect panels_freed_after(with_visits(), each(4, 6), each(7, 8)) == [second, other]
+  expect panels_freed_after(with_visits(), 7, 8).is_empty()
+}
+
+test "each return is matched with the changes of panel since the day that its window left" {
+  var state = with_visits()
+  state.panel_changes.put(("a", 1, "6"), PanelChange { day: 2, taken_out: "p", put_in: "s" })
+  state.panel_changes.put(("a", 4, "7"), PanelChange { day: 5, taken_out: "r", put_in: "t" })
+  state.panel_changes.put(("ab", 1, "8"), PanelChange { day: 8, taken_out: "q", put_in: "u" })
+  expect panels_freed_after(state, 2, 8) == [
+    changed("a", "r", 5),
+    returned("a", "t", 7),
+    changed("ab", "q", 7),
+    returned("ab", "u", 7),
+    returned("a", "s", 4),
+  ]
 }

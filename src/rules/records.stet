@@ -33,9 +33,9 @@ fn keeps_past_week(before: Calendar, after: Calendar, today: Day) -> Bool {
 
 pub fn agree_with_late_collections(before: State, after: State, today: Day, edit tx: Tx) {
   holds = all_leaving(before, after, (id, absence) => {
-    since = history.ended_after(after, absence.left, today)
-    freed = history.panels_freed_after(after, since, absence.left)
-    since.all(stay => stay.window != id) and freed.all(each => each.panel != absence.panel)
+    history.panels_freed_after(after, absence.left, today).all(freed => {
+      freed.panel != absence.panel and not (freed.by_return and freed.window == id)
+    })
   })
 
   tx.guard_rule("a late collection fits in with the visits since", holds)
