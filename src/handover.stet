@@ -6,7 +6,7 @@ import ./days { Day }
 import ./history { FreedPanel }
 import ./house { Name }
 import ./refusals
-import ./repair { Absence, Visit }
+import ./repair { Absence, Collection, Visit }
 import ./state { State }
 
 // The returns come first, so that their panels and their room in the workshop can go to the next
@@ -49,9 +49,14 @@ pub fn carry_out(edit state: State, visit: Visit, day: Day, today: Day) {
     }
   }
 
-  if day == today and not visit.collected.is_empty() and state.calendar.is_closed(day) {
-    fail refusals.closed(day)
+  // Sashes that have already gone are recorded whatever the events, the calendar and the workshop.
+  claim if day != today {
+    check_not_closed never called and check_can_be_spared never called
   }
+
+  // A closed day is reported before anything else that's wrong with the visit.
+  is_today = day == today
+  if is_today and not visit.collected.is_empty() { check_not_closed(state, today) }
 
   for window in visit.returned { put_back(edit state, window, day) }
 
@@ -62,7 +67,9 @@ pub fn carry_out(edit state: State, visit: Visit, day: Day, today: Day) {
       state.waiting.row(id) is none or state.waiting.row(id) == (old state).waiting.row(id)
     }
 
-    collect(edit state, item.window, item.panel, day, today, freed)
+    absence = absence_for(state, item, day, freed)
+    if is_today { check_can_be_spared(state, item.window, absence) }
+    take_out(edit state, item.window, absence)
   }
 }
 
@@ -104,57 +111,29 @@ pub spec fn left_with_room(before: State, after: State) -> Bool {
 }
 
 // The window is waiting, and the panel fits it and is free.
-spec fn can_leave(state: State, id: Name, panel_id: Name) -> Bool {
-  state.windows.row(id) is some(window)
-    and state.panels.row(panel_id) is some(panel)
-    and state.waiting.row(id) is not none
-    and state.away.row(id) is none
+spec fn is_waiting_with_free_panel(state: State, item: Collection) -> Bool {
+  state.windows.row(item.window) is some(window)
+    and state.panels.row(item.panel) is some(panel)
+    and state.waiting.row(item.window) is not none
+    and state.away.row(item.window) is none
     and panel.fits(window)
-    and every other: Name { state.away.row(other)?.panel != panel_id }
+    and every other: Name { state.away.row(other)?.panel != item.panel }
 }
 
-// The workshop has room for the window, and no event needs it before it could be back.
-spec fn can_be_spared(state: State, id: Name, day: Day) -> Bool {
-  state.windows.row(id) is some(window)
-    and state.waiting.row(id) is some(waiting)
-    and state.away.size() < state.workshop.capacity
-    and state.spares(
-      window,
-      day,
-      state.calendar.next_visit(
-        state.workshop,
-        waiting.estimate.ready_on(state.calendar.workshop_closures, day),
-      ),
-    )
-}
-
-// A late collection also has to keep clear of what has been `freed` since its day.
-fn collect(edit state: State, id: Name, panel_id: Name, day: Day, today: Day, freed: [FreedPanel]) {
-  // Sashes that have already gone are recorded whatever the events, the calendar and the workshop.
+// Returns the absence that the collection begins, and refuses it if the records don't allow it.
+// `freed` has the panels that have come out of windows since its day.
+fn absence_for(state: State, item: Collection, day: Day, freed: [FreedPanel]) -> Absence {
   claim succeeds
-    == (can_leave(old state, id, panel_id)
-      and (day != today or can_be_spared(old state, id, day))
-      and every each in freed { not (each.by_return and each.window == id) }
-      and every each in freed { each.panel != panel_id })
-  claim if succeeds and (old state).is_weathertight() { state.is_weathertight() }
-  claim if succeeds { state.away.differs_only_at((old state).away, id) }
-  claim if succeeds { state.waiting.differs_only_at((old state).waiting, id) }
+    == (is_waiting_with_free_panel(state, item)
+      and every each in freed { not (each.by_return and each.window == item.window) }
+      and every each in freed { each.panel != item.panel })
   claim if succeeds {
-    (old state).away.row(id) is none
-      and (old state).waiting.row(id) is some(waiting)
-      and state.waiting.row(id) is none
-      and state.away.row(id) is some(absence)
-      and absence.panel == panel_id
-      and absence.begins_with(waiting.estimate, state.calendar.workshop_closures, day)
+    state.waiting.row(item.window) is some(waiting)
+      and result.panel == item.panel
+      and result.begins_with(waiting.estimate, state.calendar.workshop_closures, day)
   }
 
-  claim if succeeds and day == today {
-    state.away.row(id) is some(absence)
-      and state.windows.row(id) is some(window)
-      and state.spares(window, day, state.calendar.next_visit(state.workshop, absence.ready()))
-      and state.away.size() <= state.workshop.capacity
-  }
-
+  Collection { window: id, panel: panel_id } = item
   window = state.windows.get(id) else fail refusals.unknown("window", id)
   panel = state.panels.get(panel_id) else fail refusals.unknown("panel", panel_id)
   if state.away.has(id) { fail refusals.window_away(id) }
@@ -169,17 +148,41 @@ fn collect(edit state: State, id: Name, panel_id: Name, day: Day, today: Day, fr
     fail refusals.panel_was_in_use(panel_id, latest.window, latest.day)
   }
 
-  absence = Absence.begin(waiting.estimate, panel_id, state.calendar.workshop_closures, day)
-  if day == today {
-    if state.away.size() >= state.workshop.capacity {
-      fail error.conflict("The workshop is full.", code: "workshop_full")
-    }
+  Absence.begin(waiting.estimate, panel_id, state.calendar.workshop_closures, day)
+}
 
-    back = state.calendar.next_visit(state.workshop, absence.ready())
-    if state.first_clash(window, day, back) is some(event) {
-      fail refusals.needed_for_event(id, event.title, back)
-    }
+// This and the next function make the refusals that only apply to today's collections.
+fn check_not_closed(state: State, today: Day) {
+  if state.calendar.is_closed(today) { fail refusals.closed(today) }
+}
+
+// The workshop has to have room for the window, and no event may need it before it could be back.
+fn check_can_be_spared(state: State, id: Name, absence: Absence) {
+  claim if state.windows.row(id) is some(window) {
+    succeeds
+      == (state.away.size() < state.workshop.capacity
+        and state.spares(
+          window,
+          absence.left,
+          state.calendar.next_visit(state.workshop, absence.ready()),
+        ))
   }
+
+  if state.away.size() >= state.workshop.capacity {
+    fail error.conflict("The workshop is full.", code: "workshop_full")
+  }
+
+  window = state.windows.get(id) else panic("a window has to exist to be given an absence")
+  back = state.calendar.next_visit(state.workshop, absence.ready())
+  if state.first_clash(window, absence.left, back) is some(event) {
+    fail refusals.needed_for_event(id, event.title, back)
+  }
+}
+
+fn take_out(edit state: State, id: Name, absence: Absence) {
+  claim succeeds
+  claim state.waiting.row(id) is none and state.waiting.differs_only_at((old state).waiting, id)
+  claim state.away.row(id) == some(absence) and state.away.differs_only_at((old state).away, id)
 
   state.waiting.remove(id)
   state.away.insert(id, absence)
