@@ -5,6 +5,10 @@ import ./workshop { Workshop }
 
 // What's over is dropped as it's changed, so it stays small. It can only be asked about the past as
 // far back as a visit can be dated.
+//
+// A late collection needs that week's workshop closures, to count its work. No answer depends on
+// the week's house closures or extra visits. They're only kept because a rule of the store says
+// that the past week never changes.
 pub data Calendar {
   workshop_closures: Closures = Closures {},  // Only these stop the work.
   house_closures: Closures = Closures {},

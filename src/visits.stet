@@ -76,6 +76,8 @@ SentVisit is Json { null_is_none = false }
 data Recorded is Json { visit: format.Flat<VisitReply>, threats: List<Threat> }
 
 fn save_visit(edit state: State, id: Text, visit: Visit, day: Day, today: Day) -> Recorded {
+  // The 7 is the week that users are promised. It isn't `max_days_late`, so that the proof fails
+  // if that constant is ever raised by mistake.
   claim if succeeds {
     today - 7 <= day <= today and state.visits.row((day, id)) == some(visit)
   }
