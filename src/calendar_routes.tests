@@ -2,8 +2,7 @@ import tasks
 import server/scenarios { Reply, day, kill, start, wait }
 import ./scenes {
   close_house, close_workshop, send_revision, collect, put_back, reopen, enter_for_both_sashes,
-  event, joiner, manager, offer_visit, refusal, set_up_matching_windows, with_server,
-  withdraw_visit,
+  event, joiner, manager, offer_visit, refusal, set_up_library_on_lawn, with_server, withdraw_visit,
 }
 import ./writes { in_days }
 
@@ -12,7 +11,7 @@ with scenarios
 // library-1 is waiting, and needs 7 days of work and 7 of drying for each sash.
 fn with_estimate(scene: fn()) {
   with_server(() => {
-    set_up_matching_windows()
+    set_up_library_on_lawn()
     expect enter_for_both_sashes("library-1", 7, 7).status() == 200
     scene()
   })

@@ -1,7 +1,7 @@
 import server/scenarios { day, wait }
 import ./scenes {
-  collect, enter_estimate, enter_for_both_sashes, event, joiner, manager, refusal, set_up_house,
-  set_up_matching_windows, with_server,
+  collect, enter_estimate, enter_for_both_sashes, event, joiner, manager, refusal,
+  set_up_library_off_lawn, set_up_library_on_lawn, with_server,
 }
 import ./writes { Write, with_fields_missing }
 
@@ -11,7 +11,7 @@ const study = `"rooms":["study"],"views":[]`
 
 test "events are booked, moved and canceled, and listed by date until they're over" {
   with_server(() => {
-    set_up_house()
+    set_up_library_off_lawn()
     late = manager().post("/events", event("2027-05-01", "2027-05-02", study)).text_at("id")
     early =
       manager().post("/events", event("2027-03-01", "2027-03-02", `"views":["lawn"]`)).text_at("id")
@@ -35,7 +35,7 @@ test "a changed event is stored as it was sent, and holds up the windows that it
     (`"rooms":["library"],"views":[]`, "library-1", "small"),
   )
   with_server(() => {
-    set_up_house()
+    set_up_library_off_lawn()
     id = manager().post("/events", event("2027-05-01", "2027-05-01", study)).text_at("id")
     changed = manager().put("/events/{id}", event("2027-03-09", "2027-03-10", places))
     expect changed.body.contains(places) and joiner().get("/events/{id}").body == changed.body
@@ -47,7 +47,7 @@ test "a changed event is stored as it was sent, and holds up the windows that it
 
 test "an event needs coming dates in order, and places that the house has" {
   with_server(() => {
-    set_up_house()
+    set_up_library_off_lawn()
     expect manager().post("/events", event("2027-05-02", "2027-05-01", study)).status() == 400
     expect manager().post("/events", event("2027-02-30", "2027-05-01", study)).status() == 400
     expect manager().post("/events", event("2027-05-01", "2027-05-01", `"rooms":[]`)).status()
@@ -79,7 +79,7 @@ test "a change to an event has to give both lists, so moving it can't clear one"
   )
 
   with_server(() => {
-    set_up_matching_windows()
+    set_up_library_on_lawn()
     expect enter_for_both_sashes("library-1", 7, 7).status() == 200
     booked = manager()
       .post("/events", event("2027-03-09", "2027-03-09", `"rooms":["saloon"],"views":["lawn"]`))
@@ -112,7 +112,7 @@ test "an event only loses a place when it's canceled, or that list is sent witho
 ) {
   set_time_limit(120s)
   with_server(() => {
-    set_up_house()
+    set_up_library_off_lawn()
     for _ in drawn {
       ball = event("2027-03-01", "2027-03-01", `"rooms":["ballroom"],"views":["lawn"]`)
       expect manager().post("/events", ball).status() == 201

@@ -4,7 +4,7 @@ import server/scenarios { Reply, day, kill, start, wait }
 import ./scenes {
   close_house, close_workshop, offer_visit, reopen, withdraw_visit, collect, collect_on, collection,
   dated, enter_for_both_sashes, event, joiner, manager, put_back, put_back_on, refusal,
-  send_revision, set_up_matching_windows, with_server,
+  send_revision, set_up_library_on_lawn, with_server,
 }
 import ./writes { in_days }
 
@@ -13,7 +13,7 @@ with scenarios
 // library-1 is waiting, with this estimate for each sash.
 fn with_estimate(work_days: Int, drying_days: Int, scene: fn()) {
   with_server(() => {
-    set_up_matching_windows()
+    set_up_library_on_lawn()
     expect enter_for_both_sashes("library-1", work_days, drying_days).status() == 200
     scene()
   })

@@ -4,8 +4,8 @@ import server/request_search
 import server/scenarios { Reply, anonymous, as_user, day, power_loss, start, wait }
 import ./scenes {
   change_panel, close_house, close_workshop, closure, collect, reopen, collection, enter_estimate,
-  event, joiner, manager, offer_visit, withdraw_visit, send_revision, set_up_house, small_panel,
-  with_server,
+  event, joiner, manager, offer_visit, withdraw_visit, send_revision, set_up_library_off_lawn,
+  small_panel, with_server,
 }
 
 with scenarios
@@ -38,7 +38,7 @@ const joiners_routes = [
 
 test "neither the manager nor the joiner can do the other's job" {
   with_server(() => {
-    set_up_house()
+    set_up_library_off_lawn()
     for (method, path) in managers_routes {
       expect joiner().call(method, path, "\{}").status() == 403
     }
@@ -51,7 +51,7 @@ test "neither the manager nor the joiner can do the other's job" {
 
 test "a stranger can't read anything" {
   with_server(() => {
-    set_up_house()
+    set_up_library_off_lawn()
     guesser = as_user("eve").with_header("authorization", "Bearer [REDACTED]")
     for path in [
       "/house", "/windows", "/windows/study-1", "/panels", "/workshop", "/events", "/events/1",
@@ -65,7 +65,7 @@ test "a stranger can't read anything" {
 // The search asks for two customers. There's only the one house, so it's set up once.
 fn set_up_repairs(_name: Str) -> Customer {
   if manager().get("/windows").int_at("windows.size") == 0 {
-    set_up_house()
+    set_up_library_off_lawn()
     workshop = `{"capacity":2,"visit_days":["monday","friday"],"batch_wait_days":7}`
     expect joiner().put("/workshop", workshop).status() == 200
     for window in ["library-1", "library-2", "study-1"] {

@@ -3,15 +3,15 @@ import tasks
 import server/scenarios { Reply, day, kill, start, wait }
 import ./scenes {
   change_panel, collect, collect_on, dated, enter_for_both_sashes, joiner, manager, put_back,
-  put_back_on, refusal, set_up_matching_windows, small_panel, with_server,
+  put_back_on, refusal, set_up_library_on_lawn, small_panel, with_server,
 }
 
 with scenarios
 
 // library-1 left on March 1 with this panel and this estimate for each sash. study-1 is waiting.
-fn with_window_away(panel: Str, work_days: Int, drying_days: Int, scene: fn()) {
+fn with_library_away_and_study_waiting(panel: Str, work_days: Int, drying_days: Int, scene: fn()) {
   with_server(() => {
-    set_up_matching_windows()
+    set_up_library_on_lawn()
     expect enter_for_both_sashes("library-1", work_days, drying_days).status() == 200
     expect enter_for_both_sashes("study-1", 3, 4).status() == 200
     expect collect("library-1", panel).status() == 201
@@ -31,7 +31,7 @@ fn expect_in_use(refused: Reply, message: Str) {
 }
 
 test "a panel that was entered wrongly is corrected, and the plan lends the other" {
-  with_window_away("b", 7, 7, () => {
+  with_library_away_and_study_waiting("b", 7, 7, () => {
     expect_next_collection("2027-03-08", "study-1", "a")
     before = manager().get("/repairs").json_at("away.0")
     for _ in 0..2 {
@@ -54,7 +54,7 @@ test "a panel that was entered wrongly is corrected, and the plan lends the othe
 }
 
 test "only the joiner changes a panel, for a window that's away, to a free one that fits" {
-  with_window_away("b", 7, 7, () => {
+  with_library_away_and_study_waiting("b", 7, 7, () => {
     tiny = `{"width_mm":{"min":1,"max":2},"height_mm":{"min":1,"max":2}}`
     expect joiner().put("/panels/tiny", tiny).status() == 200
     expect manager().put("/repairs/library-1/panel", `{"panel":"a"}`).status() == 403
@@ -77,7 +77,7 @@ test "only the joiner changes a panel, for a window that's away, to a free one t
 }
 
 test "a broken panel can be removed once it's been changed" {
-  with_window_away("a", 7, 7, () => {
+  with_library_away_and_study_waiting("a", 7, 7, () => {
     expect change_panel("library-1", "b").status() == 200
     expect refusal(joiner().delete("/panels/b")) == "panel_in_use"
     expect joiner().delete("/panels/a").status() == 204
@@ -86,7 +86,7 @@ test "a broken panel can be removed once it's been changed" {
 }
 
 test "a late collection keeps clear of both panels that a window has had" {
-  with_window_away("a", 3, 4, () => {
+  with_library_away_and_study_waiting("a", 3, 4, () => {
     wait(day * 2)
     expect change_panel("library-1", "b").status() == 200
     until_changed = "The panel a was in library-1 until 2027-03-03."
@@ -106,7 +106,7 @@ test "a late collection keeps clear of both panels that a window has had" {
 }
 
 test "a panel that a window had for only part of a day counts too" {
-  with_window_away("a", 7, 7, () => {
+  with_library_away_and_study_waiting("a", 7, 7, () => {
     wait(day * 2)
     for panel in ["b", "a"] { expect change_panel("library-1", panel).status() == 200 }
     expect refusal(collect_on("2027-03-02", "study-1", "b")) == "panel_in_use"
@@ -116,7 +116,7 @@ test "a panel that a window had for only part of a day counts too" {
 
 test "a return that's dated before a change of panel frees both panels from its date" {
   (panel, is_one_visit) = (each("a", "b"), each(false, true))
-  with_window_away("a", 1, 2, () => {
+  with_library_away_and_study_waiting("a", 1, 2, () => {
     wait(day * 7)
     expect change_panel("library-1", "b").status() == 200
     if is_one_visit {
@@ -131,7 +131,7 @@ test "a return that's dated before a change of panel frees both panels from its 
 }
 
 test "a change of panel belongs to its own absence, even if the next is dated before it" {
-  with_window_away("a", 1, 0, () => {
+  with_library_away_and_study_waiting("a", 1, 0, () => {
     wait(day * 7)
     expect joiner().put("/panels/c", small_panel).status() == 200
     expect change_panel("library-1", "b").status() == 200
@@ -146,7 +146,7 @@ test "a change of panel belongs to its own absence, even if the next is dated be
 }
 
 test "when a change, a collection and a removal race for one panel, just one of them wins" {
-  with_window_away("a", 7, 7, () => {
+  with_library_away_and_study_waiting("a", 7, 7, () => {
     statuses = simulate(only: [], () => tasks.map_index(3, i => match i {
       0 => change_panel("library-1", "b").status()
       1 => collect("study-1", "b").status()

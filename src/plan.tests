@@ -1,7 +1,7 @@
 import server/scenarios { day, wait }
 import ./scenes {
   close_house, offer_visit, put_back, collect, enter_estimate, enter_for_both_sashes, event, joiner,
-  manager, send_revision, set_up_house, set_up_matching_windows, small_panel, with_server,
+  manager, send_revision, set_up_library_off_lawn, set_up_library_on_lawn, small_panel, with_server,
 }
 
 with scenarios
@@ -18,9 +18,9 @@ fn visit_lines() -> List<Text> {
 }
 
 // Each window needs a week's work and a week's drying.
-fn with_estimates(scene: fn()) {
+fn with_all_four_waiting(scene: fn()) {
   with_server(() => {
-    set_up_house()
+    set_up_library_off_lawn()
     for window in ["study-1", "ballroom-1", "library-1", "library-2"] {
       expect enter_estimate(window, 7, 7).status() == 200
     }
@@ -30,7 +30,7 @@ fn with_estimates(scene: fn()) {
 }
 
 test "each visit returns one batch and collects the next" {
-  with_estimates(() => {
+  with_all_four_waiting(() => {
     expect visit_lines() == [
       "2027-03-01 -study-1/small -ballroom-1/large",
       "2027-03-15 +study-1 +ballroom-1 -library-1/small",
@@ -41,7 +41,7 @@ test "each visit returns one batch and collects the next" {
 }
 
 test "rot moves the windows that wait for the panel, and keeps them clear of their events" {
-  with_estimates(() => {
+  with_all_four_waiting(() => {
     expect collect("library-1", "small").status() == 201
     expect collect("study-1", "large").status() == 201
     expect manager()
@@ -67,14 +67,14 @@ test "rot moves the windows that wait for the panel, and keeps them clear of the
 }
 
 test "a visit that isn't made moves to the next visiting day" {
-  with_estimates(() => {
+  with_all_four_waiting(() => {
     wait(day)
     expect visit_lines()[0] == "2027-03-08 -study-1/small -ballroom-1/large"
   })
 }
 
 test "the plan says why a window has no place in it" {
-  with_estimates(() => {
+  with_all_four_waiting(() => {
     expect joiner().delete("/panels/large").status() == 204
     expect manager()
         .post("/events", event("2027-03-01", "9999-12-31", `"rooms":["study"]`))
@@ -89,7 +89,7 @@ test "the plan says why a window has no place in it" {
 
 test "collections are planned up to ten years ahead" {
   with_server(() => {
-    set_up_matching_windows()
+    set_up_library_on_lawn()
     expect enter_for_both_sashes("library-1", 7, 7).status() == 200
     lawn = `"rooms":[],"views":["lawn"]`
     id = manager().post("/events", event("2027-03-01", "2037-02-22", lawn)).text_at("id")
@@ -103,7 +103,7 @@ test "collections are planned up to ten years ahead" {
 
 test "an estimate that's withdrawn and entered again goes to the back of the queue" {
   with_server(() => {
-    set_up_matching_windows()
+    set_up_library_on_lawn()
     for window in ["library-1", "study-1", "saloon-1"] {
       expect enter_for_both_sashes(window, 7, 7).status() == 200
     }
@@ -123,7 +123,7 @@ test "an estimate that's withdrawn and entered again goes to the back of the que
 
 test "the most particular panel is used first, which leaves the versatile one free" {
   with_server(() => {
-    set_up_house()
+    set_up_library_off_lawn()
     expect enter_estimate("study-1", 7, 7).status() == 200
     expect visit_lines()[0] == "2027-03-01 -study-1/small"
   })
@@ -133,7 +133,7 @@ test "the most particular panel is used first, which leaves the versatile one fr
 // their panels for two weeks.
 fn with_exhibition(first_day: Str, last_day: Str, scene: fn()) {
   with_server(() => {
-    set_up_matching_windows()
+    set_up_library_on_lawn()
     expect enter_for_both_sashes("library-1", 3, 4).status() == 200
     expect enter_for_both_sashes("study-1", 14, 7).status() == 200
     expect enter_for_both_sashes("saloon-1", 7, 7).status() == 200
@@ -191,7 +191,7 @@ test "a dry window waits if the next one couldn't go now anyway" {
 // library-1 left on March 1, and it's now the 8th. saloon-1 can go today, or else in October.
 fn with_last_gap(scene: fn()) {
   with_server(() => {
-    set_up_matching_windows()
+    set_up_library_on_lawn()
     expect enter_for_both_sashes("library-1", 3, 4).status() == 200
     expect collect("library-1", "a").status() == 201
     wait(day * 7)
@@ -241,7 +241,7 @@ test "a return only leaves collections for today if it's a visiting day" {
 
 test "after a return, the other returns and the threats go on from tomorrow" {
   with_server(() => {
-    set_up_matching_windows()
+    set_up_library_on_lawn()
     for (window, panel) in [("library-1", "a"), ("study-1", "b")] {
       expect enter_for_both_sashes(window, 3, 4).status() == 200
       expect collect(window, panel).status() == 201

@@ -2,7 +2,7 @@
 import server/scenarios { Reply, day, wait }
 import ./scenes {
   close_house, collect, collect_on, enter_estimate, event, joiner, manager, offer_visit, put_back,
-  send_revision, set_up_house, with_server,
+  send_revision, set_up_library_off_lawn, with_server,
 }
 
 with scenarios
@@ -16,7 +16,7 @@ fn expect_refused(reply: Reply, code: Str, message: Str) {
 // dry on the 4th. library-2 and study-1 are waiting, and need as long.
 fn with_one_away_and_two_waiting(scene: fn()) {
   with_server(() => {
-    set_up_house()
+    set_up_library_off_lawn()
     for window in ["library-1", "library-2", "study-1"] {
       expect enter_estimate(window, 1, 2).status() == 200
     }
@@ -28,7 +28,7 @@ fn with_one_away_and_two_waiting(scene: fn()) {
 
 test "a refusal about the house names the place" {
   with_server(() => {
-    set_up_house()
+    set_up_library_off_lawn()
     in_attic = manager().post("/events", event("2027-03-09", "2027-03-09", `"rooms":["attic"]`))
     expect_refused(in_attic, "unknown_place", "The house has no room attic.")
     expect_refused(

@@ -1,14 +1,14 @@
 import server/scenarios { day, wait }
 import ./scenes {
   collect, enter_estimate, enter_for_both_sashes, joiner, manager, put_back, refusal, send_revision,
-  set_up_house, set_up_matching_windows, with_server,
+  set_up_library_off_lawn, set_up_library_on_lawn, with_server,
 }
 
 with scenarios
 
 test "estimates queue in the order they were entered, and a correction keeps its place" {
   with_server(() => {
-    set_up_house()
+    set_up_library_off_lawn()
     expect enter_estimate("study-1", 14, 7).int_at("days_needed") == 21
     expect enter_estimate("library-1", 7, 7).status() == 200
     expect enter_estimate("study-1", 10, 5).status() == 200
@@ -23,7 +23,7 @@ test "estimates queue in the order they were entered, and a correction keeps its
 
 test "an estimate has to cover both sashes" {
   with_server(() => {
-    set_up_house()
+    set_up_library_off_lawn()
     expect joiner().put("/repairs/study-1", `{"upper":{"work_days":7,"drying_days":7}}`).status()
       == 400
   })
@@ -31,7 +31,7 @@ test "an estimate has to cover both sashes" {
 
 test "an estimate can be withdrawn, and goes when its window does" {
   with_server(() => {
-    set_up_house()
+    set_up_library_off_lawn()
     for window in ["study-1", "library-1"] { expect enter_estimate(window, 7, 7).status() == 200 }
     expect joiner().delete("/repairs/study-1").status() == 204
     expect manager().delete("/windows/library-1").status() == 204
@@ -41,9 +41,9 @@ test "an estimate can be withdrawn, and goes when its window does" {
 
 // library-1 leaves on March 1. Its lower sash is to be worked on until the 8th, and dry on the
 // 15th.
-fn with_window_away(scene: fn()) {
+fn with_lower_sash_in_work(scene: fn()) {
   with_server(() => {
-    set_up_house()
+    set_up_library_off_lawn()
     expect enter_estimate("library-1", 7, 7).status() == 200
     expect collect("library-1", "small").status() == 201
     scene()
@@ -51,7 +51,7 @@ fn with_window_away(scene: fn()) {
 }
 
 test "rot that turns up during the drying starts it again in full" {
-  with_window_away(() => {
+  with_lower_sash_in_work(() => {
     wait(day * 12)
     expect send_revision("library-1", `"lower":{"work_days_left":2}`).text_at("ready_on")
       == "2027-03-22"
@@ -64,7 +64,7 @@ test "rot that turns up during the drying starts it again in full" {
 }
 
 test "rot in one sash keeps the other away too" {
-  with_window_away(() => {
+  with_lower_sash_in_work(() => {
     revised = send_revision("library-1", `"upper":{"work_days_left":20,"drying_days":5}`)
     expect revised.text_at("lower.dry_on") == "2027-03-15"
       and revised.text_at("ready_on") == "2027-03-26"
@@ -74,7 +74,7 @@ test "rot in one sash keeps the other away too" {
 }
 
 test "work can end early, but drying can only grow" {
-  with_window_away(() => {
+  with_lower_sash_in_work(() => {
     wait(day * 3)
     expect send_revision("library-1", `"lower":{"work_days_left":0}`).text_at("ready_on")
       == "2027-03-11"
@@ -90,7 +90,7 @@ test "work can end early, but drying can only grow" {
 
 test "work that's done on the day of collection still leaves each sash all of its drying" {
   with_server(() => {
-    set_up_house()
+    set_up_library_off_lawn()
     estimate = `{"upper":{"work_days":9,"drying_days":4},"lower":{"work_days":2,"drying_days":6}}`
     expect joiner().put("/repairs/library-1", estimate).status() == 200
     expect collect("library-1", "small").status() == 201
@@ -106,7 +106,7 @@ test "work that's done on the day of collection still leaves each sash all of it
 // its lower one is to be dry on the 11th.
 fn with_sound_upper_sash(scene: fn()) {
   with_server(() => {
-    set_up_matching_windows()
+    set_up_library_on_lawn()
     expect enter_estimate("library-1", 3, 7).status() == 200
     expect collect("library-1", "a").status() == 201
     wait(day * 2)
@@ -150,7 +150,7 @@ test "a refused revision names its sash, and the upper if both break a drying ru
   )
 
   with_server(() => {
-    set_up_matching_windows()
+    set_up_library_on_lawn()
     estimate = Estimate {
       upper: SashEstimate { work_days: 3, drying_days: upper_days },
       lower: SashEstimate { work_days: 3, drying_days: lower_days },
@@ -167,7 +167,7 @@ test "a refused revision names its sash, and the upper if both break a drying ru
 // 8th.
 fn with_dry_sashes(scene: fn()) {
   with_server(() => {
-    set_up_matching_windows()
+    set_up_library_on_lawn()
     expect enter_for_both_sashes("library-1", 1, 2).status() == 200
     expect collect("library-1", "a").status() == 201
     wait(day * 7)

@@ -27,8 +27,8 @@ pub const small_panel = `{"width_mm":{"min":800,"max":1000},"height_mm":{"min":1
 pub const large_panel = `{"width_mm":{"min":950,"max":1300},"height_mm":{"min":1600,"max":2400}}`
 
 // Only the small panel fits the library's windows, and only the large one the ballroom's. Both fit
-// the study's. The ballroom and the study can be seen from the lawn.
-pub fn set_up_house() {
+// the study's. The ballroom and the study can be seen from the lawn, and the library can't.
+pub fn set_up_library_off_lawn() {
   house = `{"rooms":["ballroom","library","study"],"views":["lawn"]}`
   expect manager().put("/house", house).status() == 200
   expect joiner().put("/panels/small", small_panel).status() == 200
@@ -44,7 +44,7 @@ pub fn set_up_house() {
 }
 
 // The panels a and b both fit all three windows. Only library-1 can be seen from the lawn.
-pub fn set_up_matching_windows() {
+pub fn set_up_library_on_lawn() {
   house = `{"rooms":["library","study","saloon"],"views":["lawn"]}`
   expect manager().put("/house", house).status() == 200
   for panel in ["a", "b"] {

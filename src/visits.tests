@@ -2,7 +2,7 @@ import tasks
 import server/scenarios { day, wait }
 import ./scenes {
   collect, enter_estimate, enter_for_both_sashes, event, joiner, large_panel, manager, put_back,
-  refusal, set_up_house, set_up_matching_windows, with_server,
+  refusal, set_up_library_off_lawn, set_up_library_on_lawn, with_server,
 }
 
 with scenarios
@@ -18,9 +18,9 @@ test "the joiner sets the workshop's capacity and at least one day for visits" {
 }
 
 // Each window needs a week's work and a week's drying.
-fn with_estimates(scene: fn()) {
+fn with_all_but_ballroom_waiting(scene: fn()) {
   with_server(() => {
-    set_up_house()
+    set_up_library_off_lawn()
     for window in ["library-1", "library-2", "study-1"] {
       expect enter_estimate(window, 7, 7).status() == 200
     }
@@ -30,7 +30,7 @@ fn with_estimates(scene: fn()) {
 }
 
 test "a window only goes out with an estimate, a free panel that fits, and room in the workshop" {
-  with_estimates(() => {
+  with_all_but_ballroom_waiting(() => {
     expect refusal(collect("ballroom-1", "large")) == "no_estimate"
     expect refusal(collect("library-1", "huge")) == "unknown_name"
     expect refusal(collect("library-1", "large")) == "misfit"
@@ -46,7 +46,7 @@ test "a window only goes out with an estimate, a free panel that fits, and room 
 }
 
 test "a visit hands a panel from a dry window to the next, or saves nothing" {
-  with_estimates(() => {
+  with_all_but_ballroom_waiting(() => {
     expect collect("library-1", "small").status() == 201
     wait(day * 13)
     expect put_back("library-1").text_at("message") == "library-1 isn't ready until 2027-03-15."
@@ -64,7 +64,7 @@ test "a visit hands a panel from a dry window to the next, or saves nothing" {
 
 test "a visit can't use a window or a panel twice" {
   with_server(() => {
-    set_up_matching_windows()
+    set_up_library_on_lawn()
     expect enter_for_both_sashes("library-1", 7, 7).status() == 200
     expect enter_for_both_sashes("study-1", 3, 4).status() == 200
     for (second, code) in [
@@ -88,7 +88,7 @@ test "a visit can't use a window or a panel twice" {
 }
 
 test "a window can't go out unless it will be back the day before its event" {
-  with_estimates(() => {
+  with_all_but_ballroom_waiting(() => {
     expect manager().post("/events", event("2027-03-15", "2027-03-15", `"views":["lawn"]`)).status()
       == 201
     expect manager()
@@ -101,7 +101,7 @@ test "a window can't go out unless it will be back the day before its event" {
 }
 
 test "while a window is away, nothing can take its panel or its drying time from it" {
-  with_estimates(() => {
+  with_all_but_ballroom_waiting(() => {
     expect collect("library-1", "small").status() == 201
     expect refusal(joiner().delete("/panels/small")) == "panel_in_use"
     expect refusal(joiner().put("/panels/small", large_panel)) == "misfit"
@@ -115,7 +115,7 @@ test "while a window is away, nothing can take its panel or its drying time from
 }
 
 test "when two collections and a removal race for one panel, just one of them wins" {
-  with_estimates(() => {
+  with_all_but_ballroom_waiting(() => {
     statuses = simulate(only: [], () => tasks.map_index(3, i => match i {
       0 => collect("library-1", "small").status()
       1 => collect("library-2", "small").status()
@@ -128,7 +128,7 @@ test "when two collections and a removal race for one panel, just one of them wi
 }
 
 test "a refused collection names the soonest event in its way" {
-  with_estimates(() => {
+  with_all_but_ballroom_waiting(() => {
     library = `"rooms":["library"]`
     for booking in [
       event("2027-03-09", "2027-03-09", library),
@@ -144,7 +144,7 @@ test "a refused collection names the soonest event in its way" {
 }
 
 test "when a collection races an event, it's refused or else the event names the window" {
-  with_estimates(() => {
+  with_all_but_ballroom_waiting(() => {
     replies = simulate(only: [], () => tasks.map_index(2, i => match i {
       0 => collect("library-1", "small")
       else => manager().post("/events", event("2027-03-10", "2027-03-10", `"rooms":["library"]`))
@@ -160,7 +160,7 @@ test "when a collection races an event, it's refused or else the event names the
 }
 
 test "past visits come newest first, a hundred at a time, with none left out" {
-  with_estimates(() => {
+  with_all_but_ballroom_waiting(() => {
     for _ in 0..51 {
       expect enter_estimate("library-1", 0, 0).status() == 200
       expect collect("library-1", "small").status() == 201

@@ -1,16 +1,16 @@
 import server/scenarios { day, wait }
 import ./scenes {
   collect, enter_estimate, enter_for_both_sashes, event, joiner, manager, put_back, send_revision,
-  set_up_house, set_up_matching_windows, with_server,
+  set_up_library_off_lawn, set_up_library_on_lawn, with_server,
 }
 
 with scenarios
 
 // Both windows leave on March 1, and are due back on Monday the 15th. Only the study's is seen from
 // the lawn.
-fn with_windows_away(scene: fn()) {
+fn with_library_and_study_away(scene: fn()) {
   with_server(() => {
-    set_up_house()
+    set_up_library_off_lawn()
     for (window, panel) in [("library-1", "small"), ("study-1", "large")] {
       expect enter_estimate(window, 7, 7).status() == 200
       expect collect(window, panel).status() == 201
@@ -25,7 +25,7 @@ fn book(date: Str, places: Str) -> Text {
 }
 
 test "rot names the windows that will miss an event, and no others" {
-  with_windows_away(() => {
+  with_library_and_study_away(() => {
     party = book("2027-03-20", `"views":["lawn"]`)
     expect send_revision("library-1", `"lower":{"work_days_left":30}`).int_at("threats.size") == 0
 
@@ -38,7 +38,7 @@ test "rot names the windows that will miss an event, and no others" {
 }
 
 test "an event that's booked too soon names every window that can't be back" {
-  with_windows_away(() => {
+  with_library_and_study_away(() => {
     places = `"rooms":["library"],"views":["lawn"]`
     booked = manager().post("/events", event("2027-03-15", "2027-03-15", places))
     expect booked.status() == 201 and booked.int_at("late_windows.size") == 2
@@ -50,7 +50,7 @@ test "an event that's booked too soon names every window that can't be back" {
 }
 
 test "a missed visit is a delay too, and an extra one makes up for it" {
-  with_windows_away(() => {
+  with_library_and_study_away(() => {
     reading = book("2027-03-18", `"rooms":["library"]`)
     wait(day * 14)
     expect manager().get("/events/{reading}").int_at("late_windows.size") == 0
@@ -64,7 +64,7 @@ test "a missed visit is a delay too, and an extra one makes up for it" {
 
 test "an extra visit only helps a window that's dry by the day before the event" {
   (date, would_help) = each(("2027-03-18", "false"), ("2027-03-19", "true"))
-  with_windows_away(() => {
+  with_library_and_study_away(() => {
     expect send_revision("study-1", `"lower":{"drying_days":10}`).text_at("ready_on")
       == "2027-03-18"
     party = manager().get("/events/{book(date, `"views":["lawn"]`)}")
@@ -73,7 +73,7 @@ test "an extra visit only helps a window that's dry by the day before the event"
 }
 
 test "a window that a visit leaves behind is named at once" {
-  with_windows_away(() => {
+  with_library_and_study_away(() => {
     _ = book("2027-03-18", `"rooms":["library"]`)
     wait(day * 14)
     expect put_back("study-1").text_at("threats.0.late_windows.0.window") == "library-1"
@@ -81,7 +81,7 @@ test "a window that a visit leaves behind is named at once" {
 }
 
 test "new visiting days, or a view that a window turns out to be in, can threaten an event too" {
-  with_windows_away(() => {
+  with_library_and_study_away(() => {
     _ = book("2027-03-17", `"views":["lawn"]`)
     expect manager().get("/plan").int_at("threats.size") == 0
 
@@ -97,7 +97,7 @@ test "new visiting days, or a view that a window turns out to be in, can threate
 }
 
 test "the joiner is told when new visiting days would make a window miss an event" {
-  with_windows_away(() => {
+  with_library_and_study_away(() => {
     party = book("2027-03-17", `"views":["lawn"]`)
     saved = joiner().put("/workshop", `{"capacity":4,"visit_days":["friday"],"batch_wait_days":0}`)
     expect saved.json_at("visit_days") == `["friday"]`
@@ -108,7 +108,7 @@ test "the joiner is told when new visiting days would make a window miss an even
 
 test "going back to the first visiting days can make a window miss an event too" {
   with_server(() => {
-    set_up_matching_windows()
+    set_up_library_on_lawn()
     fridays = `{"capacity":4,"visit_days":["friday"],"batch_wait_days":14}`
     expect joiner().put("/workshop", fridays).status() == 200
     expect enter_for_both_sashes("library-1", 2, 2).status() == 200
@@ -125,7 +125,7 @@ test "going back to the first visiting days can make a window miss an event too"
 
 test "the manager is told when a window that's away turns out to be needed for an event" {
   places = each(`"room":"ballroom","views":[]`, `"room":"library","views":["lawn"]`)
-  with_windows_away(() => {
+  with_library_and_study_away(() => {
     ball = book("2027-03-10", `"rooms":["ballroom"],"views":["lawn"]`)
     saved = manager().put("/windows/library-1", "\{{places},\"width_mm\":900,\"height_mm\":1500}")
     expect saved.text_at("id") == "library-1"
@@ -135,7 +135,7 @@ test "the manager is told when a window that's away turns out to be needed for a
 }
 
 test "an event that has begun is threatened until it's over" {
-  with_windows_away(() => {
+  with_library_and_study_away(() => {
     filming = manager().post("/events", event("2027-02-20", "2027-03-02", `"rooms":["study"]`))
     expect filming.json_at("late_windows.0.extra_visit_would_help") == "false"
     wait(day)

@@ -1,7 +1,7 @@
 import server/scenarios
 import ./scenes {
-  enter_for_both_sashes, event, joiner, manager, refusal, set_up_house, set_up_matching_windows,
-  with_server,
+  enter_for_both_sashes, event, joiner, manager, refusal, set_up_library_off_lawn,
+  set_up_library_on_lawn, with_server,
 }
 import ./writes { Write, with_fields_missing }
 
@@ -9,7 +9,7 @@ with scenarios
 
 test "a window shows the panels that fit it" {
   with_server(() => {
-    set_up_house()
+    set_up_library_off_lawn()
     expect joiner().get("/windows/library-1").json_at("fitting_panels") == `["small"]`
     expect joiner().get("/windows/study-1").json_at("fitting_panels") == `["large","small"]`
 
@@ -21,7 +21,7 @@ test "a window shows the panels that fit it" {
 
 test "a window's room and views have to be the house's" {
   with_server(() => {
-    set_up_house()
+    set_up_library_off_lawn()
     misspelled =
       manager().put("/windows/w", `{"room":"libary","views":[],"width_mm":900,"height_mm":1500}`)
     expect refusal(misspelled) == "unknown_place"
@@ -41,7 +41,7 @@ test "a window's room and views have to be the house's" {
 
 test "a window's views have to be given, so correcting its size can't clear them" {
   with_server(() => {
-    set_up_matching_windows()
+    set_up_library_on_lawn()
     expect enter_for_both_sashes("library-1", 7, 7).status() == 200
     party = event("2027-03-10", "2027-03-10", `"views":["lawn"]`)
     expect manager().post("/events", party).status() == 201
@@ -71,7 +71,7 @@ test "a window only leaves a view when it's removed, or its views are sent witho
 ) {
   set_time_limit(120s)
   with_server(() => {
-    set_up_house()
+    set_up_library_off_lawn()
     for _ in drawn {
       party = event("2027-06-01", "2027-06-01", `"views":["lawn"]`)  // to be moved or canceled
       expect manager().post("/events", party).status() == 201

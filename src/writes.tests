@@ -1,4 +1,4 @@
-// Writes of every kind, to the house in `scenes.set_up_house`, for tests to draw from.
+// Writes of every kind, to the house in `scenes.set_up_library_off_lawn`, for tests to draw from.
 import json
 import time
 import server/scenarios { Reply, TestClient, day, fill_in_path }
