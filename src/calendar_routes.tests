@@ -1,36 +1,13 @@
 import tasks
 import server/scenarios { Reply, day, kill, start, wait }
 import ./scenes {
-  close_house, close_workshop, send_revision, collect, put_back, reopen, enter_for_both_sashes,
-  event, joiner, manager, offer_visit, refusal, set_up_library_on_lawn, with_server, withdraw_visit,
+  away_dates, book_party, close_house, close_workshop, collect, enter_for_both_sashes, expect_late,
+  joiner, manager, offer_visit, put_back, refusal, reopen, send_revision, with_library_waiting,
+  with_server, withdraw_visit,
 }
 import ./writes { in_days }
 
 with scenarios
-
-// library-1 is waiting, and needs 7 days of work and 7 of drying for each sash.
-fn with_estimate(scene: fn()) {
-  with_server(() => {
-    set_up_library_on_lawn()
-    expect enter_for_both_sashes("library-1", 7, 7).status() == 200
-    scene()
-  })
-}
-
-fn book_party(date: Str = "2027-03-17") {
-  expect manager().post("/events", event(date, date, `"views":["lawn"]`)).status() == 201
-}
-
-// The reply has one threat, and that's from library-1.
-fn expect_late(reply: Reply, ready_on: Str, earliest_return: Str, would_help: Bool) {
-  late = json.object()
-    .put("window", "library-1")
-    .put("ready_on", ready_on)
-    .put("earliest_return", earliest_return)
-    .put("extra_visit_would_help", would_help)
-  expect reply.int_at("threats.size") == 1
-  expect reply.json_at("threats.0.late_windows") == "[{late.finish()}]"
-}
 
 fn expect_no_threats(reply: Reply) {
   expect reply.status() == 200 and reply.json_at("threats") == "[]"
@@ -63,7 +40,7 @@ test "extra visits are listed once each, in order, until they're withdrawn or ov
 }
 
 test "an extra visit is planned like a usual one, and withdrawing it can threaten an event" {
-  with_estimate(() => {
+  with_library_waiting(7, 7, () => {
     book_party("2027-03-18")
     wait(day)
     expect refusal(collect("library-1", "a")) == "needed_for_event"
@@ -85,7 +62,7 @@ test "there can be 200 coming extra visits" {
 }
 
 test "closing the house holds up a window's return, and an extra visit can make up for it" {
-  with_estimate(() => {
+  with_library_waiting(7, 7, () => {
     book_party()
     expect collect("library-1", "a").status() == 201
     expect_late(close_house("2027-03-15", "2027-03-15"), "2027-03-15", "2027-03-22", true)
@@ -105,7 +82,7 @@ test "closing the house holds up a window's return, and an extra visit can make 
 }
 
 test "on a closed day a window can be returned, but none can be collected" {
-  with_estimate(() => {
+  with_library_waiting(7, 7, () => {
     for window in ["library-1", "study-1"] {
       expect enter_for_both_sashes(window, 3, 4).status() == 200
     }
@@ -146,7 +123,7 @@ test "the plan stops work while the workshop is closed, but not drying, nor for 
     (true, "2027-03-08", "2027-03-14", "2027-03-15"),
   )
 
-  with_estimate(() => {
+  with_library_waiting(7, 7, () => {
     closed = if is_workshop {
       close_workshop(first_day, last_day)
     } else {
@@ -159,45 +136,39 @@ test "the plan stops work while the workshop is closed, but not drying, nor for 
 }
 
 test "a closure can change which sash is slower, and leaves days_needed as it was" {
-  with_estimate(() => {
+  with_library_waiting(7, 7, () => {
     expect close_workshop("2027-03-04", "2027-03-10").status() == 201
     uneven = `{"upper":{"work_days":3,"drying_days":14},"lower":{"work_days":10,"drying_days":2}}`
     expect joiner().put("/repairs/library-1", uneven).int_at("days_needed") == 17
     expect first_trip() == ["2027-03-01", "2027-03-20", "2027-03-22"]
     expect collect("library-1", "a").status() == 201
-    expect progress() == ["2027-03-04", "2027-03-18", "2027-03-20"]
+    expect away_dates() == ["2027-03-01", "2027-03-04", "2027-03-18", "2027-03-20"]
   })
 }
 
-// Returns when the work ends on each of library-1's sashes, and when it's ready.
-fn progress() -> List<Text> {
-  repairs = manager().get("/repairs")
-  ["upper.work_ends", "lower.work_ends", "ready_on"].map(path => repairs.text_at("away.0.{path}"))
-}
-
 test "closures move the work on a window that's away, and a day that two cover is lost once" {
-  with_estimate(() => {
+  with_library_waiting(7, 7, () => {
     book_party()
     expect collect("library-1", "a").status() == 201
     wait(day * 2)
     first = close_workshop("2027-03-05", "2027-03-06")
     expect_late(first, "2027-03-17", "2027-03-22", false)
-    expect progress() == ["2027-03-10", "2027-03-10", "2027-03-17"]
+    expect away_dates() == ["2027-03-01", "2027-03-10", "2027-03-10", "2027-03-17"]
 
     second = close_workshop("2027-03-06", "2027-03-07")
     expect_late(second, "2027-03-18", "2027-03-22", false)
     expect_late(reopen(first), "2027-03-17", "2027-03-22", false)
     expect_no_threats(reopen(second))
-    expect progress() == ["2027-03-08", "2027-03-08", "2027-03-15"]
+    expect away_dates() == ["2027-03-01", "2027-03-08", "2027-03-08", "2027-03-15"]
   })
 }
 
 // library-1 left on March 1, and the workshop is closed from the 3rd to the 12th. It's now the 6th.
 fn during_closure(scene: fn(Reply)) {
-  with_estimate(() => {
+  with_library_waiting(7, 7, () => {
     expect collect("library-1", "a").status() == 201
     closed = close_workshop("2027-03-03", "2027-03-12")
-    expect progress() == ["2027-03-18", "2027-03-18", "2027-03-25"]
+    expect away_dates() == ["2027-03-01", "2027-03-18", "2027-03-18", "2027-03-25"]
     wait(day * 5)
     kill()
     start([])
@@ -208,7 +179,7 @@ fn during_closure(scene: fn(Reply)) {
 test "reopening early doesn't give back the days that were lost" {
   during_closure(closed => {
     expect_no_threats(reopen(closed))
-    expect progress() == ["2027-03-11", "2027-03-11", "2027-03-18"]
+    expect away_dates() == ["2027-03-01", "2027-03-11", "2027-03-11", "2027-03-18"]
   })
 }
 
@@ -217,7 +188,7 @@ test "a revision during a closure counts from the day that the workshop opens" {
     expect send_revision("library-1", `"upper":{"work_days_left":8}`).text_at("ready_on")
       == "2027-03-28"
     expect_no_threats(reopen(closed))
-    expect progress() == ["2027-03-14", "2027-03-11", "2027-03-21"]
+    expect away_dates() == ["2027-03-01", "2027-03-14", "2027-03-11", "2027-03-21"]
   })
 }
 
@@ -227,16 +198,16 @@ test "a closure from today moves work that has today left, and not work that end
     (7, "2027-03-08", "2027-03-15"),
     (8, "2027-03-08", "2027-03-15"),
   )
-  with_estimate(() => {
+  with_library_waiting(7, 7, () => {
     expect collect("library-1", "a").status() == 201
     wait(day * days_on)
     expect close_workshop(in_days(0), in_days(2)).status() == 201
-    expect progress() == [work_ends, work_ends, ready_on]
+    expect away_dates() == ["2027-03-01", work_ends, work_ends, ready_on]
   })
 }
 
 test "a closure can keep a window in place for an event, until an extra visit is offered" {
-  with_estimate(() => {
+  with_library_waiting(7, 7, () => {
     book_party()
     expect close_workshop("2027-03-05", "2027-03-05").status() == 201
     expect first_trip()[0] == "2027-03-22"
@@ -270,12 +241,12 @@ test "closures are listed by first day until they're over, and only their owner 
 }
 
 test "a closure can begin on the day of a collection, and those of one day are listed as entered" {
-  with_estimate(() => {
+  with_library_waiting(7, 7, () => {
     expect collect("library-1", "a").status() == 201
     first = close_workshop("2027-03-01", "2027-03-02")
     expect first.status() == 201
     expect manager().get("/visits").text_at("visits.0.collected.0.window") == "library-1"
-    expect progress() == ["2027-03-10", "2027-03-10", "2027-03-17"]
+    expect away_dates() == ["2027-03-01", "2027-03-10", "2027-03-10", "2027-03-17"]
 
     second = close_house("2027-03-01", "2027-03-01")
     third = close_workshop("2027-03-01", "2027-03-01")
@@ -304,7 +275,7 @@ test "there can be 200 coming closures, of both kinds together" {
 }
 
 test "when closures race a collection, the window gets all its work whichever is first" {
-  with_estimate(() => {
+  with_library_waiting(7, 7, () => {
     statuses = simulate(only: [], () => tasks.map_index(3, i => match i {
       0 => collect("library-1", "a").status()
       1 => close_workshop("2027-03-05", "2027-03-06").status()
@@ -312,6 +283,6 @@ test "when closures race a collection, the window gets all its work whichever is
     }))
 
     expect statuses == [201, 201, 201]
-    expect progress() == ["2027-03-11", "2027-03-11", "2027-03-18"]
+    expect away_dates() == ["2027-03-01", "2027-03-11", "2027-03-11", "2027-03-18"]
   })
 }

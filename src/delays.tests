@@ -2,7 +2,9 @@
 // assume which of them can cause one.
 import json { Json }
 import server/scenarios { Reply, day, served_routes, wait }
-import ./scenes { collect, enter_estimate, joiner, manager, set_up_library_off_lawn, with_server }
+import ./scenes {
+  collect, enter_estimate, manager, set_up_library_off_lawn, put_workshop, with_server,
+}
 import ./writes { Request, Window, Write, day_event }
 
 with scenarios
@@ -31,8 +33,7 @@ fn named_in(reply: Reply) -> Set<(Text, Text)> {
 fn with_no_slack(scene: fn()) {
   with_server(() => {
     set_up_library_off_lawn()
-    fridays = `{"capacity":4,"visit_days":["friday"],"batch_wait_days":14}`
-    expect joiner().put("/workshop", fridays).status() == 200
+    expect put_workshop(4, ["friday"], 14).status() == 200
     for window in Window.all { expect enter_estimate(window.id, 8, 3).status() == 200 }
     expect collect("library-1", "small").status() == 201
     expect collect("study-1", "large").status() == 201

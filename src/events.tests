@@ -1,7 +1,7 @@
 import server/scenarios { day, wait }
 import ./scenes {
-  collect, enter_estimate, enter_for_both_sashes, event, joiner, manager, refusal,
-  set_up_library_off_lawn, set_up_library_on_lawn, with_server,
+  collect, enter_estimate, event, joiner, manager, refusal, set_up_library_off_lawn,
+  with_library_waiting, with_server,
 }
 import ./writes { Write, with_fields_missing }
 
@@ -78,9 +78,7 @@ test "a change to an event has to give both lists, so moving it can't clear one"
     (`"rooms":null,"views":["lawn"]`, "rooms"),
   )
 
-  with_server(() => {
-    set_up_library_on_lawn()
-    expect enter_for_both_sashes("library-1", 7, 7).status() == 200
+  with_library_waiting(7, 7, () => {
     booked = manager()
       .post("/events", event("2027-03-09", "2027-03-09", `"rooms":["saloon"],"views":["lawn"]`))
     path = "/events/{booked.text_at("id")}"

@@ -2,38 +2,17 @@
 import tasks
 import server/scenarios { Reply, day, kill, start, wait }
 import ./scenes {
-  close_house, close_workshop, offer_visit, reopen, withdraw_visit, collect, collect_on, collection,
-  dated, enter_for_both_sashes, event, joiner, manager, put_back, put_back_on, refusal,
-  send_revision, set_up_library_on_lawn, with_server,
+  away_dates, book_party, close_house, close_workshop, collect, collect_on, collection, dated,
+  enter_for_both_sashes, expect_late, joiner, manager, offer_visit, put_back, put_back_on, refusal,
+  reopen, send_revision, put_workshop, with_library_waiting, withdraw_visit,
 }
 import ./writes { in_days }
 
 with scenarios
 
-// library-1 is waiting, with this estimate for each sash.
-fn with_estimate(work_days: Int, drying_days: Int, scene: fn()) {
-  with_server(() => {
-    set_up_library_on_lawn()
-    expect enter_for_both_sashes("library-1", work_days, drying_days).status() == 200
-    scene()
-  })
-}
-
-fn book_party(date: Str = "2027-03-17") {
-  expect manager().post("/events", event(date, date, `"views":["lawn"]`)).status() == 201
-}
-
 fn expect_recorded(reply: Reply, date: Str) {
   expect reply.status() == 201 and reply.text_at("date") == date
   expect reply.json_at("threats") == "[]"
-}
-
-// Returns when the window at this position left, when each sash's work ends, and when it's ready.
-fn dates(at: Int = 0) -> List<Text> {
-  repairs = manager().get("/repairs")
-  ["left_on", "upper.work_ends", "lower.work_ends", "ready_on"].map(
-    path => repairs.text_at("away.{at}.{path}")
-  )
 }
 
 fn expect_only_return_on(date: Str) {
@@ -43,30 +22,16 @@ fn expect_only_return_on(date: Str) {
 }
 
 test "a collection that's entered the morning after still makes its Monday" {
-  with_estimate(7, 7, () => {
+  with_library_waiting(7, 7, () => {
     book_party()
     wait(day)
     expect refusal(collect("library-1", "a")) == "needed_for_event"
     expect_recorded(collect_on("2027-03-01", "library-1", "a"), "2027-03-01")
     kill()
     start([])
-    expect dates() == ["2027-03-01", "2027-03-08", "2027-03-08", "2027-03-15"]
+    expect away_dates() == ["2027-03-01", "2027-03-08", "2027-03-08", "2027-03-15"]
     expect_only_return_on("2027-03-15")
   })
-}
-
-// Returns the `ready_on` and `earliest_return` of library-1, which has to be the only late window.
-fn threat_dates(reply: Reply) -> List<Text> {
-  expect reply.int_at("threats.size") == 1 and reply.int_at("threats.0.late_windows.size") == 1
-  expect reply.text_at("threats.0.late_windows.0.window") == "library-1"
-  ["ready_on", "earliest_return"].map(field => reply.text_at("threats.0.late_windows.0.{field}"))
-}
-
-fn set_workshop(capacity: Int, visit_day: Str) -> Reply {
-  joiner().put(
-    "/workshop",
-    "\{\"capacity\":{capacity},\"visit_days\":[\"{visit_day}\"],\"batch_wait_days\":14}",
-  )
 }
 
 type Delay = workshop_closed | house_closed | moved_to_fridays
@@ -78,45 +43,47 @@ test "a collection is recorded and named as a threat, though a delay was entered
     (Delay.moved_to_fridays, "2027-03-15", "2027-03-19"),
   )
 
-  with_estimate(7, 7, () => {
+  with_library_waiting(7, 7, () => {
     book_party()
     wait(day)
     match delay {
       :workshop_closed => expect close_workshop("2027-03-03", "2027-03-03").status() == 201
       :house_closed => expect close_house("2027-03-15", "2027-03-15").status() == 201
-      :moved_to_fridays => expect set_workshop(4, "friday").status() == 200
+      :moved_to_fridays => expect put_workshop(4, ["friday"], 14).status() == 200
     }
 
     expect refusal(collect("library-1", "a")) == "needed_for_event"
     late = collect_on("2027-03-01", "library-1", "a")
-    expect late.status() == 201 and threat_dates(late) == [ready_on, back_on]
-    expect threat_dates(manager().get("/plan")) == [ready_on, back_on]
+    expect late.status() == 201
+    expect_late(late, ready_on, back_on, true)
+    expect_late(manager().get("/plan"), ready_on, back_on, true)
   })
 }
 
 test "a collection is recorded, though its extra visit has been withdrawn since" {
-  with_estimate(1, 1, () => {
+  with_library_waiting(1, 1, () => {
     book_party("2027-03-06")
     expect offer_visit("2027-03-04").status() == 200
     wait(day)
     expect withdraw_visit("2027-03-04").status() == 200
-    expect threat_dates(collect_on("2027-03-01", "library-1", "a")) == ["2027-03-03", "2027-03-08"]
+    expect_late(collect_on("2027-03-01", "library-1", "a"), "2027-03-03", "2027-03-08", true)
   })
 }
 
 test "a collection that's refused for an event can be entered the next day" {
-  with_estimate(7, 7, () => {
+  with_library_waiting(7, 7, () => {
     book_party("2027-03-10")
     expect refusal(collect("library-1", "a")) == "needed_for_event"
     expect refusal(collect_on("2027-03-01", "library-1", "a")) == "needed_for_event"
     wait(day)
     late = collect_on("2027-03-01", "library-1", "a")
-    expect late.status() == 201 and threat_dates(late) == ["2027-03-15", "2027-03-15"]
+    expect late.status() == 201
+    expect_late(late, "2027-03-15", "2027-03-15", false)
   })
 }
 
 test "an event that's over neither refuses a late collection nor is named" {
-  with_estimate(7, 7, () => {
+  with_library_waiting(7, 7, () => {
     book_party("2027-03-02")
     wait(day * 2)
     date = each("2027-03-01", "2027-03-02")
@@ -125,21 +92,21 @@ test "an event that's over neither refuses a late collection nor is named" {
 }
 
 test "a collection on a closed day can be entered later, and its work waits for an open one" {
-  with_estimate(7, 7, () => {
+  with_library_waiting(7, 7, () => {
     expect close_workshop("2027-03-01", "2027-03-02").status() == 201
     expect refusal(collect("library-1", "a")) == "closed"
     wait(day * 3)
     expect_recorded(collect_on("2027-03-01", "library-1", "a"), "2027-03-01")
-    expect dates() == ["2027-03-01", "2027-03-10", "2027-03-10", "2027-03-17"]
+    expect away_dates() == ["2027-03-01", "2027-03-10", "2027-03-10", "2027-03-17"]
   })
 }
 
 test "a late collection can overfill the workshop, and the plan then waits for room" {
-  with_estimate(7, 7, () => {
+  with_library_waiting(7, 7, () => {
     expect enter_for_both_sashes("study-1", 3, 4).status() == 200
     expect collect("study-1", "b").status() == 201
     wait(day)
-    expect set_workshop(1, "monday").status() == 200
+    expect put_workshop(1, ["monday"], 14).status() == 200
     expect refusal(collect("library-1", "a")) == "workshop_full"
     expect refusal(collect_on("2027-03-01", "library-1", "b")) == "panel_in_use"
     expect_recorded(collect_on("2027-03-01", "library-1", "a"), "2027-03-01")
@@ -153,7 +120,7 @@ test "a late collection can overfill the workshop, and the plan then waits for r
 }
 
 test "a late return ends a threat, and hands its panel on" {
-  with_estimate(7, 7, () => {
+  with_library_waiting(7, 7, () => {
     book_party()
     expect collect("library-1", "a").status() == 201
     expect enter_for_both_sashes("study-1", 3, 4).status() == 200
@@ -165,22 +132,22 @@ test "a late return ends a threat, and hands its panel on" {
     swap = `{"returned":["library-1"],"collected":[{"window":"study-1","panel":"a"}]}`
     expect_recorded(joiner().post("/visits", dated("2027-03-15", swap)), "2027-03-15")
     expect manager().get("/repairs").text_at("away.0.window") == "study-1"
-    expect dates() == ["2027-03-15", "2027-03-18", "2027-03-18", "2027-03-22"]
+    expect away_dates() == ["2027-03-15", "2027-03-18", "2027-03-18", "2027-03-22"]
   })
 }
 
 test "a late visit doesn't use up today" {
-  with_estimate(3, 4, () => {
+  with_library_waiting(3, 4, () => {
     wait(day * 7)
     expect_recorded(collect_on("2027-03-01", "library-1", "a"), "2027-03-01")
-    expect dates() == ["2027-03-01", "2027-03-04", "2027-03-04", "2027-03-08"]
+    expect away_dates() == ["2027-03-01", "2027-03-04", "2027-03-04", "2027-03-08"]
     expect_only_return_on("2027-03-08")
     expect_recorded(put_back("library-1"), "2027-03-08")
   })
 }
 
 test "a visit's date is today or one of the seven days before" {
-  with_estimate(7, 7, () => {
+  with_library_waiting(7, 7, () => {
     wait(day * 8)
     for window in ["library-1", "attic-1"] {
       for date in ["2027-03-01", "0001-01-01"] {
@@ -201,48 +168,48 @@ test "a visit's date is today or one of the seven days before" {
     expect manager().get("/repairs").text_at("waiting.0.window") == "library-1"
     expect manager().get("/visits").json_at("visits") == "[]"
     expect_recorded(collect_on("2027-03-02", "library-1", "a"), "2027-03-02")
-    expect dates()[3] == "2027-03-16"
+    expect away_dates()[3] == "2027-03-16"
   })
 }
 
 test "a revision after a late collection counts from today" {
-  with_estimate(7, 7, () => {
+  with_library_waiting(7, 7, () => {
     wait(day * 2)
     expect collect_on("2027-03-01", "library-1", "a").status() == 201
     expect send_revision("library-1", `"upper":{"work_days_left":10}`).status() == 200
-    expect dates() == ["2027-03-01", "2027-03-13", "2027-03-08", "2027-03-20"]
+    expect away_dates() == ["2027-03-01", "2027-03-13", "2027-03-08", "2027-03-20"]
   })
 }
 
 test "a collection that was dated too early is put right by a revision, though left_on stays" {
-  with_estimate(0, 7, () => {
+  with_library_waiting(0, 7, () => {
     wait(day * 7)
     expect collect_on("2027-03-01", "library-1", "a").status() == 201
-    expect dates() == ["2027-03-01", "2027-03-01", "2027-03-01", "2027-03-08"]
+    expect away_dates() == ["2027-03-01", "2027-03-01", "2027-03-01", "2027-03-08"]
 
     from_today = `"upper":{"work_days_left":0},"lower":{"work_days_left":0}`
     expect send_revision("library-1", from_today).status() == 200
-    expect dates() == ["2027-03-01", "2027-03-08", "2027-03-08", "2027-03-15"]
+    expect away_dates() == ["2027-03-01", "2027-03-08", "2027-03-08", "2027-03-15"]
     expect refusal(put_back("library-1")) == "not_dry"
   })
 }
 
 test "a late collection goes by the estimate as it stands when it's entered" {
-  with_estimate(7, 7, () => {
+  with_library_waiting(7, 7, () => {
     wait(day * 2)
     expect enter_for_both_sashes("library-1", 1, 3).status() == 200
     expect_recorded(collect_on("2027-03-01", "library-1", "a"), "2027-03-01")
-    expect dates() == ["2027-03-01", "2027-03-02", "2027-03-02", "2027-03-05"]
+    expect away_dates() == ["2027-03-01", "2027-03-02", "2027-03-02", "2027-03-05"]
   })
 }
 
 test "visits are listed by date, and on one date the last entered is first" {
-  with_estimate(7, 7, () => {
+  with_library_waiting(7, 7, () => {
     expect enter_for_both_sashes("study-1", 3, 4).status() == 200
     wait(day * 2)
     expect_recorded(collect("study-1", "b"), "2027-03-03")
     expect_recorded(collect_on("2027-03-01", "library-1", "a"), "2027-03-01")
-    expect dates(0)[3] == "2027-03-15" and dates(1)[3] == "2027-03-10"
+    expect away_dates(0)[3] == "2027-03-15" and away_dates(1)[3] == "2027-03-10"
     listed = manager().get("/visits")
     expect [0, 1].map(at => listed.text_at("visits.{at}.date")) == ["2027-03-03", "2027-03-01"]
 
@@ -255,18 +222,18 @@ test "visits are listed by date, and on one date the last entered is first" {
 }
 
 test "a closure that began since doesn't stop a late collection" {
-  with_estimate(7, 7, () => {
+  with_library_waiting(7, 7, () => {
     wait(day)
     expect close_house("2027-03-02", "2027-03-05").status() == 201
     expect refusal(collect_on("2027-03-03", "library-1", "a")) == "in_the_future"
     expect refusal(collect_on("2027-03-02", "library-1", "a")) == "closed"
     expect_recorded(collect_on("2027-03-01", "library-1", "a"), "2027-03-01")
-    expect dates()[3] == "2027-03-15"
+    expect away_dates()[3] == "2027-03-15"
   })
 }
 
 test "a window isn't returned on a date when it was still wet" {
-  with_estimate(3, 4, () => {
+  with_library_waiting(3, 4, () => {
     expect collect("library-1", "a").status() == 201
     wait(day * 9)
     expect refusal(put_back_on("2027-03-07", "library-1")) == "not_dry"
@@ -280,7 +247,7 @@ test "a window isn't returned on a date when it was still wet" {
 // library-1 was away with panel a from March 2 to March 4, and it's now the 6th. All three windows
 // are waiting.
 fn after_a_repair(scene: fn()) {
-  with_estimate(1, 1, () => {
+  with_library_waiting(1, 1, () => {
     wait(day)
     expect collect("library-1", "a").status() == 201
     wait(day * 2)
@@ -313,7 +280,7 @@ test "a late collection can't overlap an absence that has ended since" {
 
 test "a batch that would overfill the workshop is refused today, and recorded for an earlier day" {
   after_a_repair(() => {
-    expect set_workshop(1, "monday").status() == 200
+    expect put_workshop(1, ["monday"], 14).status() == 200
     expect joiner().put("/panels/c", scenes.small_panel).status() == 200
     batch = `{"collected":[{"window":"study-1","panel":"b"},{"window":"saloon-1","panel":"c"}]}`
     expect refusal(joiner().post("/visits", batch)) == "workshop_full"
@@ -324,7 +291,7 @@ test "a batch that would overfill the workshop is refused today, and recorded fo
 }
 
 test "a late collection whose return is overdue names the threat, until that's entered too" {
-  with_estimate(1, 1, () => {
+  with_library_waiting(1, 1, () => {
     book_party("2027-03-06")
     expect offer_visit("2027-03-03").status() == 200
     wait(day * 3)
@@ -339,7 +306,7 @@ test "days that were closed stay closed, once their closure is over or removed" 
     each((true, "2027-03-10", "2027-03-17"), (false, "2027-03-08", "2027-03-15"))
 
   last_day = each("2027-03-03", "2027-03-20")
-  with_estimate(7, 7, () => {
+  with_library_waiting(7, 7, () => {
     closed = close(is_workshop, "2027-03-02", last_day)
     wait(day * 3)
     expect reopen(closed).status() == if last_day == "2027-03-03" { 404 } else { 200 }
@@ -350,12 +317,12 @@ test "days that were closed stay closed, once their closure is over or removed" 
     start([])
 
     expect_recorded(collect_on("2027-03-01", "library-1", "a"), "2027-03-01")
-    expect dates() == ["2027-03-01", work_ends, work_ends, ready_on]
+    expect away_dates() == ["2027-03-01", work_ends, work_ends, ready_on]
   })
 }
 
 test "the past week's house closures and extra visits aren't shown, and change no answer" {
-  with_estimate(7, 7, () => {
+  with_library_waiting(7, 7, () => {
     closed = close_house("2027-03-02", "2027-03-03")
     expect offer_visit("2027-03-04").status() == 200
     wait(day * 4)
@@ -371,7 +338,7 @@ test "the past week's house closures and extra visits aren't shown, and change n
     expect reopen(closed).status() == 404 and withdraw_visit("2027-03-04").status() == 404
 
     expect_recorded(collect_on("2027-03-02", "library-1", "a"), "2027-03-02")
-    expect dates()[3] == "2027-03-16"
+    expect away_dates()[3] == "2027-03-16"
     expect_only_return_on("2027-03-16")
   })
 }
@@ -381,7 +348,7 @@ fn close(is_workshop: Bool, first_day: Str, last_day: Str) -> Reply {
 }
 
 test "when a late collection races the return of its panel, it's refused whichever is first" {
-  with_estimate(1, 1, () => {
+  with_library_waiting(1, 1, () => {
     expect collect("library-1", "a").status() == 201
     expect enter_for_both_sashes("study-1", 1, 1).status() == 200
     wait(day * 4)
@@ -407,7 +374,7 @@ test "a late collection gets the dates of one that was entered on the day" (
   week: [Changes; 8],
 ) {
   set_time_limit(120s)
-  with_estimate(work_days, drying_days, () => {
+  with_library_waiting(work_days, drying_days, () => {
     expect enter_for_both_sashes("study-1", work_days, drying_days).status() == 200
     expect collect("library-1", "a").status() == 201
     var closures = List<Reply>()
@@ -419,6 +386,6 @@ test "a late collection gets the dates of one that was entered on the day" (
     }
 
     expect_recorded(collect_on("2027-03-01", "study-1", "b"), "2027-03-01")
-    expect dates(1) == dates(0)
+    expect away_dates(1) == away_dates(0)
   })
 }

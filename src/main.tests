@@ -3,9 +3,9 @@ import server/access_test { Customer }
 import server/request_search
 import server/scenarios { Reply, anonymous, as_user, day, power_loss, start, wait }
 import ./scenes {
-  change_panel, close_house, close_workshop, closure, collect, reopen, collection, enter_estimate,
-  event, joiner, manager, offer_visit, withdraw_visit, send_revision, set_up_library_off_lawn,
-  small_panel, with_server,
+  change_panel, close_house, close_workshop, closure, collect, collection, enter_estimate, event,
+  joiner, manager, offer_visit, reopen, send_revision, set_up_library_off_lawn, put_workshop,
+  small_panel, with_server, withdraw_visit,
 }
 
 with scenarios
@@ -66,8 +66,7 @@ test "a stranger can't read anything" {
 fn set_up_repairs(_name: Str) -> Customer {
   if manager().get("/windows").int_at("windows.size") == 0 {
     set_up_library_off_lawn()
-    workshop = `{"capacity":2,"visit_days":["monday","friday"],"batch_wait_days":7}`
-    expect joiner().put("/workshop", workshop).status() == 200
+    expect put_workshop(2, ["monday", "friday"], 7).status() == 200
     for window in ["library-1", "library-2", "study-1"] {
       expect enter_estimate(window, 1, 1).status() == 200
     }

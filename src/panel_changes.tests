@@ -3,16 +3,14 @@ import tasks
 import server/scenarios { Reply, day, kill, start, wait }
 import ./scenes {
   change_panel, collect, collect_on, dated, enter_for_both_sashes, joiner, manager, put_back,
-  put_back_on, refusal, set_up_library_on_lawn, small_panel, with_server,
+  put_back_on, refusal, small_panel, with_library_waiting,
 }
 
 with scenarios
 
 // library-1 left on March 1 with this panel and this estimate for each sash. study-1 is waiting.
 fn with_library_away_and_study_waiting(panel: Str, work_days: Int, drying_days: Int, scene: fn()) {
-  with_server(() => {
-    set_up_library_on_lawn()
-    expect enter_for_both_sashes("library-1", work_days, drying_days).status() == 200
+  with_library_waiting(work_days, drying_days, () => {
     expect enter_for_both_sashes("study-1", 3, 4).status() == 200
     expect collect("library-1", panel).status() == 201
     scene()

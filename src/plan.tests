@@ -1,7 +1,8 @@
 import server/scenarios { day, wait }
 import ./scenes {
-  close_house, offer_visit, put_back, collect, enter_estimate, enter_for_both_sashes, event, joiner,
-  manager, send_revision, set_up_library_off_lawn, set_up_library_on_lawn, small_panel, with_server,
+  close_house, collect, enter_estimate, enter_for_both_sashes, event, joiner, manager, offer_visit,
+  put_back, send_revision, set_up_library_off_lawn, set_up_library_on_lawn, put_workshop,
+  small_panel, with_library_waiting, with_server,
 }
 
 with scenarios
@@ -88,9 +89,7 @@ test "the plan says why a window has no place in it" {
 }
 
 test "collections are planned up to ten years ahead" {
-  with_server(() => {
-    set_up_library_on_lawn()
-    expect enter_for_both_sashes("library-1", 7, 7).status() == 200
+  with_library_waiting(7, 7, () => {
     lawn = `"rooms":[],"views":["lawn"]`
     id = manager().post("/events", event("2027-03-01", "2037-02-22", lawn)).text_at("id")
     expect visit_lines() == ["2037-02-23 -library-1/a", "2037-03-09 +library-1"]
@@ -132,9 +131,7 @@ test "the most particular panel is used first, which leaves the versatile one fr
 // library-1 is dry on March 8, and could wait until study-1 is, on the 22nd. saloon-1 needs one of
 // their panels for two weeks.
 fn with_exhibition(first_day: Str, last_day: Str, scene: fn()) {
-  with_server(() => {
-    set_up_library_on_lawn()
-    expect enter_for_both_sashes("library-1", 3, 4).status() == 200
+  with_library_waiting(3, 4, () => {
     expect enter_for_both_sashes("study-1", 14, 7).status() == 200
     expect enter_for_both_sashes("saloon-1", 7, 7).status() == 200
     expect manager().post("/events", event(first_day, last_day, `"rooms":["saloon"]`)).status()
@@ -161,8 +158,7 @@ test "a dry window doesn't wait if the next one needs its panel to be back befor
 test "a dry window doesn't wait if the next one needs its place in the workshop either" {
   with_exhibition("2027-03-27", "2027-09-30", () => {
     expect joiner().put("/panels/c", small_panel).status() == 200
-    workshop = `{"capacity":2,"visit_days":["monday"],"batch_wait_days":14}`
-    expect joiner().put("/workshop", workshop).status() == 200
+    expect put_workshop(2, ["monday"], 14).status() == 200
     expect visit_lines() == without_waiting
   })
 }
@@ -190,9 +186,7 @@ test "a dry window waits if the next one couldn't go now anyway" {
 
 // library-1 left on March 1, and it's now the 8th. saloon-1 can go today, or else in October.
 fn with_last_gap(scene: fn()) {
-  with_server(() => {
-    set_up_library_on_lawn()
-    expect enter_for_both_sashes("library-1", 3, 4).status() == 200
+  with_library_waiting(3, 4, () => {
     expect collect("library-1", "a").status() == 201
     wait(day * 7)
     expect enter_for_both_sashes("saloon-1", 7, 7).status() == 200

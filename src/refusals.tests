@@ -1,8 +1,8 @@
 // The exact words of each refusal. late_visits.tests has those of the two about past days.
 import server/scenarios { Reply, day, wait }
 import ./scenes {
-  close_house, collect, collect_on, enter_estimate, event, joiner, manager, offer_visit, put_back,
-  send_revision, set_up_library_off_lawn, with_server,
+  close_house, collect, collect_on, enter_estimate, event, manager, offer_visit, put_back,
+  send_revision, set_up_library_off_lawn, put_workshop, with_server,
 }
 
 with scenarios
@@ -80,8 +80,7 @@ test "a collection today is refused for a closed day, then a full workshop, then
       `study-1 wouldn't be back until 2027-03-08, and is needed for {back}.`,
     )
 
-    workshop = `{"capacity":1,"visit_days":["monday"],"batch_wait_days":14}`
-    expect joiner().put("/workshop", workshop).status() == 200
+    expect put_workshop(1, ["monday"], 14).status() == 200
     expect_refused(collect("study-1", "large"), "workshop_full", "The workshop is full.")
 
     expect close_house("2027-03-01", "2027-03-01").status() == 201

@@ -1,7 +1,7 @@
 import server/scenarios { day, wait }
 import ./scenes {
-  collect, enter_estimate, enter_for_both_sashes, joiner, manager, put_back, refusal, send_revision,
-  set_up_library_off_lawn, set_up_library_on_lawn, with_server,
+  collect, enter_estimate, joiner, manager, put_back, refusal, send_revision,
+  set_up_library_off_lawn, set_up_library_on_lawn, with_library_waiting, with_server,
 }
 
 with scenarios
@@ -166,9 +166,7 @@ test "a refused revision names its sash, and the upper if both break a drying ru
 // library-1 left on March 1. Its work ended on the 2nd, it was dry on the 4th, and it's now the
 // 8th.
 fn with_dry_sashes(scene: fn()) {
-  with_server(() => {
-    set_up_library_on_lawn()
-    expect enter_for_both_sashes("library-1", 1, 2).status() == 200
+  with_library_waiting(1, 2, () => {
     expect collect("library-1", "a").status() == 201
     wait(day * 7)
     scene()

@@ -60,6 +60,27 @@ pub fn set_up_library_on_lawn() {
   }
 }
 
+// In the house where library-1 faces the lawn, it's waiting with this estimate for each sash.
+pub fn with_library_waiting(work_days: Int, drying_days: Int, scene: fn()) {
+  with_server(() => {
+    set_up_library_on_lawn()
+    expect enter_for_both_sashes("library-1", work_days, drying_days).status() == 200
+    scene()
+  })
+}
+
+pub fn workshop_settings(capacity: Int, visit_days: List<Text>, batch_wait_days: Int) -> Text {
+  json.object()
+    .put("capacity", capacity)
+    .put("visit_days", visit_days)
+    .put("batch_wait_days", batch_wait_days)
+    .finish()
+}
+
+pub fn put_workshop(capacity: Int, visit_days: List<Text>, batch_wait_days: Int) -> Reply {
+  joiner().put("/workshop", workshop_settings(capacity, visit_days, batch_wait_days))
+}
+
 // Returns the code of a 409.
 pub fn refusal(reply: Reply) -> Text {
   expect reply.status() == 409
@@ -69,6 +90,29 @@ pub fn refusal(reply: Reply) -> Text {
 // `places` is JSON, such as `"rooms":["study"]`.
 pub fn event(first_day: Str, last_day: Str, places: Str) -> Text {
   `{"title":"Wedding","first_day":"` + first_day + `","last_day":"` + last_day + `",` + places + "}"
+}
+
+pub fn book_party(date: Str = "2027-03-17") {
+  expect manager().post("/events", event(date, date, `"views":["lawn"]`)).status() == 201
+}
+
+// The reply has one threat, and that's from library-1.
+pub fn expect_late(reply: Reply, ready_on: Str, earliest_return: Str, would_help: Bool) {
+  late = json.object()
+    .put("window", "library-1")
+    .put("ready_on", ready_on)
+    .put("earliest_return", earliest_return)
+    .put("extra_visit_would_help", would_help)
+  expect reply.int_at("threats.size") == 1
+  expect reply.json_at("threats.0.late_windows") == "[{late.finish()}]"
+}
+
+// Returns when the window at this position left, when each sash's work ends, and when it's ready.
+pub fn away_dates(at: Int = 0) -> List<Text> {
+  repairs = manager().get("/repairs")
+  ["left_on", "upper.work_ends", "lower.work_ends", "ready_on"].map(
+    path => repairs.text_at("away.{at}.{path}")
+  )
 }
 
 // Returns an estimate for the lower sash. The upper one needs nothing.

@@ -2,7 +2,8 @@ import tasks
 import server/scenarios { day, wait }
 import ./scenes {
   collect, enter_estimate, enter_for_both_sashes, event, joiner, large_panel, manager, put_back,
-  refusal, set_up_library_off_lawn, set_up_library_on_lawn, with_server,
+  refusal, set_up_library_off_lawn, put_workshop, with_library_waiting, with_server,
+  workshop_settings,
 }
 
 with scenarios
@@ -10,10 +11,9 @@ with scenarios
 test "the joiner sets the workshop's capacity and at least one day for visits" {
   with_server(() => {
     expect manager().get("/workshop").json_at("visit_days") == `["monday"]`
-    workshop = `{"capacity":2,"visit_days":["friday"],"batch_wait_days":0}`
-    expect joiner().put("/workshop", workshop).status() == 200
-    expect joiner().put("/workshop", workshop.replace(`"friday"`, "")).status() == 400
-    expect manager().get("/workshop").body == workshop
+    expect put_workshop(2, ["friday"], 0).status() == 200
+    expect put_workshop(2, [], 0).status() == 400
+    expect manager().get("/workshop").body == workshop_settings(2, ["friday"], 0)
   })
 }
 
@@ -39,8 +39,7 @@ test "a window only goes out with an estimate, a free panel that fits, and room 
 
     wait(day * 30)  // The panel is still taken when the window is overdue.
     expect refusal(collect("library-2", "small")) == "panel_in_use"
-    workshop = `{"capacity":1,"visit_days":["monday"],"batch_wait_days":0}`
-    expect joiner().put("/workshop", workshop).status() == 200
+    expect put_workshop(1, ["monday"], 0).status() == 200
     expect refusal(collect("study-1", "large")) == "workshop_full"
   })
 }
@@ -63,9 +62,7 @@ test "a visit hands a panel from a dry window to the next, or saves nothing" {
 }
 
 test "a visit can't use a window or a panel twice" {
-  with_server(() => {
-    set_up_library_on_lawn()
-    expect enter_for_both_sashes("library-1", 7, 7).status() == 200
+  with_library_waiting(7, 7, () => {
     expect enter_for_both_sashes("study-1", 3, 4).status() == 200
     for (second, code) in [
       (`{"window":"library-1","panel":"b"}`, "window_away"),

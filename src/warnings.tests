@@ -1,7 +1,7 @@
 import server/scenarios { day, wait }
 import ./scenes {
-  collect, enter_estimate, enter_for_both_sashes, event, joiner, manager, put_back, send_revision,
-  set_up_library_off_lawn, set_up_library_on_lawn, with_server,
+  collect, enter_estimate, enter_for_both_sashes, event, manager, put_back, send_revision,
+  set_up_library_off_lawn, set_up_library_on_lawn, put_workshop, with_server,
 }
 
 with scenarios
@@ -85,8 +85,7 @@ test "new visiting days, or a view that a window turns out to be in, can threate
     _ = book("2027-03-17", `"views":["lawn"]`)
     expect manager().get("/plan").int_at("threats.size") == 0
 
-    fridays = `{"capacity":4,"visit_days":["friday"],"batch_wait_days":0}`
-    expect joiner().put("/workshop", fridays).status() == 200
+    expect put_workshop(4, ["friday"], 0).status() == 200
     expect manager().get("/plan").json_at("threats.0.late_windows")
       == `[{"window":"study-1","ready_on":"2027-03-15","earliest_return":"2027-03-19","extra_visit_would_help":true}]`
 
@@ -99,7 +98,7 @@ test "new visiting days, or a view that a window turns out to be in, can threate
 test "the joiner is told when new visiting days would make a window miss an event" {
   with_library_and_study_away(() => {
     party = book("2027-03-17", `"views":["lawn"]`)
-    saved = joiner().put("/workshop", `{"capacity":4,"visit_days":["friday"],"batch_wait_days":0}`)
+    saved = put_workshop(4, ["friday"], 0)
     expect saved.json_at("visit_days") == `["friday"]`
     expect saved.text_at("threats.0.event") == party
     expect saved.text_at("threats.0.late_windows.0.window") == "study-1"
@@ -109,14 +108,13 @@ test "the joiner is told when new visiting days would make a window miss an even
 test "going back to the first visiting days can make a window miss an event too" {
   with_server(() => {
     set_up_library_on_lawn()
-    fridays = `{"capacity":4,"visit_days":["friday"],"batch_wait_days":14}`
-    expect joiner().put("/workshop", fridays).status() == 200
+    expect put_workshop(4, ["friday"], 14).status() == 200
     expect enter_for_both_sashes("library-1", 2, 2).status() == 200
     expect collect("library-1", "a").status() == 201
     party = book("2027-03-06", `"views":["lawn"]`)
     expect manager().get("/plan").int_at("threats.size") == 0
 
-    saved = joiner().put("/workshop", fridays.replace("friday", "monday"))
+    saved = put_workshop(4, ["monday"], 14)
     expect saved.text_at("threats.0.event") == party
     expect saved.text_at("threats.0.late_windows.0.window") == "library-1"
     expect saved.text_at("threats.0.late_windows.0.earliest_return") == "2027-03-08"

@@ -1,7 +1,6 @@
 import server/scenarios
 import ./scenes {
-  enter_for_both_sashes, event, joiner, manager, refusal, set_up_library_off_lawn,
-  set_up_library_on_lawn, with_server,
+  event, joiner, manager, refusal, set_up_library_off_lawn, with_library_waiting, with_server,
 }
 import ./writes { Write, with_fields_missing }
 
@@ -40,9 +39,7 @@ test "a window's room and views have to be the house's" {
 }
 
 test "a window's views have to be given, so correcting its size can't clear them" {
-  with_server(() => {
-    set_up_library_on_lawn()
-    expect enter_for_both_sashes("library-1", 7, 7).status() == 200
+  with_library_waiting(7, 7, () => {
     party = event("2027-03-10", "2027-03-10", `"views":["lawn"]`)
     expect manager().post("/events", party).status() == 201
     before = manager().get("/windows").body

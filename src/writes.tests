@@ -3,9 +3,10 @@ import json
 import time
 import server/scenarios { Reply, TestClient, day, fill_in_path }
 import ./scenes {
-  closure, collection, dated, estimate, event, joiner, large_panel, manager, small_panel,
+  change_panel, close_house, close_workshop, closure, collection, dated, estimate, event, joiner,
+  large_panel, manager, offer_visit, small_panel, withdraw_visit, workshop_settings,
 }
-import ./workshop { Weekday, Workshop }
+import ./workshop { Weekday }
 
 pub type Room = ballroom | library | study
 pub type Days = Int where 0 <= it <= 12
@@ -102,10 +103,8 @@ pub fn Write.request(self) -> Request {
     :save_panel(window, is_large) =>
       by_joiner("PUT /panels/:id", window.panel, if is_large { large_panel } else { small_panel })
     :remove_panel(window) => by_joiner("DELETE /panels/:id", window.panel)
-    :save_workshop(visit_day, batch_wait_days) => {
-      workshop = Workshop { capacity: 4, visit_days: [visit_day], batch_wait_days }
-      by_joiner("PUT /workshop", body: json.encode(workshop))
-    }
+    :save_workshop(visit_day, batch_wait_days) =>
+      by_joiner("PUT /workshop", body: workshop_settings(4, [visit_day.name], batch_wait_days))
     :enter(window, work_days) =>
       by_joiner("PUT /repairs/:window", window.id, estimate(work_days, 0))
     :withdraw(window) => by_joiner("DELETE /repairs/:window", window.id)
