@@ -9,14 +9,15 @@ import server/http
 import server/saved_state
 import ./access
 import ./calendar_routes
-import ./events
-import ./panels
-import ./plan
+import ./event_routes
+import ./house_routes
+import ./panel_routes
+import ./plan_routes
 import ./refusals
-import ./repairs
+import ./repair_routes
 import ./state { database }
-import ./visits
-import ./windows
+import ./visit_routes
+import ./workshop_routes
 
 fn add_routes(edit router: http.Router<Text>) {
   // Only the health check is open to someone who hasn't signed in.
@@ -29,13 +30,14 @@ fn add_routes(edit router: http.Router<Text>) {
     not (route.writes and route.text.starts_with("GET "))
   }
 
-  panels.add_routes(edit router)
-  windows.add_routes(edit router)
-  events.add_routes(edit router)
-  repairs.add_routes(edit router)
-  visits.add_routes(edit router)
+  panel_routes.add_routes(edit router)
+  house_routes.add_routes(edit router)
+  event_routes.add_routes(edit router)
+  repair_routes.add_routes(edit router)
+  workshop_routes.add_routes(edit router)
+  visit_routes.add_routes(edit router)
   calendar_routes.add_routes(edit router)
-  plan.add_routes(edit router)
+  plan_routes.add_routes(edit router)
   router.health("/healthz", () => true)
 }
 

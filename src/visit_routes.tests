@@ -2,20 +2,10 @@ import tasks
 import server/scenarios { day, wait }
 import ./scenes {
   collect, enter_estimate, enter_for_both_sashes, event, joiner, large_panel, manager, put_back,
-  refusal, set_up_library_off_lawn, put_workshop, with_library_waiting, with_server,
-  workshop_settings,
+  put_workshop, refusal, set_up_library_off_lawn, with_library_waiting, with_server,
 }
 
 with scenarios
-
-test "the joiner sets the workshop's capacity and at least one day for visits" {
-  with_server(() => {
-    expect manager().get("/workshop").json_at("visit_days") == `["monday"]`
-    expect put_workshop(2, ["friday"], 0).status() == 200
-    expect put_workshop(2, [], 0).status() == 400
-    expect manager().get("/workshop").body == workshop_settings(2, ["friday"], 0)
-  })
-}
 
 // Each window needs a week's work and a week's drying.
 fn with_all_but_ballroom_waiting(scene: fn()) {

@@ -1,6 +1,6 @@
 // The route for the plan. It's worked out afresh from what's stored, so no change and no passing
 // day can leave it out of date.
-part proofs/plan
+part proofs/plan_routes
 
 import json { Json }
 import time

@@ -1,5 +1,5 @@
 // How the planner's problem stands for the stored rows, and the plan's visits for its answer.
-part of plan
+part of plan_routes
 
 // Each position has a stored panel, and none has the same as another.
 spec fn has_panels(state: State, names: [Name], panels: [Panel]) -> Bool {
