@@ -11,7 +11,7 @@ import ./days { Day, Span }
 import ./house { Name, Title }
 import ./refusals
 import ./state { database, State }
-import ./warnings { Threat }
+import ./threats { Threat }
 
 const max_closure_days = 366
 
@@ -119,11 +119,11 @@ fn set_closures(edit state: State, place: Place, coming: List<Closure>, today: D
 
 fn add_closure(edit state: State, place: Place, closure: Closure, today: Day) -> Closed {
   claim every day in closure.span.first..=closure.span.last { closures_of(state, place).cover(day) }
-  claim warnings.names_threats(result.threats, state, today)
+  claim threats.names_threats(result.threats, state, today)
 
   coming = closures_of(state, place).coming(today)
   set_closures(edit state, place, coming + [closure], today)
-  Closed { closure: format.Flat(describe(closure, place)), threats: warnings.all(state, today) }
+  Closed { closure: format.Flat(describe(closure, place)), threats: threats.all(state, today) }
 }
 
 fn add_workshop_closure(joiner: Joiner, request: Request, sent: SentClosure) -> Response {
@@ -144,12 +144,12 @@ fn add_house_closure(manager: Manager, request: Request, sent: SentClosure) -> R
 }
 
 fn remove_closure(edit state: State, place: Place, id: Str, today: Day) -> Changed {
-  claim if succeeds { warnings.names_threats(result.threats, state, today) }
+  claim if succeeds { threats.names_threats(result.threats, state, today) }
 
   coming = closures_of(state, place).coming(today)
   if not coming.any(each => each.id == id) { fail error.not_found() }
   set_closures(edit state, place, coming.filter(each => each.id != id), today)
-  Changed { threats: warnings.all(state, today) }
+  Changed { threats: threats.all(state, today) }
 }
 
 fn remove_workshop_closure(joiner: Joiner, request: Request, id: Str) -> Response {
@@ -166,13 +166,13 @@ fn remove_house_closure(manager: Manager, request: Request, id: Str) -> Response
 
 fn add_extra_visit(edit state: State, day: Day, today: Day) -> Changed {
   claim if succeeds { state.calendar.visits_on(state.workshop, day) }
-  claim if succeeds { warnings.names_threats(result.threats, state, today) }
+  claim if succeeds { threats.names_threats(result.threats, state, today) }
 
   if day < today { fail refusals.in_the_past(day) }
   if state.calendar.is_closed(day) { fail refusals.closed(day) }
   state.calendar.forget_old_extra_visits(today)
   state.calendar.extra_visits.add(day)
-  Changed { threats: warnings.all(state, today) }
+  Changed { threats: threats.all(state, today) }
 }
 
 fn offer(joiner: Joiner, request: Request, date: time.Date) -> Response {
@@ -182,12 +182,12 @@ fn offer(joiner: Joiner, request: Request, date: time.Date) -> Response {
 }
 
 fn remove_extra_visit(edit state: State, day: Day, today: Day) -> Changed {
-  claim if succeeds { warnings.names_threats(result.threats, state, today) }
+  claim if succeeds { threats.names_threats(result.threats, state, today) }
 
   if not state.calendar.coming_extra_visits(today).has(day) { fail error.not_found() }
   state.calendar.forget_old_extra_visits(today)
   state.calendar.extra_visits.retain(other => other != day)
-  Changed { threats: warnings.all(state, today) }
+  Changed { threats: threats.all(state, today) }
 }
 
 fn withdraw(joiner: Joiner, request: Request, date: time.Date) -> Response {

@@ -9,7 +9,7 @@ import ./days { Day, Span }
 import ./house { Event, Name, Rooms, Title, Views }
 import ./refusals
 import ./state { database, State }
-import ./warnings { LateWindow, names_late_windows, Outlook }
+import ./threats { LateWindow, names_late_windows, Outlook }
 
 pub fn add_routes(edit router: http.Router<Text>) {
   router.read("GET /events", list)

@@ -9,7 +9,7 @@ import ./days { Day }
 import ./house { House, Name, Window }
 import ./refusals
 import ./state { database, State }
-import ./warnings { Threat }
+import ./threats { Threat }
 
 pub fn add_routes(edit router: http.Router<Text>) {
   router.read("GET /house", show_house)
@@ -86,7 +86,7 @@ fn set_window(edit state: State, id: Name, window: Window, today: Day) -> SavedW
   claim if succeeds { state.windows.row(id) == some(window) }
 
   // Another room or view can make a window that's away late for an event.
-  claim if succeeds { warnings.names_threats(result.threats, state, today) }
+  claim if succeeds { threats.names_threats(result.threats, state, today) }
 
   if state.house.first_unknown([window.room], window.views) is some(place) {
     fail refusals.unknown_place(place)
@@ -100,7 +100,7 @@ fn set_window(edit state: State, id: Name, window: Window, today: Day) -> SavedW
   state.windows.put(id, window)
   SavedWindow {
     window: format.Flat(describe(state, id, window)),
-    threats: warnings.all(state, today),
+    threats: threats.all(state, today),
   }
 }
 

@@ -10,7 +10,7 @@ import ./days { Day }
 import ./house { Event, Name, Panel, Window }
 import ./planner { Booking, Problem, Stage }
 import ./state { database, State }
-import ./warnings { Threat }
+import ./threats { Threat }
 
 // Collections are planned up to ten years ahead.
 const horizon_days = 3_653
@@ -114,7 +114,7 @@ spec fn is_safe_collection(state: State, date: time.Date, collection: Collection
 }
 
 // The window is away now, and comes back dry. If that's too late for an event, the threats say so.
-spec fn is_safe_return(state: State, today: Day, threats: [Threat], back: Day, id: Name) -> Bool {
+spec fn is_safe_return(state: State, today: Day, named: [Threat], back: Day, id: Name) -> Bool {
   state.away.row(id) is some(absence)
     and state.windows.row(id) is some(window)
     and absence.is_ready_on(back)
@@ -123,7 +123,7 @@ spec fn is_safe_return(state: State, today: Day, threats: [Threat], back: Day, i
           and event.needs(window)
           and event.span.last >= today
           and back >= event.span.first {
-        any threat in threats {
+        any threat in named {
           threat.event == event_id and any late in threat.late_windows { late.window == id }
         }
       }
@@ -161,7 +161,7 @@ spec fn leaves_panel_free(
 }
 
 fn plan_for(state: State, today: Day) -> Plan {
-  claim warnings.names_threats(result.threats, state, today)
+  claim threats.names_threats(result.threats, state, today)
   claim every visit in result.visits {
     every collection in visit.collections { is_safe_collection(state, visit.date, collection) }
   }
@@ -219,7 +219,7 @@ fn plan_for(state: State, today: Day) -> Plan {
 
   Plan {
     today: days.date(today),
-    threats: warnings.all(state, today),
+    threats: threats.all(state, today),
     unplanned: unplanned_for(problem, names, bookings),
     visits: visits_for(problem, names, bookings),
   }

@@ -65,6 +65,8 @@ pub fn State.window_holding(self, panel: Name) -> Name? {
   window
 }
 
+pub data AwayWindow { id: Name, window: Window, panel: Name, left: Day, ready: Day }
+
 // This is what's stored about a window that's away.
 pub spec fn State.has_away(self, away: AwayWindow) -> Bool {
   @away.row(away.id) is some(absence)

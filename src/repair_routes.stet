@@ -13,7 +13,7 @@ import ./house { Name, Title }
 import ./refusals
 import ./repair { Absence, Estimate, PanelChange, Progress, Revision, SashEstimate, Waiting }
 import ./state { database, State }
-import ./warnings { Threat }
+import ./threats { Threat }
 
 pub fn add_routes(edit router: http.Router<Text>) {
   router.read("GET /repairs", list)
@@ -166,7 +166,7 @@ fn save_revision(edit state: State, window: Name, sent: SentRevision, today: Day
   }
 
   // The threats are those that there are after the delay.
-  claim if succeeds { warnings.names_threats(result.threats, state, today) }
+  claim if succeeds { threats.names_threats(result.threats, state, today) }
 
   if not state.windows.has(window) { fail error.not_found() }
   was = state.away.get(window) else fail refusals.not_away(window)
@@ -176,7 +176,7 @@ fn save_revision(edit state: State, window: Name, sent: SentRevision, today: Day
   state.away.put(window, absence)
   Revised {
     repair: format.Flat(describe_away(window, absence)),
-    threats: warnings.all(state, today),
+    threats: threats.all(state, today),
   }
 }
 

@@ -13,7 +13,6 @@ import ./rules/panels
 import ./rules/quotas
 import ./rules/records
 import ./rules/roles
-import ./threats { AwayWindow }
 import ./workshop { Workshop }
 
 pub type State {

@@ -12,7 +12,7 @@ import ./house { Name }
 import ./refusals
 import ./repair { Collection, Visit }
 import ./state { database, State }
-import ./warnings { Threat }
+import ./threats { Threat }
 
 pub fn add_routes(edit router: http.Router<Text>) {
   router.read("GET /visits", list)
@@ -60,13 +60,13 @@ fn save_visit(edit state: State, id: Text, visit: Visit, day: Day, today: Day) -
   claim if succeeds { handover.left_as_estimated(old state, state, day) }
 
   // The threats are those that the visit leaves behind.
-  claim if succeeds { warnings.names_threats(result.threats, state, today) }
+  claim if succeeds { threats.names_threats(result.threats, state, today) }
 
   if day > today { fail refusals.in_the_future(day) }
   if day < today - max_days_late { fail refusals.too_long_ago(today - max_days_late) }
   handover.carry_out(edit state, visit, day, today)
   state.visits.insert((day, id), visit)
-  Recorded { visit: format.Flat(describe(day, visit)), threats: warnings.all(state, today) }
+  Recorded { visit: format.Flat(describe(day, visit)), threats: threats.all(state, today) }
 }
 
 // If any part of a visit is refused, none of it is saved.

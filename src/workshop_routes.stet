@@ -6,7 +6,7 @@ import server/verbs { Verbs }
 import ./access { Joiner }
 import ./days { Day }
 import ./state { database, State }
-import ./warnings { Threat }
+import ./threats { Threat }
 import ./workshop { Workshop }
 
 pub fn add_routes(edit router: http.Router<Text>) {
@@ -26,10 +26,10 @@ fn set_workshop(edit state: State, workshop: Workshop, today: Day) -> SavedWorks
   claim state.workshop == workshop
 
   // Other visiting days can put off a window's return.
-  claim warnings.names_threats(result.threats, state, today)
+  claim threats.names_threats(result.threats, state, today)
 
   state.workshop = workshop
-  SavedWorkshop { workshop: format.Flat(workshop), threats: warnings.all(state, today) }
+  SavedWorkshop { workshop: format.Flat(workshop), threats: threats.all(state, today) }
 }
 
 fn save_workshop(joiner: Joiner, request: Request, workshop: Workshop) -> Response {
