@@ -20,9 +20,14 @@ pub fn add_routes(edit router: http.Router<Text>) {
   router.with(http.Options { slow: :finish }, group => group.read("GET /plan", show))
 }
 
-data Return { window: Name, panel: Name }
-data Collection { window: Name, panel: Name, ready_on: time.Date, back_on: time.Date }
-data Visit { date: time.Date, returns: List<Return> = [], collections: List<Collection> = [] }
+data PlannedReturn { window: Name, panel: Name }
+data PlannedCollection { window: Name, panel: Name, ready_on: time.Date, back_on: time.Date }
+
+data PlannedVisit {
+  date: time.Date,
+  returns: List<PlannedReturn> = [],
+  collections: List<PlannedCollection> = [],
+}
 
 type Obstacle = no_fitting_panel | no_free_dates
 data Unplanned { window: Name, reason: Obstacle }
@@ -31,7 +36,7 @@ data Plan is Json {
   today: time.Date,
   threats: List<Threat>,
   unplanned: List<Unplanned>,
-  visits: List<Visit>,
+  visits: List<PlannedVisit>,
 }
 
 fn show(_: SignedIn<Text>, request: Request) -> Response {
@@ -98,7 +103,7 @@ fn problem_for(state: State, today: Day) -> (Problem, Names) {
 
 // The window is waiting, and goes out with a stored panel that fits it. It stays for its estimate's
 // open days of work and then its drying, and no stored event needs it before it's back.
-spec fn is_safe_collection(state: State, date: time.Date, collection: Collection) -> Bool {
+spec fn is_safe_collection(state: State, date: time.Date, collection: PlannedCollection) -> Bool {
   (out, back) = (date.day_number(), collection.back_on.day_number())
   state.windows.row(collection.window) is some(window)
     and state.waiting.row(collection.window) is some(waiting)
@@ -130,20 +135,20 @@ spec fn is_safe_return(state: State, today: Day, named: [Threat], back: Day, id:
     }
 }
 
-spec fn returns_window(visit: Visit, id: Name) -> Bool {
+spec fn returns_window(visit: PlannedVisit, id: Name) -> Bool {
   any each in visit.returns { each.window == id }
 }
 
-spec fn collects_window(visit: Visit, id: Name) -> Bool {
+spec fn collects_window(visit: PlannedVisit, id: Name) -> Bool {
   any each in visit.collections { each.window == id }
 }
 
 // No other window that the visit handles has the collection's panel while the collection needs it.
 spec fn leaves_panel_free(
   state: State,
-  visit: Visit,
+  visit: PlannedVisit,
   date: time.Date,
-  collection: Collection,
+  collection: PlannedCollection,
 ) -> Bool {
   (out, back, day) = (date.day_number(), collection.back_on.day_number(), visit.date.day_number())
   every each in visit.collections {
@@ -243,7 +248,7 @@ fn unplanned_for(problem: Problem, names: Names, bookings: [Booking?]) -> List<U
   unplanned
 }
 
-fn visits_for(problem: Problem, names: Names, bookings: [Booking?]) -> List<Visit> {
+fn visits_for(problem: Problem, names: Names, bookings: [Booking?]) -> List<PlannedVisit> {
   claim every visit in result { is_as_booked(problem, names, bookings, visit) }
   claim every visit in result { visit.returns.size + visit.collections.size > 0 }
   claim every at, slot in bookings {
@@ -256,7 +261,7 @@ fn visits_for(problem: Problem, names: Names, bookings: [Booking?]) -> List<Visi
     }
   }
 
-  var visits = Map<Day, Visit>()
+  var visits = Map<Day, PlannedVisit>()
   for at, slot in bookings {
     invariant every day, visit in visits {
       visit.date.day_number() == day and is_as_booked(problem, names, bookings, visit)
@@ -284,11 +289,11 @@ fn visits_for(problem: Problem, names: Names, bookings: [Booking?]) -> List<Visi
     booking = slot else continue
     (window, panel) = (names.windows[at], names.panels[booking.panel])
     back_on = days.date(booking.back)
-    visits.get_or_insert(booking.back, Visit { date: back_on }).returns
-      .push(Return { window, panel })
+    visits.get_or_insert(booking.back, PlannedVisit { date: back_on }).returns
+      .push(PlannedReturn { window, panel })
     if problem.stages[at] is :waiting(_) {
-      edit visit = visits.get_or_insert(booking.out, Visit { date: days.date(booking.out) })
-      visit.collections.push(Collection {
+      edit visit = visits.get_or_insert(booking.out, PlannedVisit { date: days.date(booking.out) })
+      visit.collections.push(PlannedCollection {
         window,
         panel,
         ready_on: days.date(booking.ready),

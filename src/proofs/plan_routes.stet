@@ -34,7 +34,13 @@ spec fn has_events(state: State, today: Day, events: [Event]) -> Bool {
 }
 
 // The booking at this position has this window back on this day.
-spec fn books_return(names: Names, bookings: [Booking?], at: Int, day: Day, each: Return) -> Bool {
+spec fn books_return(
+  names: Names,
+  bookings: [Booking?],
+  at: Int,
+  day: Day,
+  each: PlannedReturn,
+) -> Bool {
   bookings.get(at) is some(some(booking))
     and names.windows.get(at) == some(each.window)
     and names.panels.get(booking.panel) == some(each.panel)
@@ -47,7 +53,7 @@ spec fn books_collection(
   bookings: [Booking?],
   at: Int,
   day: Day,
-  each: Collection,
+  each: PlannedCollection,
 ) -> Bool {
   bookings.get(at) is some(some(booking))
     and problem.stages.get(at) is some(:waiting(_))
@@ -59,7 +65,12 @@ spec fn books_collection(
 }
 
 // The visit does nothing that wasn't booked.
-spec fn is_as_booked(problem: Problem, names: Names, bookings: [Booking?], visit: Visit) -> Bool {
+spec fn is_as_booked(
+  problem: Problem,
+  names: Names,
+  bookings: [Booking?],
+  visit: PlannedVisit,
+) -> Bool {
   day = visit.date.day_number()
   every each in visit.returns {
     any at in 0..bookings.size { books_return(names, bookings, at, day, each) }
