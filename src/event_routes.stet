@@ -100,10 +100,7 @@ fn SentEvent.to_event(self, state: State, today: Day) -> Event {
   (first, last) = (@first_day.day_number(), @last_day.day_number())
   error.check(first <= last, "first_day can't be after last_day")
   error.check(not (@rooms.is_empty() and @views.is_empty()), "an event needs a room or a view")
-  if last < today {
-    fail error.conflict("The event is already over.", code: "event_over")
-  }
-
+  if last < today { fail refusals.event_over() }
   if state.house.first_unknown(@rooms.keys(), @views) is some(place) {
     fail refusals.unknown_place(place)
   }

@@ -1,7 +1,6 @@
 // Taking a window's sashes out and putting them back. Each is refused if it would break a rule,
 // whether or not it's what the plan said. But a collection on an earlier day has already happened,
 // so no event, closed day or full workshop can stop it.
-import error
 import ./days { Day }
 import ./history { FreedPanel }
 import ./house { Name }
@@ -168,9 +167,7 @@ fn check_can_be_spared(state: State, id: Name, absence: Absence) {
         ))
   }
 
-  if state.away.size() >= state.workshop.capacity {
-    fail error.conflict("The workshop is full.", code: "workshop_full")
-  }
+  if state.away.size() >= state.workshop.capacity { fail refusals.workshop_full() }
 
   window = state.windows.get(id) else panic("a window has to exist to be given an absence")
   back = state.calendar.next_visit(state.workshop, absence.ready())
